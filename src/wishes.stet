@@ -1,0 +1,59 @@
+// The wish list: the instructions that the designer wants, and what each needs for its operands.
+import json { Json }
+import ./layouts { Kind, Layout, RegisterWidth, max_registers }
+import ./menu { Operation }
+import ./patterns { Block, Width, word_bits }
+
+// Something in the design that its author has to put right.
+pub data Mistake { place: Text, problem: Text }
+
+pub type Name = Text
+  where not it.is_blank() and not it.chars.any(c => c.is_unsafe_to_print()),
+    "must be printable, and not blank"
+
+pub data ConstantField { kind: Kind, min_bits: Width, max_bits: Width = word_bits }
+  where min_bits <= max_bits, "has min_bits above max_bits"
+
+// The operands are the registers, and then the constant if there is one.
+pub data Wish {
+  name: Name,
+  operation: Operation,
+  register_bits: List<RegisterWidth> = [],
+  constant: ConstantField? = none,
+}
+
+pub Wish is Json
+
+pub fn Wish.operand_count(self) -> Int { @register_bits.size + Int(@constant is not none) }
+pub fn Wish.min_width(self) -> Width { @constant?.min_bits else 0 }
+pub fn Wish.max_width(self) -> Width { @constant?.max_bits else 0 }
+
+// The bits that the operands take in all, which may be more than a word has.
+pub fn Wish.order(self, constant_width: Width) -> Size { @register_bits.sum() + constant_width }
+
+pub fn Wish.layout(self, opcode: Block, constant_width: Width) -> Layout {
+  var register_widths: [RegisterWidth; max_registers] = [0; max_registers]
+  register_widths[..@register_bits.size].copy_from(@register_bits)
+  Layout { opcode, register_widths, kind: @constant?.kind, constant_width }
+}
+
+pub fn check(wishes: [Wish]) {
+  var names = Set<Text>()
+  for wish in wishes {
+    place = "instruction \"{wish.name}\""
+    if names.has(wish.name) { fail Mistake { place, problem: "that name is used twice" } }
+    names.add(wish.name)
+
+    (fewest, most) = (wish.operation.fewest_operands, wish.operation.most_operands)
+    if not (fewest <= wish.operand_count() <= most) {
+      allowed = if fewest == most {
+        most.with_noun("operand")
+      } else {
+        "{fewest} or {most} operands"
+      }
+
+      problem = "{wish.operation.mnemonic} takes {allowed}, not {wish.operand_count()}"
+      fail Mistake { place, problem }
+    }
+  }
+}
