@@ -2,7 +2,7 @@
 
 ## Open questions
 - **What does "help the samples most" measure?** It's taken to be their size: the fewest extension words, with each sample counted `weight` times. How often a line runs doesn't count.
-- **How far over is a list when reserved patterns break up the space?** An instruction needs every word under its prefix, so a list can fail to fit although enough patterns are left. "Over by N" is taken to be the fewest patterns' worth of instructions that would have to go. The plain totals are printed too.
+- **How far over is a list when reserved patterns break up the space?** An instruction needs every word under its prefix, so a list can fail to fit although enough patterns are left. "Over by N" is taken to be the number of the list's patterns that find no place, however the prefixes are assigned. The plain totals are printed too.
 - **Should space that helps no sample go to the fields anyway?** It's left free, and listed as remaining.
 
 ## Rules that must always hold
