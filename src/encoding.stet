@@ -1,0 +1,102 @@
+// A whole instruction set: a layout for each wish, and the table that tells which one a word is.
+import ./layouts { Layout, Operands, Words }
+import ./patterns { Block, Pattern, Width, word_bits, word_count }
+import ./space { Space, holders }
+import ./wishes { Wish }
+
+pub type Encoding {
+  pub readonly space: Space,
+  pub readonly layouts: List<Layout>,
+  owners: List<Size?>,
+}
+  claim @layouts.size == @space.assigned.size and @owners.size == word_count
+  claim every at, layout in @layouts { layout.opcode == @space.assigned[at] }
+  claim every word: u16 { is_owner(@owners[word], @space.assigned, word) }
+
+// `wish` is a position in the wish list, and so among the layouts.
+pub data Instruction { wish: Size, operands: Operands }
+
+spec fn is_owner(owner: Size?, opcodes: [Block], word: u16) -> Bool {
+  at = owner else return every opcode in opcodes { not opcode.has(word) }
+  at < opcodes.size and opcodes[at].has(word)
+}
+
+// `widths` has the width of each wish's constant field. Returns none if they don't fit.
+pub fn Encoding.of(reserved: [Pattern], wishes: [Wish], widths: [Width]) -> Encoding? {
+  require widths.size == wishes.size
+  claim if result is some(encoding) {
+    encoding.space.reserved == reserved and encoding.layouts.size == wishes.size
+  }
+
+  var space = Space(reserved), layouts = List<Layout>()
+  for at, wish in wishes {
+    invariant layouts.size == at and space.assigned.size == at and space.reserved == reserved
+    invariant every done, layout in layouts { layout.opcode == space.assigned[done] }
+
+    order = wish.order(widths[at])
+    if order > word_bits { return none }
+    layouts.push(wish.layout(try space.assign(order), widths[at]))
+  }
+
+  owners = owner_table(space.assigned)
+  Encoding { space, layouts, owners }
+}
+
+fn owner_table(opcodes: [Block]) -> List<Size?> {
+  claim result.size == word_count
+  claim every word: u16 { is_owner(result[word], opcodes, word) }
+
+  var owners: List<Size?> = List.filled(word_count, none)
+  for at, opcode in opcodes {
+    invariant owners.size == word_count
+    invariant every word: u16 { is_owner(owners[word], opcodes[..at], word) }
+
+    first = Int(opcode.first())
+    owners[first..first + opcode.size()].fill(at)
+  }
+
+  owners
+}
+
+pub fn Encoding.encode(self, instruction: Instruction) -> Words {
+  require instruction.wish < @layouts.size
+  require @layouts[instruction.wish].accepts(instruction.operands)
+  claim every next: u16 {
+    @decode(result.first, result.extension else next) == instruction
+  }
+
+  words = @layouts[instruction.wish].encode(instruction.operands)
+  proof no_word_is_two_instructions(self, words.first)
+  words
+}
+
+// `next` is the word that follows, in case it's an extension word.
+pub fn Encoding.decode(self, word: u16, next: u16) -> Instruction? {
+  wish = try @owners[word]
+  Instruction { wish, operands: @layouts[wish].decode(word, next) }
+}
+
+pub proof fn no_word_is_two_instructions(encoding: Encoding, word: u16) {
+  claim every first, one in encoding.layouts {
+    every second, other in encoding.layouts {
+      if one.opcode.has(word) and other.opcode.has(word) { first == second }
+    }
+  }
+}
+
+pub proof fn reserved_words_stay_unused(
+  encoding: Encoding,
+  pattern: Pattern,
+  word: u16,
+  next: u16,
+) {
+  require encoding.space.reserved.has(pattern), pattern.has(word)
+  claim every layout in encoding.layouts { not layout.opcode.has(word) }
+  claim encoding.decode(word, next) is none
+}
+
+pub proof fn free_blocks_are_what_remains(encoding: Encoding, word: u16, next: u16) {
+  spec is_taken = encoding.decode(word, next) is not none
+    or any pattern in encoding.space.reserved { pattern.has(word) }
+  claim holders(encoding.space.free, word) == if is_taken { 0 } else { 1 }
+}
