@@ -1,0 +1,19 @@
+// Reads and checks a design file.
+import json { Json }
+import scan
+import ./patterns { Pattern }
+import ./wishes { Mistake, Wish }
+
+pub data Design { reserved: List<Pattern>, wishes: List<Wish> }
+
+data DesignRecord is Json { reserved: List<Pattern> = [], instructions: List<Wish> }
+
+pub fn Design.read(source: [u8]) -> Design {
+  record = json.decode_strict<DesignRecord>(source) catch e {
+    offset = e.offset else fail Mistake { place: "the design", problem: "{e}" }
+    fail Mistake { place: "line {scan.position(source.utf8_lossy(), offset).line}", problem: "{e}" }
+  }
+
+  wishes.check(record.instructions)
+  Design { reserved: record.reserved, wishes: record.instructions }
+}

@@ -1,0 +1,102 @@
+// The sections of the report. Each is whole lines of text.
+import unicode { Align }
+import ./encoding { Encoding }
+import ./fitting { Overfull }
+import ./layouts { Layout }
+import ./patterns { Block, word_count }
+import ./space { Space }
+import ./wishes { Wish }
+
+pub fn overfull(wishes: [Wish], problem: Overfull) -> Text {
+  Overfull { shortfall, needed, unreserved } = problem
+  var text = "The list is over by {shortfall.over().with_noun("bit pattern")}.\n"
+  text.add("Its minimum fields need {needed.with_commas()}")
+  text.add(", and the unreserved space has {unreserved.with_commas()}.\n")
+  if shortfall.over() > needed - unreserved {
+    if needed > unreserved {
+      text.add("That alone is {(needed - unreserved).with_commas()} too many. ")
+    }
+
+    text.add("The reserved patterns break up that space:\n")
+    text.add("instructions with at least {shortfall.order.with_noun("operand bit")}")
+    text.add(" need {shortfall.needed.with_commas()} patterns")
+    text.add(", and free blocks that large have {shortfall.available.with_commas()}.\n")
+  }
+
+  var rows: List<List<Text>> = [["name", "operand bits", "patterns"]]
+  for wish in wishes.sorted_by(each => -each.order(each.min_width())) {
+    order = wish.order(wish.min_width())
+    rows.push([wish.name, "{order}", (1 << order).with_commas()])
+  }
+
+  text + "\n" + indented_table(rows, [:left, :right, :right])
+}
+
+pub fn layouts(wishes: [Wish], encoding: Encoding) -> Text {
+  var rows: List<List<Text>> = [
+    ["name", "operation", "layout", "patterns", "constant", "bits", "added", "in one word"],
+  ]
+  for at, layout in encoding.layouts {
+    wish = wishes[at]
+    var row: List<Text> = [
+      wish.name,
+      wish.operation.mnemonic,
+      diagram(layout),
+      layout.opcode.size().with_commas(),
+    ]
+    if layout.kind is some(kind) {
+      width = layout.constant_width
+      (least, greatest) = kind.short_range(width)
+      range = if width == 0 { "nothing" } else { "{least} to {greatest}" }
+      row.append([kind.name, "{width}", "+{width - wish.min_width()}", range])
+    }
+
+    rows.push(row)
+  }
+
+  "Layouts\n" + indented_table(rows, [:left, :left, :left, :right, :left, :right, :right]) + legend
+}
+
+const legend =
+  "\n  a, b and c are the registers, in order, and k is the constant. An extension word"
+    + "\n  follows if k is 11...1 in an unsigned field, or 10...0 in any other.\n"
+
+pub fn remaining_space(space: Space) -> Text {
+  (assigned, free) = (total_size(space.assigned), total_size(space.free))
+  totals = [
+    share("assigned", assigned),
+    share("reserved", word_count - assigned - free),
+    share("remaining", free),
+  ]
+  var text = "Opcode space\n" + indented_table(totals, [:left, :right, :right])
+  if space.free.is_empty() { return text }
+
+  var rows = List<List<Text>>()
+  for block in space.free.sorted_by(each => (-each.order, each.prefix)) {
+    room = "room for {block.order.with_noun("operand bit")}"
+    rows.push([in_nibbles("{block.pattern()}"), block.size().with_commas(), room])
+  }
+
+  text + "\nRemaining blocks\n" + indented_table(rows, [:left, :right])
+}
+
+fn total_size(blocks: [Block]) -> Int { blocks.sum(block => block.size()) }
+
+fn share(title: Str, patterns: Int) -> List<Text> {
+  [title, patterns.with_commas(), "{(100.0 * F64(patterns) / F64(word_count)).to_fixed(1)}%"]
+}
+
+fn diagram(layout: Layout) -> Text {
+  [first, second, third] = layout.register_widths
+  prefix = "{layout.opcode.pattern()}".replace("x", "")
+  registers = "c".repeat(third) + "b".repeat(second) + "a".repeat(first)
+  in_nibbles(prefix + "k".repeat(layout.constant_width) + registers)
+}
+
+fn in_nibbles(bits: Str) -> Text { "{bits[..4]} {bits[4..8]} {bits[8..12]} {bits[12..]}" }
+
+fn indented_table(rows: [List<Text>], alignments: [Align]) -> Text {
+  var text = ""
+  for line in unicode.format_table(rows, alignments).lines() { text.add("  {line}\n") }
+  text
+}
