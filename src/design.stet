@@ -2,11 +2,16 @@
 import json { Json }
 import scan
 import ./patterns { Pattern }
+import ./samples { Sample, SampleRecord }
 import ./wishes { Mistake, Wish }
 
-pub data Design { reserved: List<Pattern>, wishes: List<Wish> }
+pub data Design { reserved: List<Pattern>, wishes: List<Wish>, samples: List<Sample> }
 
-data DesignRecord is Json { reserved: List<Pattern> = [], instructions: List<Wish> }
+data DesignRecord is Json {
+  reserved: List<Pattern> = [],
+  instructions: List<Wish>,
+  samples: List<SampleRecord> = [],
+}
 
 pub fn Design.read(source: [u8]) -> Design {
   record = json.decode_strict<DesignRecord>(source) catch e {
@@ -15,5 +20,9 @@ pub fn Design.read(source: [u8]) -> Design {
   }
 
   wishes.check(record.instructions)
-  Design { reserved: record.reserved, wishes: record.instructions }
+  Design {
+    reserved: record.reserved,
+    wishes: record.instructions,
+    samples: samples.resolve(record.samples, record.instructions),
+  }
 }

@@ -1,0 +1,136 @@
+// Sample programs: their records in the design, and the same with every name looked up.
+import json { Json }
+import ./layouts { Kind, RegisterWidth, max_registers }
+import ./wishes { Mistake, Name, Wish }
+
+pub data SampleRecord {
+  name: Name,
+  weight: u16 = 1,
+  program: List<LineRecord>,
+  output: List<Value>? = none,
+}
+
+pub data LineRecord {
+  label: Name? = none,
+  op: Name? = none,
+  args: List<Argument> = [],
+  words: List<Value> = [],
+}
+
+pub type Argument = number(Int) | name(Name)
+
+// A word's value, written with a sign or without.
+pub type Value = Int where -32768 <= it <= 65535
+
+pub SampleRecord is Json
+pub Argument is Json { tag = :untagged }
+
+pub data Sample { name: Text, weight: u16, lines: List<Line>, expected_output: List<u16>? }
+
+pub type Line = code(Use) | words(List<u16>)
+
+// One use of an instruction. `wish` is its position in the wish list.
+pub data Use { wish: Size, registers: [u8; max_registers], constant: Constant? }
+
+pub data Constant { kind: Kind, source: Source }
+
+pub type Source = number(Int) | label(line: Size)
+
+// What's wrong with a line, before it's known which line that is.
+data BadLine { problem: Text }
+
+pub fn resolve(records: [SampleRecord], wishes: [Wish]) -> List<Sample> {
+  var positions = Map<Text, Size>()
+  for at, wish in wishes { positions[wish.name] = at }
+  records.map(record => resolve_sample(record, wishes, positions))
+}
+
+// Names a line for a message. Its position counts from 0, as in the messages about the JSON.
+pub fn place(sample_name: Str, line: Size) -> Text { "sample \"{sample_name}\", program[{line}]" }
+
+fn resolve_sample(record: SampleRecord, wishes: [Wish], positions: Map<Text, Size>) -> Sample {
+  var labels = Map<Text, Size>()
+  for at, line in record.program {
+    label = line.label else continue
+    if labels.has(label) {
+      fail Mistake { place: place(record.name, at), problem: "the label \"{label}\" is used twice" }
+    }
+
+    labels[label] = at
+  }
+
+  var lines = List<Line>()
+  for at, line in record.program {
+    lines.push(resolve_line(line, wishes, positions, labels)) catch e {
+      fail Mistake { place: place(record.name, at), problem: e.problem }
+    }
+  }
+
+  expected_output = record.output.map(values => to_words(values))
+  Sample { name: record.name, weight: record.weight, lines, expected_output }
+}
+
+fn resolve_line(
+  line: LineRecord,
+  wishes: [Wish],
+  positions: Map<Text, Size>,
+  labels: Map<Text, Size>,
+) -> Line {
+  name = line.op else {
+    if not line.args.is_empty() { fail BadLine { problem: "it has args but no op" } }
+    return :words(to_words(line.words))
+  }
+
+  if not line.words.is_empty() { fail BadLine { problem: "it has both an op and words" } }
+  position = positions.get(name) else fail BadLine { problem: "no instruction is named \"{name}\"" }
+  wish = wishes[position]
+  if line.args.size != wish.operand_count() {
+    fail BadLine {
+      problem: "{name} takes {wish.operand_count().with_noun("operand")}, not {line.args.size}",
+    }
+  }
+
+  var registers = [u8(0); max_registers]
+  for at, width in wish.register_bits { registers[at] = resolve_register(line.args[at], width) }
+
+  constant = wish.constant.map(field => {
+    resolve_constant(line.args[wish.register_bits.size], field.kind, labels)
+  })
+
+  :code(Use { wish: position, registers, constant })
+}
+
+fn resolve_register(argument: Argument, width: RegisterWidth) -> u8 {
+  if argument is :name(name)
+      and name.strip_prefix("r") is some(digits)
+      and digits.parse_digits(10) is some(number)
+      and number < 1 << width {
+    return u8(number)
+  }
+
+  found = match argument {
+    :number(number) => "{number}"
+    :name(name) => "\"{name}\""
+  }
+
+  fail BadLine { problem: "expected a register from r0 to r{(1 << width) - 1}, not {found}" }
+}
+
+fn resolve_constant(argument: Argument, kind: Kind, labels: Map<Text, Size>) -> Constant {
+  match argument {
+    :number(number) => {
+      if not kind.holds(number) { fail BadLine { problem: out_of_range(kind, number) } }
+      Constant { kind, source: :number(number) }
+    }
+    :name(name) => {
+      line = labels.get(name) else fail BadLine { problem: "no label is named \"{name}\"" }
+      Constant { kind, source: :label(line) }
+    }
+  }
+}
+
+pub fn out_of_range(kind: Kind, constant: Int) -> Text {
+  "the {kind.name} constant {constant} doesn't fit in sixteen bits"
+}
+
+fn to_words(values: [Value]) -> List<u16> { values.map(value => u16.wrap(value)) }
