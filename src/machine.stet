@@ -1,0 +1,132 @@
+// The emulator. It fetches every instruction from memory as it runs, so a program can change its
+// own code. To make that quick, all 65,536 words are decoded once, into a table.
+import ./encoding { Encoding }
+import ./menu { Operation }
+import ./patterns { word_bits, word_count }
+import ./wishes { Wish }
+
+pub type Ending =
+  | halted
+  | out_of_steps
+  | left_program(address: u16)
+  | not_an_instruction(address: u16, word: u16)
+
+pub data Run { ending: Ending, output: List<u16>, steps: Int, extension_fetches: Int }
+
+// After the 256 registers is a slot that's always 0, which stands in for any missing operand.
+const zero_slot = 256
+
+type Slot = u16 where it <= zero_slot
+
+// A decoded word, in the one shape that every form of every operation can take. The last operand is
+// the sum of the register `last`, the constant, and the instruction's address under `address_mask`.
+data Step {
+  operation: Operation,
+  is_extended: Bool,
+  first: u8,
+  middle: Slot,
+  last: Slot,
+  constant: u16,
+  address_mask: u16,
+}
+
+pub type Machine { steps: List<Step?> } where steps.size == word_count
+
+pub fn Machine.new(wishes: [Wish], encoding: Encoding) -> Machine {
+  Machine { steps: List.filled_by(word_count, word => step_for(u16(word), wishes, encoding)) }
+}
+
+fn step_for(word: u16, wishes: [Wish], encoding: Encoding) -> Step? {
+  instruction = try encoding.decode(word, 0)
+  wish = wishes[instruction.wish]
+  layout = encoding.layouts[instruction.wish]
+  registers = instruction.operands.registers
+  count = wish.operand_count()
+  middle: Slot = if count == 3 {
+    registers[1]
+  } else if wish.operation.is_arithmetic {
+    registers[0]
+  } else {
+    zero_slot
+  }
+
+  Step {
+    operation: wish.operation,
+    is_extended: layout.is_extended(word),
+    first: registers[0],
+    middle,
+    last: if count > 0 and layout.kind is none { registers[count - 1] } else { zero_slot },
+    constant: u16.wrap(instruction.operands.constant),
+    address_mask: if layout.kind == :relative { 0xffff } else { 0 },
+  }
+}
+
+// Loads the program at address 0, with the registers and the rest of memory at 0, and runs it.
+pub fn Machine.run(self, program: [u16], max_steps: Size) -> Run {
+  require program.size <= word_count
+
+  var memory = List.filled(word_count, u16(0)), registers = [u16(0); zero_slot + 1]
+  memory[..program.size].copy_from(program)
+
+  var output = List<u16>(), next = u16(0), steps = 0, extension_fetches = 0
+  var ending = Ending.out_of_steps
+  while steps < max_steps {
+    address = next
+    if address >= program.size {
+      ending = :left_program(address)
+      break
+    }
+
+    step = @steps[memory[address]] else {
+      ending = :not_an_instruction(address, memory[address])
+      break
+    }
+
+    steps += 1
+    next +%= 1
+    var constant = step.constant
+    if step.is_extended {
+      constant = memory[next]
+      next +%= 1
+      extension_fetches += 1
+    }
+
+    middle = registers[step.middle]
+    last = registers[step.last] +% constant +% (address & step.address_mask)
+    edit first = registers[step.first]
+    match step.operation {
+      :add => first = middle +% last
+      :subtract => first = middle -% last
+      :multiply => first = middle *% last
+      :bit_and => first = middle & last
+      :bit_or => first = middle | last
+      :bit_xor => first = middle ^ last
+      :shift_left => first = if last < word_bits { middle <<% last } else { 0 }
+      :shift_right => first = if last < word_bits { middle >> last } else { 0 }
+      :shift_right_signed => first = u16.wrap(i16.wrap(middle) >> min(last, word_bits - 1))
+      :set_if_less => first = if i16.wrap(middle) < i16.wrap(last) { 1 } else { 0 }
+      :set_if_below => first = if middle < last { 1 } else { 0 }
+      :move => first = last
+      :bit_not => first = ~last
+      :negate => first = u16(0) -% last
+      :load => first = memory[middle +% last]
+      :store => memory[middle +% last] = first
+      :branch_if_equal => if first == middle { next = last }
+      :branch_unless_equal => if first != middle { next = last }
+      :branch_if_less => if i16.wrap(first) < i16.wrap(middle) { next = last }
+      :branch_unless_less => if i16.wrap(first) >= i16.wrap(middle) { next = last }
+      :branch_if_below => if first < middle { next = last }
+      :branch_unless_below => if first >= middle { next = last }
+      :jump => next = last
+      :call => first = replace(edit next, last)
+      :output => output.push(last)
+      :no_operation => {}
+      :halt => {
+        ending = :halted
+        break
+      }
+    }
+  }
+
+  Run { ending, output, steps, extension_fetches }
+}
