@@ -1,0 +1,214 @@
+// Picks one size for each instruction, so that they all fit and need the fewest extension words.
+//
+// It's a multiple-choice knapsack with one limit for each size of block (see room.stet). Any one of
+// those limits is solved exactly by dynamic programming, which is all that it takes unless reserved
+// patterns break up the space. If they do, those solutions are the bounds for a beam search.
+import ./patterns { Width }
+import ./room { Room, order_count }
+
+// Fewer extension words come first, and then less opcode space.
+pub data Cost { words: Int = 0, patterns: Int = 0 }
+
+pub Cost is Ordered
+
+pub fn Cost.plus(self, other: Cost) -> Cost {
+  Cost { words: @words + other.words, patterns: @patterns + other.patterns }
+}
+
+// With `order` bits of operands, an instruction's uses take this many extension words.
+pub data Choice { order: Width, words: Int }
+
+pub fn Choice.cost(self) -> Cost { Cost { words: @words, patterns: 1 << @order } }
+
+// No packing costs less than `floor`, so this one is known to be the best if that's its cost.
+pub data Packing { orders: List<Width>, cost: Cost, floor: Cost }
+
+// How much more searching may be done for a better answer. It counts steps of work and not time, so
+// that a design always gets the same report. A step is about as much as reading one line of a
+// sample.
+pub data Effort { steps_left: Int }
+
+pub fn Effort.spend(edit self, steps: Int) { @steps_left -= steps }
+pub fn Effort.is_spent(self) -> Bool { @steps_left <= 0 }
+
+const beam_sizes = [16, 256, 4096]
+const steps_per_lookup = 8
+
+// `items` has the choices for each instruction. Returns none only if nothing fits.
+pub fn pack(items: [List<Choice>], room: Room, edit effort: Effort) -> Packing? {
+  var start = Partial { room, cost: Cost {} }
+  for choices in items {
+    if choices is [only] { start = try start.after(only) }
+  }
+
+  open = items.filter(choices => choices.size != 1)
+  bounds = Bounds(open, start.room, edit effort)
+
+  // A partial packing only has a bound if it can be finished, so a beam of one is sure to get
+  // there.
+  var best = try search(open, start, bounds, 1, edit effort)
+  for beam_size in beam_sizes {
+    if best.floor == best.cost or effort.is_spent() { break }
+    found =
+      search(open, start, bounds, beam_size, edit effort) else panic("a narrower beam got there")
+    floor = max(best.floor, found.floor)
+    if found.cost < best.cost { best = found }
+    best.floor = floor
+  }
+
+  var picked = best.orders.reversed()
+  best.orders = items.map(choices => {
+    if choices is [only] {
+      only.order
+    } else {
+      picked.pop() else panic("each open item has an order")
+    }
+  })
+
+  best
+}
+
+// The first few instructions have been given their sizes.
+data Partial { room: Room, cost: Cost }
+
+fn Partial.after(self, choice: Choice) -> Partial? {
+  Partial { room: try @room.after(choice.order), cost: @cost.plus(choice.cost()) }
+}
+
+// How a partial packing was reached from one in the beam before it.
+data Link { parent: Size, order: Width }
+
+data Candidate { partial: Partial, bound: Cost, link: Link }
+
+// Sizes the items in turn, and keeps the most promising partial packings at each.
+fn search(
+  items: [List<Choice>],
+  start: Partial,
+  bounds: Bounds,
+  beam_size: Size,
+  edit effort: Effort,
+) -> Packing? {
+  var beam: List<Partial> = [start], trail = List<List<Link>>(), dropped = List<Cost>()
+  for at, choices in items {
+    var candidates = List<Candidate>()
+    for (partial, link) in successors(beam, choices) {
+      rest = bounds.least_cost(at + 1, partial.room) else continue
+      candidates.push(Candidate { partial, bound: partial.cost.plus(rest), link })
+    }
+
+    effort.spend(beam.size * choices.size * bounds.limits.size * steps_per_lookup)
+    candidates.sort_by(candidate => candidate.bound)
+    if candidates.get(beam_size) is some(runner_up) { dropped.push(runner_up.bound) }
+    candidates.truncate(beam_size)
+    beam = candidates.map(candidate => candidate.partial)
+    trail.push(candidates.map(candidate => candidate.link))
+  }
+
+  cost = (try beam.first()).cost
+  var orders = List<Width>(), position = 0
+  for links in reverse trail {
+    orders.push(links[position].order)
+    position = links[position].parent
+  }
+
+  Packing { orders: orders.reversed(), cost, floor: min(cost, dropped.min() else cost) }
+}
+
+// Of the partial packings that leave the same room, only the cheapest is worth going on with.
+fn successors(beam: [Partial], choices: [Choice]) -> List<(Partial, Link)> {
+  var cheapest = Map<Room, (Partial, Link)>()
+  for parent, partial in beam {
+    for choice in choices {
+      next = partial.after(choice) else continue
+      if cheapest.get(next.room) is some((rival, _)) and rival.cost <= next.cost { continue }
+      cheapest[next.room] = (next, Link { parent, order: choice.order })
+    }
+  }
+
+  cheapest.values()
+}
+
+// The least cost that can be had with this many patterns. In a list of them, the patterns rise and
+// the costs fall.
+data Tradeoff { patterns: Int, cost: Cost }
+
+// The knapsack with just the limit on blocks of `order` and up, so that smaller ones take no room.
+// `curves[at]` has the tradeoffs for the items from `at` on.
+data Limit { order: Width, curves: List<List<Tradeoff>> }
+
+data Bounds { limits: List<Limit> }
+
+fn Bounds.new(items: [List<Choice>], room: Room, edit effort: Effort) -> Bounds {
+  var limits = List<Limit>()
+  for order in 0..order_count {
+    is_implied = order > 0 and room.patterns[order - 1] - room.patterns[order] < 1 << order
+    if not is_implied {
+      limits.push(Limit(items, order, room.patterns[order], edit effort))
+    }
+  }
+
+  Bounds { limits }
+}
+
+// The items from `first` on cost at least this. It's none exactly when they can't fit.
+fn Bounds.least_cost(self, first: Size, room: Room) -> Cost? {
+  var bound = Cost {}
+  for limit in @limits {
+    curve = limit.curves[first]
+    affordable = curve.partition_point(each => each.patterns <= room.patterns[limit.order])
+    bound = max(bound, (try curve[..affordable].last()).cost)
+  }
+
+  bound
+}
+
+fn Limit.new(items: [List<Choice>], order: Width, capacity: Int, edit effort: Effort) -> Limit {
+  var curves = List.filled(items.size + 1, List<Tradeoff>())
+  curves[items.size].push(Tradeoff { patterns: 0, cost: Cost {} })
+  for at, choices in reverse items {
+    for choice in choices {
+      patterns = if choice.order >= order { 1 << choice.order } else { 0 }
+      offset = Tradeoff { patterns, cost: choice.cost() }
+      effort.spend(curves[at].size + curves[at + 1].size)
+      curves[at] = lower_envelope(curves[at], curves[at + 1], offset, capacity)
+    }
+  }
+
+  Limit { order, curves }
+}
+
+// Merges `curve` with `other` moved by `offset`, and drops each tradeoff that another one beats.
+fn lower_envelope(
+  curve: [Tradeoff],
+  other: [Tradeoff],
+  offset: Tradeoff,
+  capacity: Int,
+) -> List<Tradeoff> {
+  var merged = List<Tradeoff>(), taken = 0
+  for each in other {
+    moved = Tradeoff {
+      patterns: each.patterns + offset.patterns,
+      cost: each.cost.plus(offset.cost),
+    }
+
+    if moved.patterns > capacity { break }
+    while taken < curve.size and curve[taken].patterns <= moved.patterns {
+      push_if_cheaper(edit merged, curve[taken])
+      taken += 1
+    }
+
+    push_if_cheaper(edit merged, moved)
+  }
+
+  for each in curve[taken..] { push_if_cheaper(edit merged, each) }
+  merged
+}
+
+fn push_if_cheaper(edit curve: List<Tradeoff>, tradeoff: Tradeoff) {
+  if curve.last() is some(last) {
+    if last.cost <= tradeoff.cost { return }
+    if last.patterns == tradeoff.patterns { _ = curve.pop() }
+  }
+
+  curve.push(tradeoff)
+}
