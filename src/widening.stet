@@ -1,0 +1,122 @@
+// Chooses the widths of the constant fields that make the samples smallest.
+//
+// If every constant were a number, that would be one knapsack. But a label's value depends on the
+// extension words before it, and so on every other field's width. So this is a branch and bound
+// over ranges of widths. Labels are at their nearest when each field is at the top of its range,
+// and a knapsack over those distances gives a floor for the whole range.
+import ./assembler
+import ./design { Design }
+import ./knapsack { Choice, Cost, Effort }
+import ./patterns { Width, word_bits }
+import ./room { Room }
+import ./wishes { Wish }
+
+// The counts are of extension words in all the samples, each times its weight. No widths need fewer
+// than `floor`, which is below `words` only if the search had to stop short.
+pub data Widening { widths: List<Width>, words: Int, words_before: Int, floor: Int }
+
+// A range of widths for each wish, with a floor under the cost of any choice from them.
+data Ranges { narrowest: List<Width>, widest: List<Width>, floor: Cost }
+
+// The wishes have to fit in the room at their minimum widths.
+pub fn widen(design: Design, room: Room, take effort: Effort) -> Widening {
+  minimums = design.wishes.map(wish => wish.min_width())
+  maximums = design.wishes.map(wish => Width(min(wish.max_width(), word_bits - wish.order(0))))
+  cost_before = true_cost(design, minimums, edit effort)
+
+  var best = copy minimums, best_cost = cost_before, floor = cost_before
+  var pending =
+    Heap.of([Ranges { narrowest: minimums, widest: maximums, floor: Cost {} }], is_lower)
+  var is_first = true
+  while pending.pop(is_lower) is some(ranges) {
+    if ranges.floor >= best_cost or (effort.is_spent() and not is_first) {
+      floor = min(floor, ranges.floor)
+      break
+    }
+
+    is_first = false
+    tallies = tally_constants(design, ranges.widest, edit effort)
+    items = List.filled_by(tallies.size, at => {
+      choices(design.wishes[at], tallies[at], ranges.narrowest[at], ranges.widest[at])
+    })
+
+    packing = knapsack.pack(items, room, edit effort) else continue
+    widths =
+      List.filled_by(items.size, at => Width(packing.orders[at] - design.wishes[at].order(0)))
+    cost = true_cost(design, widths, edit effort)
+    if cost < best_cost { (best, best_cost) = (widths, cost) }
+
+    if cost == packing.cost {
+      floor = min(floor, packing.floor)
+    } else {
+      for part in ranges.split(widths, tallies, packing.floor) { pending.push(part, is_lower) }
+    }
+  }
+
+  Widening {
+    widths: best,
+    words: best_cost.words,
+    words_before: cost_before.words,
+    floor: min(floor, best_cost).words,
+  }
+}
+
+fn is_lower(one: Ranges, other: Ranges) -> Bool { one.floor < other.floor }
+
+// `widths` cost more than the tallies promised, because they add extension words that move labels.
+// This splits the range of the field that adds the most, so that the narrower part allows for them.
+fn Ranges.split(self, widths: [Width], tallies: [Tally], floor: Cost) -> [Ranges; 2] {
+  added = List.filled_by(widths.size, at => {
+    tallies[at].words(widths[at]) - tallies[at].words(@widest[at])
+  })
+
+  field = added.find_max_by(words => words) else panic("some field added extension words")
+
+  var narrower = Ranges { ..self, floor: max(floor, @floor) }
+  var wider = copy narrower
+  narrower.widest[field] = widths[field]
+  wider.narrowest[field] = widths[field] + 1
+  [narrower, wider]
+}
+
+// A width is only worth its space if it saves something over the one before.
+fn choices(wish: Wish, tally: Tally, narrowest: Width, widest: Width) -> List<Choice> {
+  var worthwhile = List<Choice>()
+  for width in narrowest..=widest {
+    if width == narrowest or tally.by_width[width] > 0 {
+      worthwhile.push(Choice { order: wish.order(width), words: tally.words(width) })
+    }
+  }
+
+  worthwhile
+}
+
+// One wish's constants, counted by the narrowest field that holds each.
+data Tally { by_width: [Int; word_bits + 2] = [0; word_bits + 2] }
+
+fn Tally.words(self, width: Width) -> Int { @by_width[width + 1..].sum() }
+
+// Tallies each wish's constants, with the labels where these widths put them.
+fn tally_constants(design: Design, widths: [Width], edit effort: Effort) -> List<Tally> {
+  var tallies = List.filled(widths.size, Tally {})
+  effort.spend(widths.size * word_bits)
+  for sample in design.samples {
+    placement = assembler.place(sample, widths)
+    effort.spend((sample.lines.size + 1) * (placement.passes + 1))
+    assembler.for_each_need(sample, placement.addresses, (_, wish, width) => {
+      tallies[wish].by_width[width] += sample.weight
+    })
+  }
+
+  tallies
+}
+
+fn true_cost(design: Design, widths: [Width], edit effort: Effort) -> Cost {
+  var cost = Cost {}
+  for at, each in tally_constants(design, widths, edit effort) {
+    cost.words += each.words(widths[at])
+    cost.patterns += 1 << design.wishes[at].order(widths[at])
+  }
+
+  cost
+}
