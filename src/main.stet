@@ -1,35 +1,47 @@
-// opcode-room [DESIGN]
+// opcode-room [--max-steps N] [DESIGN]
 //
 // Reads a design from the named file, or from standard input, and prints its report.
 import cli
 import io
 import system
 import ./design { Design }
-import ./fitting
+import ./fitting { Fit, Overfull }
 import ./report
+import ./trials
 import ./wishes { Mistake }
 
-// Fits a wish list of instructions into sixteen bits.
-data Options { design: cli.File? }
+// Fits a wish list of instructions into sixteen bits, and runs sample programs in that encoding.
+data Options {
+  design: cli.File?,             // the design, as JSON
+  max_steps: Size = 10_000_000,  // stop a sample after this many instructions
+}
 
 Options is cli.Cli { design as "DESIGN" }
 
-table Status  | exit_code: u8 {
-  fits        | 0
-  overfull    | 1
-  bad_input   | 2
-  output_lost | 4
+table Status    | exit_code: u8 {
+  fits          | 0
+  overfull      | 1
+  bad_input     | 2
+  sample_failed | 3
+  output_lost   | 4
 }
 
 data Outcome { status: Status, report: Text }
 
-fn examine(design: Design) -> Outcome {
-  encoding = fitting.fit(design) catch problem {
+fn examine(design: Design, options: Options) -> Outcome {
+  Fit { encoding, widening } = fitting.fit(design) catch Overfull(problem) {
     return Outcome { status: :overfull, report: report.overfull(design.wishes, problem) }
   }
 
-  sections = [report.layouts(design.wishes, encoding), report.remaining_space(encoding.space)]
-  Outcome { status: :fits, report: sections.join("\n") }
+  results = trials.run_samples(design, encoding, options.max_steps)
+  var sections: List<Text> = [
+    report.layouts(design.wishes, encoding),
+    report.remaining_space(encoding.space),
+  ]
+  if not results.is_empty() { sections.push(report.samples(results, widening)) }
+
+  status: Status = if results.all(trial => trial.has_passed()) { :fits } else { :sample_failed }
+  Outcome { status, report: sections.join("\n") }
 }
 
 fn give_up(status: Status, message: Str) -> u8 {
@@ -42,7 +54,7 @@ fn main() -> u8 {
     return give_up(:bad_input, "{e}")
   }
 
-  outcome = examine(Design.read(source)) catch Mistake(mistake) {
+  outcome = examine(Design.read(source), options) catch Mistake(mistake) {
     return give_up(:bad_input, "{mistake.place}: {mistake.problem}")
   }
 

@@ -85,3 +85,80 @@ test "input that can't be used is refused" with scenarios {
       == refusal(`instruction "halt": that name is used twice`)
   })
 }
+
+// Half of the 8,192 unreserved words can go to `li` or to `bz`, but not to both.
+fn contest(say_weight: Int, skip_weight: Int) -> Text {
+  """
+    \{"reserved": ["1xxxxxxxxxxxxxxx", "x1xxxxxxxxxxxxxx", "xx1xxxxxxxxxxxxx"],
+     "instructions": [
+      \{"name": "li", "operation": "move", "register_bits": [7],
+       "constant": \{"kind": "unsigned", "min_bits": 1}},
+      \{"name": "bz", "operation": "beq", "register_bits": [8],
+       "constant": \{"kind": "relative", "min_bits": 1}},
+      \{"name": "out", "operation": "out", "register_bits": [0]},
+      {halt}],
+     "samples": [
+      \{"name": "say", "weight": {say_weight}, "output": [30], "program": [
+        \{"op": "li", "args": ["r0", 30]}, \{"op": "out", "args": ["r0"]}, \{"op": "halt"}]},
+      \{"name": "skip", "weight": {skip_weight}, "program": [
+        \{"op": "bz", "args": ["r255", "end"]}, \{"words": [-1, -1, -1]},
+        \{"label": "end", "op": "halt"}]}]}
+    """
+}
+
+test "the space goes to the field that helps the samples most" with scenarios {
+  stdout = """
+    Layouts
+      name  operation  layout               patterns  constant  bits  added  in one word
+      li    move       0000 kkkk kaaa aaaa     4,096  unsigned     5     +4  0 to 30
+      bz    beq        0001 000k aaaa aaaa       512  relative     1     +0  0 to 0
+      out   out        0001 0010 0000 0000         1
+      halt  halt       0001 0010 0000 0001         1
+
+    """
+  ending = """
+    Samples
+      name  weight  words  extensions  steps  fetches  result
+      say        3      3           0      3        3  halted, with the expected output
+      skip       2      6           1      2        3  halted
+
+      Extension words, by weight: 5 with the minimum fields, and 2 with these.
+      No other widths need fewer.
+
+    Output
+      say: 30
+
+    """
+  with_tool(() => {
+    result = run_command("", input: contest(3, 2))
+    expect result.exit_code == 0
+      and result.stdout.starts_with(stdout)
+      and result.stdout.ends_with(ending)
+    expect run_command("", input: contest(2, 3)).stdout.contains("0001 kkkk aaaa aaaa")
+  })
+}
+
+const say = `{"op": "say", "args": [7]}`
+
+table Fault   | fields: Str                                         | verdict: Str {
+  runs_off    | `"program": [SAY]`                                  | "left the program, at 0x0001"
+  runs_data   | `"program": [{"words": [-1]}]`                      | "0xffff at 0x0000 is no instruction"
+  loops       | `"program": [SAY, {"op": "again", "args": ["r0"]}]` | "still running at --max-steps"
+  wrong_value | `"output": [8], "program": [SAY, {"op": "halt"}]`   | "output[0] is 7, not 8"
+  too_much    | `"output": [], "program": [SAY, {"op": "halt"}]`    | "it output 1 value, not 0"
+}
+
+test "a sample that goes wrong is reported, and the exit code says so" with scenarios {
+  list = `{"name": "say", "operation": "out", "constant": {"kind": "signed", "min_bits": 0}},`
+    + `{"name": "again", "operation": "jump", "register_bits": [0]},`
+    + halt
+  with_tool(() => {
+    for fault in Fault.all {
+      fields = fault.fields.replace("SAY", say)
+      input = "\{\"instructions\": [{list}], \"samples\": [\{\"name\": \"s\", {fields}}]}"
+      result = run_command("--max-steps 40", input: input)
+      expect result.exit_code == 3 and result.stdout.contains("FAILED: {fault.verdict}\n")
+      expect result.stdout.ends_with("7 7 and 4 more\n") == (fault == :loops)
+    }
+  })
+}

@@ -3,8 +3,11 @@ import unicode { Align }
 import ./encoding { Encoding }
 import ./fitting { Overfull }
 import ./layouts { Layout }
+import ./machine { Run }
 import ./patterns { Block, word_count }
 import ./space { Space }
+import ./trials { Trial }
+import ./widening { Widening }
 import ./wishes { Wish }
 
 pub fn overfull(wishes: [Wish], problem: Overfull) -> Text {
@@ -79,6 +82,82 @@ pub fn remaining_space(space: Space) -> Text {
 
   text + "\nRemaining blocks\n" + indented_table(rows, [:left, :right])
 }
+
+pub fn samples(trials: [Trial], widening: Widening) -> Text {
+  var rows: List<List<Text>> = [
+    ["name", "weight", "words", "extensions", "steps", "fetches", "result"],
+  ]
+  var outputs = ""
+  for Trial { sample, image, run } in trials {
+    fetches = run.steps + run.extension_fetches
+    counts = [Int(sample.weight), image.words.size, image.extension_words, run.steps, fetches]
+    rows.push(
+      [sample.name]
+        + counts.map(count => count.with_commas())
+        + [verdict(run, sample.expected_output)]
+    )
+    if not run.output.is_empty() { outputs.add("  {sample.name}: {shown_output(run)}\n") }
+  }
+
+  table = indented_table(rows, [:left, :right, :right, :right, :right, :right])
+  text = "Samples\n{table}\n{gain(widening)}"
+  if outputs.is_empty() { text } else { "{text}\nOutput\n{outputs}" }
+}
+
+fn verdict(run: Run, expected_output: List<u16>?) -> Text {
+  match run.ending {
+    :halted => if expected_output is some(expected) {
+      comparison(run.output, expected)
+    } else {
+      "halted"
+    }
+    :out_of_steps => "FAILED: still running at --max-steps"
+    :left_program(address) => "FAILED: left the program, at 0x{address.hex(4)}"
+    :not_an_instruction(address, word) =>
+      "FAILED: 0x{word.hex(4)} at 0x{address.hex(4)} is no instruction"
+  }
+}
+
+fn comparison(output: [u16], expected: [u16]) -> Text {
+  for at, value in output {
+    if expected.get(at) is some(wanted) and wanted != value {
+      return "FAILED: output[{at}] is {value}, not {wanted}"
+    }
+  }
+
+  if output.size == expected.size { return "halted, with the expected output" }
+  "FAILED: it output {output.size.with_noun("value")}, not {expected.size}"
+}
+
+// An endless loop can output millions of values, which would bury the report.
+const runaway_values_shown = 16
+
+fn shown_output(run: Run) -> Text {
+  shown = if run.ending == :out_of_steps {
+    run.output.first_items(runaway_values_shown)
+  } else {
+    run.output[..]
+  }
+
+  text = shown.map(value => "{value}").join(" ")
+  if shown.size == run.output.size { return text }
+  "{text} and {(run.output.size - shown.size).with_commas()} more"
+}
+
+fn gain(widening: Widening) -> Text {
+  doubt = widening.words - widening.floor
+  assurance = if doubt == 0 {
+    "No other widths need fewer."
+  } else {
+    "The search was cut short, and other widths might need up to {doubt.with_commas()} fewer."
+  }
+
+  "  Extension words, by weight: {widening.words_before.with_commas()} with the minimum fields"
+    + ", and {widening.words.with_commas()} with these.\n  {assurance}\n"
+}
+
+expect gain(Widening { widths: [], words: 7, words_before: 9, floor: 5 })
+  .ends_with("up to 2 fewer.\n")
 
 fn total_size(blocks: [Block]) -> Int { blocks.sum(block => block.size()) }
 

@@ -19,7 +19,8 @@ pub data Widening { widths: List<Width>, words: Int, words_before: Int, floor: I
 data Ranges { narrowest: List<Width>, widest: List<Width>, floor: Cost }
 
 // The wishes have to fit in the room at their minimum widths.
-pub fn widen(design: Design, room: Room, take effort: Effort) -> Widening {
+pub fn widen(design: Design, room: Room, allowance: Effort) -> Widening {
+  var effort = allowance
   minimums = design.wishes.map(wish => wish.min_width())
   maximums = design.wishes.map(wish => Width(min(wish.max_width(), word_bits - wish.order(0))))
   cost_before = true_cost(design, minimums, edit effort)

@@ -1,0 +1,25 @@
+// Assembles and runs the samples in the encoding that was chosen.
+import ./assembler { Image }
+import ./design { Design }
+import ./encoding { Encoding }
+import ./machine { Machine, Run }
+import ./samples { Sample }
+
+pub data Trial { sample: read Sample, image: Image, run: Run }
+
+pub fn run_samples(design: Design, encoding: Encoding, max_steps: Size) -> List<Trial> {
+  machine = Machine(design.wishes, encoding)
+  var trials = List<Trial>()
+  for sample in design.samples {
+    image = assembler.assemble(sample, encoding)
+    run = machine.run(image.words, max_steps)
+    trials.push(Trial { sample, image, run })
+  }
+
+  trials
+}
+
+pub fn Trial.has_passed(self) -> Bool {
+  @run.ending == :halted
+    and (@sample.expected_output is none or @sample.expected_output == @run.output)
+}
