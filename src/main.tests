@@ -1,5 +1,7 @@
 // These tests run the real main on a simulated machine.
+import tasks
 import server/scenarios { CommandResult, run_command }
+import ./patterns { Pattern }
 
 fn with_tool(scene: fn()) { scenarios.run(main, autostart: false, scene) }
 
@@ -160,5 +162,44 @@ test "a sample that goes wrong is reported, and the exit code says so" with scen
       expect result.exit_code == 3 and result.stdout.contains("FAILED: {fault.verdict}\n")
       expect result.stdout.ends_with("7 7 and 4 more\n") == (fault == :loops)
     }
+  })
+}
+
+const risc: [u8] = embed "../examples/risc.json"
+
+test "the example's samples get their known answers" with scenarios {
+  with_tool(() => {
+    result = run_command("", input: risc)
+    expect result.exit_code == 0 and result.stdout.contains("No other widths need fewer.")
+    expect result.stdout.contains("primes below 200: 46\n  crc-16: {0x29b1}\n")
+  })
+}
+
+// Finds a line's diagram, such as "0001 kkkk kkkk kaaa", and returns it with x for each letter.
+fn printed_pattern(line: Str) -> Pattern? {
+  var text = copy line
+  for letter in ["a", "b", "c", "k"] { text = text.replace(letter, "x") }
+  text.split_text("  ").filter_map(cell => Pattern.read(cell)).first()
+}
+
+test "the diagrams that are printed cover each unreserved word once, and no reserved one" {
+  lines = examine(Design.read(risc), Options { design: none }).report.lines()
+  printed = lines.filter_map(line => printed_pattern(line))
+  for word in 0..65536 {
+    expect printed.count(pattern => pattern.has(u16(word))) == Int(0 < word < 0xf000)
+  }
+}
+
+test "a damaged design gets a report or a message" (changes: [(u16, u8); 2]) {
+  var source = copy risc
+  for (position, byte) in changes {
+    // Changing a digit usually leaves good JSON, so that the damage gets past the parser.
+    from = Int(position) % source.size
+    at = from + (source[from..].find_where(each => each.is_digit()) else 0)
+    source[at] = if byte < 200 { '0' + byte % 10 } else { byte }
+  }
+
+  tasks.isolated(limits: tasks.Limits { cpu: :total(20s) }, () => {
+    _ = examine(Design.read(source), Options { design: none, max_steps: 5000 }) catch Mistake(_) {}
   })
 }
