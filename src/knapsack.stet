@@ -3,8 +3,9 @@
 // It's a multiple-choice knapsack with one limit for each size of block (see room.stet). Any one of
 // those limits is solved exactly by dynamic programming, which is all that it takes unless reserved
 // patterns break up the space. If they do, those solutions are the bounds for a beam search.
+// With many hundreds of instructions the tables get too large, and a greedy pass stands in.
 import ./patterns { Width }
-import ./room { Room, order_count }
+import ./room { Room, demand, order_count }
 
 // Fewer extension words come first, and then less opcode space.
 pub data Cost { words: Int = 0, patterns: Int = 0 }
@@ -34,7 +35,10 @@ pub fn Effort.is_spent(self) -> Bool { @steps_left <= 0 }
 const beam_sizes = [16, 256, 4096]
 const steps_per_lookup = 8
 
-// `items` has the choices for each instruction. Returns none only if nothing fits.
+// One limit's table may take about 100 MB.
+const max_tradeoffs = 4_000_000
+
+// `items` has the choices for each instruction, smallest first. Returns none only if nothing fits.
 pub fn pack(items: [List<Choice>], room: Room, edit effort: Effort) -> Packing? {
   var start = Partial { room, cost: Cost {} }
   for choices in items {
@@ -42,7 +46,7 @@ pub fn pack(items: [List<Choice>], room: Room, edit effort: Effort) -> Packing? 
   }
 
   open = items.filter(choices => choices.size != 1)
-  bounds = Bounds(open, start.room, edit effort)
+  bounds = Bounds.of(open, start.room, edit effort) else return pack_greedily(items, room)
 
   // A partial packing only has a bound if it can be finished, so a beam of one is sure to get
   // there.
@@ -66,6 +70,41 @@ pub fn pack(items: [List<Choice>], room: Room, edit effort: Effort) -> Packing? 
   })
 
   best
+}
+
+data Upgrade { item: Size, choice: Choice, words_saved_per_pattern: F64 }
+
+// Begins with the smallest choices, and takes each upgrade that still fits, best bargain first.
+fn pack_greedily(items: [List<Choice>], room: Room) -> Packing? {
+  var picks = List<Choice>(), upgrades = List<Upgrade>(), floor = Cost {}
+  for item, choices in items {
+    picks.push(try choices.first())
+    floor = floor.plus(try choices.map(choice => choice.cost()).min())
+    for at in 1..choices.size {
+      (before, after) = (choices[at - 1].cost(), choices[at].cost())
+      bargain = F64(before.words - after.words) / F64(after.patterns - before.patterns)
+      upgrades.push(Upgrade { item, choice: choices[at], words_saved_per_pattern: bargain })
+    }
+  }
+
+  orders = picks.map(pick => Size(pick.order))
+  var spare = List.filled_by(order_count, order => room.patterns[order] - demand(orders, order))
+  if spare.any(patterns => patterns < 0) { return none }
+
+  upgrades.sort_by(upgrade => -upgrade.words_saved_per_pattern)
+  for Upgrade { item, choice, .. } in upgrades {
+    left = List.filled_by(order_count, order => {
+      spare[order] + demand([picks[item].order], order) - demand([choice.order], order)
+    })
+
+    if choice.words < picks[item].words and left.all(patterns => patterns >= 0) {
+      picks[item] = choice
+      spare = left
+    }
+  }
+
+  cost = Cost { words: picks.sum(pick => pick.words), patterns: picks.sum(pick => 1 << pick.order) }
+  Packing { orders: picks.map(pick => pick.order), cost, floor }
 }
 
 // The first few instructions have been given their sizes.
@@ -138,12 +177,13 @@ data Limit { order: Width, curves: List<List<Tradeoff>> }
 
 data Bounds { limits: List<Limit> }
 
-fn Bounds.new(items: [List<Choice>], room: Room, edit effort: Effort) -> Bounds {
+// Returns none if the tables would be too large.
+fn Bounds.of(items: [List<Choice>], room: Room, edit effort: Effort) -> Bounds? {
   var limits = List<Limit>()
   for order in 0..order_count {
     is_implied = order > 0 and room.patterns[order - 1] - room.patterns[order] < 1 << order
     if not is_implied {
-      limits.push(Limit(items, order, room.patterns[order], edit effort))
+      limits.push(try Limit.of(items, order, room.patterns[order], edit effort))
     }
   }
 
@@ -162,8 +202,8 @@ fn Bounds.least_cost(self, first: Size, room: Room) -> Cost? {
   bound
 }
 
-fn Limit.new(items: [List<Choice>], order: Width, capacity: Int, edit effort: Effort) -> Limit {
-  var curves = List.filled(items.size + 1, List<Tradeoff>())
+fn Limit.of(items: [List<Choice>], order: Width, capacity: Int, edit effort: Effort) -> Limit? {
+  var curves = List.filled(items.size + 1, List<Tradeoff>()), stored = 0
   curves[items.size].push(Tradeoff { patterns: 0, cost: Cost {} })
   for at, choices in reverse items {
     for choice in choices {
@@ -172,6 +212,9 @@ fn Limit.new(items: [List<Choice>], order: Width, capacity: Int, edit effort: Ef
       effort.spend(curves[at].size + curves[at + 1].size)
       curves[at] = lower_envelope(curves[at], curves[at + 1], offset, capacity)
     }
+
+    stored += curves[at].size
+    if stored > max_tradeoffs { return none }
   }
 
   Limit { order, curves }

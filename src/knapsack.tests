@@ -7,31 +7,36 @@ fn packed(items: [List<Choice>], reserved: [Pattern], steps: Int = 1_000_000_000
   pack(items, Room(Space(reserved)), edit effort)
 }
 
-fn item(choices: [(Width, Int)]) -> List<Choice> {
+fn choices_of(choices: [(Width, Int)]) -> List<Choice> {
   choices.map(((order, words)) => Choice { order, words })
 }
 
 test "the best gain for its space isn't always the one to take" {
-  items = [item([(14, 0)]), item([(13, 0)]), item([(13, 6), (14, 0)]), item([(14, 10), (15, 0)])]
+  items = [
+    choices_of([(14, 0)]),
+    choices_of([(13, 0)]),
+    choices_of([(13, 6), (14, 0)]),
+    choices_of([(14, 10), (15, 0)]),
+  ]
   cost = Cost { words: 6, patterns: 65536 }
   expect packed(items, []) == Packing { orders: [14, 13, 13, 15], cost, floor: cost }
 }
 
 test "of two equal gains, the one that leaves more space is taken" {
   items = [
-    item([(15, 0)]),
-    item([(13, 0)]),
-    item([(0, 0)]),
-    item([(3, 1), (14, 0)]),
-    item([(3, 1), (13, 0)]),
+    choices_of([(15, 0)]),
+    choices_of([(13, 0)]),
+    choices_of([(0, 0)]),
+    choices_of([(3, 1), (14, 0)]),
+    choices_of([(3, 1), (13, 0)]),
   ]
   expect packed(items, [])?.orders == [15, 13, 0, 3, 13]
 }
 
 test "nothing to pack, and no way to pack" {
   expect packed([], [])?.cost == Cost {}
-  expect packed([item([(16, 0)]), item([(0, 1), (1, 0)])], []) is none
-  expect packed([item([])], []) is none
+  expect packed([choices_of([(16, 0)]), choices_of([(0, 1), (1, 0)])], []) is none
+  expect packed([choices_of([])], []) is none
 }
 
 // The plain version tries every combination on the real allocator.
@@ -52,14 +57,18 @@ fn check_against_trying_all(items: [List<Choice>], reserved: [Pattern]) -> Bool 
   packing = packed(items, reserved)
   expect packing?.cost == expected and packing?.floor == expected
 
-  // With no effort to spend, it still fits, and doesn't overstate how good it is.
-  best = expected else return false
-  hasty = packed(items, reserved, steps: 0) else panic("something fits")
-  expect hasty.floor <= best and best <= hasty.cost
-  chosen =
-    List.filled_by(items.size, at => items[at].filter(each => each.order == hasty.orders[at]))
-  expect cheapest_by_trying_all(chosen, Space(reserved)) == hasty.cost
-  hasty.floor < hasty.cost
+  // The quicker ways still fit, and don't overstate how good they are.
+  hasty = packed(items, reserved, steps: 0)
+  for rough in [hasty, pack_greedily(items, Room(Space(reserved)))] {
+    expect (rough is none) == (expected is none)
+    (some(found), some(best)) = (rough, expected) else continue
+    expect found.floor <= best and best <= found.cost
+    chosen =
+      List.filled_by(items.size, at => { items[at].filter(each => each.order == found.orders[at]) })
+    expect cheapest_by_trying_all(chosen, Space(reserved)) == found.cost
+  }
+
+  hasty?.floor != hasty?.cost
 }
 
 fn random_item(edit rng: random.Rng) -> List<Choice> {
@@ -97,11 +106,18 @@ test "it finds the best when large and middling blocks are both scarce" {
   for _ in 0..100 {
     items = List.filled_by(10, _ => {
       order = 9 + rng.below(4)
-      item([(8, (4 + rng.below(4)) << (order - 9)), (order, 0)])
+      choices_of([(8, (4 + rng.below(4)) << (order - 9)), (order, 0)])
     })
 
     if check_against_trying_all(items, staircase) { hard_rounds += 1 }
   }
 
   expect hard_rounds > 0
+}
+
+test "with too many items for the tables, the best bargains get the space" {
+  items = List.filled_by(6000, at => choices_of([(0, at), (4, 0)]))
+  upgraded = (65536 - 6000) / 15
+  expect packed(items, [])?.orders
+    == List.filled_by(6000, at => Width(if at < 6000 - upgraded { 0 } else { 4 }))
 }
