@@ -74,6 +74,21 @@ pub fn Layout.accepts(self, operands: Operands) -> Bool {
   if @kind is some(kind) { kind.holds(operands.constant) } else { operands.constant == 0 }
 }
 
+// So the round trip below leaves out no operand that the designer may write.
+pub proof fn operands_in_range_are_accepted(layout: Layout, operands: Operands) {
+  require every at in 0..3 {
+    Int(operands.registers[at]) < 1 << layout.register_widths[at]
+  }
+
+  require match layout.kind {
+    none => operands.constant == 0
+    some(:unsigned) => 0 <= operands.constant < 1 << 16
+    some(:signed) | some(:relative) => -(1 << 15) <= operands.constant < 1 << 15
+  }
+
+  claim layout.accepts(operands)
+}
+
 pub fn Layout.encode(self, operands: Operands) -> Words {
   require @accepts(operands)
   claim @opcode.has(result.first)
