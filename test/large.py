@@ -1,0 +1,54 @@
+#!/usr/bin/env python3
+"""Runs the built program, $PROGRAM, on designs at the limits of a sixteen-bit machine."""
+import json
+import os
+import subprocess
+
+HALT = {"name": "halt", "operation": "halt"}
+
+
+def check(design, exit_code, *texts, options=()):
+    result = subprocess.run(
+        [os.environ["PROGRAM"], *options], input=json.dumps(design), capture_output=True, text=True
+    )
+    assert result.returncode == exit_code, (result.returncode, result.stderr)
+    for text in texts:
+        assert text in result.stdout, (text, result.stdout[-600:])
+
+
+def with_constant(name, operation, register_bits, kind, **limits):
+    constant = {"kind": kind, "min_bits": 0, **limits}
+    return {"name": name, "operation": operation, "register_bits": register_bits, "constant": constant}
+
+
+# An instruction for every word, and then one more.
+nops = [{"name": f"nop{n}", "operation": "nop"} for n in range(65536)]
+check({"instructions": nops}, 0, "1111 1111 1111 1111", "assigned   65,536  100.0%")
+check({"instructions": nops + [HALT]}, 1, "over by 1 bit pattern.")
+
+# A sample that fills memory with jumps, one in ten of them too far for the field.
+program = [
+    {"label": f"at{n}", "op": "j", "args": [f"at{n - 200 if n % 10 == 9 and n >= 200 else n + 2}"]}
+    for n in range(59596)
+]
+program += [{"label": "at59596"}, {"label": "at59597", "op": "halt"}]
+jump = with_constant("j", "jump", [], "relative", max_bits=8)
+design = {"instructions": [jump, HALT], "samples": [{"name": "full", "program": program}]}
+check(design, 0, "65,536       5,939  29,799   29,799  halted")
+
+# Two nested loops of 131 million steps.
+instructions = [
+    with_constant("addi", "add", [2], "signed"),
+    with_constant("bnz", "bne", [2], "relative"),
+    HALT,
+]
+program = [
+    {"op": "addi", "args": ["r1", 1000]},
+    {"label": "loop", "op": "addi", "args": ["r2", 1]},
+    {"op": "bnz", "args": ["r2", "loop"]},
+    {"op": "addi", "args": ["r1", -1]},
+    {"op": "bnz", "args": ["r1", "loop"]},
+    {"op": "halt"},
+]
+design = {"instructions": instructions, "samples": [{"name": "spin", "program": program}]}
+check(design, 0, "131,074,002", options=["--max-steps", "200000000"])
