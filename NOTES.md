@@ -4,6 +4,7 @@
 - **What does "help the samples most" measure?** It's taken to be their size: the fewest extension words, with each sample counted `weight` times. How often a line runs doesn't count.
 - **How far over is a list when reserved patterns break up the space?** An instruction needs every word under its prefix, so a list can fail to fit although enough patterns are left. "Over by N" is taken to be the number of the list's patterns that find no place, however the prefixes are assigned. The plain totals are printed too.
 - **Should space that helps no sample go to the fields anyway?** It's left free, and listed as remaining.
+- **Do reserved patterns apply to extension words and data?** They're taken not to, since then some constants couldn't be encoded at all. They apply to an instruction's first word.
 
 ## Rules that must always hold
 1. No word ever decodes as two of my instructions.
@@ -13,3 +14,13 @@
 5. No other choice of widths makes my samples smaller, unless the report says that one might.
 6. The space that's listed as remaining really is free, and none is left out.
 7. My samples run from their encoded words, and each operation does what the menu says.
+
+## Other rules
+- Of the widths that need equally few extension words, those that take the least opcode space are chosen.
+- Prefixes are assigned in the list's order, each from the lowest of the smallest free blocks that will do. The same design always gets the same report.
+- A sample is loaded at address 0 of 65,536 words, and starts there. Its registers and the rest of memory start at 0, and r0 is an ordinary register.
+- Code and data share memory, so a sample can change its own code. It fails if it runs a word that's no instruction, or one beyond those that it was loaded with.
+- A shift by 16 or more shifts every bit out.
+- Data and expected output may be written from -32,768 to 65,535. Output is printed unsigned. Of a sample that never halts, only the first 16 values are printed.
+- A design is refused if, with the widths that were chosen, a sample is larger than memory or a label is outside its constant's range.
+- A field that the design's format doesn't have is refused, so that a misspelling isn't ignored.

@@ -203,3 +203,11 @@ test "a damaged design gets a report or a message" (changes: [(u16, u8); 2]) {
     _ = examine(Design.read(source), Options { design: none, max_steps: 5000 }) catch Mistake(_) {}
   })
 }
+
+const countdown: [u8] = embed "../examples/countdown.json"
+const readme: [u8] = embed "../README.md"
+
+test "README.md shows the small example, and the report that it gets" {
+  expect readme.contains(countdown)
+  expect readme.contains(examine(Design.read(countdown), Options { design: none }).report)
+}
