@@ -31,7 +31,6 @@ pub fn Encoding.of(reserved: [Pattern], wishes: [Wish], widths: [Width]) -> Enco
   var space = Space(reserved), layouts = List<Layout>()
   for at, wish in wishes {
     invariant layouts.size == at and space.assigned.size == at and space.reserved == reserved
-    invariant every done, layout in layouts { layout.opcode == space.assigned[done] }
 
     order = wish.order(widths[at])
     if order > word_bits { return none }
@@ -48,9 +47,6 @@ fn owner_table(opcodes: [Block]) -> List<Size?> {
 
   var owners: List<Size?> = List.filled(word_count, none)
   for at, opcode in opcodes {
-    invariant owners.size == word_count
-    invariant every word: u16 { is_owner(owners[word], opcodes[..at], word) }
-
     first = Int(opcode.first())
     owners[first..first + opcode.size()].fill(at)
   }

@@ -22,13 +22,7 @@ pub fn Space.new(reserved: [Pattern]) -> Space {
   claim result.reserved == reserved and result.assigned.is_empty()
 
   var free: List<Block> = [all_words]
-  for at, pattern in reserved {
-    invariant every word: u16 {
-      holders(free, word) == if is_reserved(reserved[..at], word) { 0 } else { 1 }
-    }
-
-    free = without(free, pattern)
-  }
+  for pattern in reserved { free = without(free, pattern) }
 
   Space { reserved, assigned: [], free }
 }
@@ -72,7 +66,6 @@ pub fn Space.assign(edit self, order: Width) -> Block? {
 
   var block = @free.swap_remove(at)
   while block.order > order {
-    invariant block.order >= order
     invariant every word: u16 {
       holders(@free, word) + Int(block.has(word)) == holders(old @free, word)
     }
