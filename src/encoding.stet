@@ -28,6 +28,13 @@ pub fn Encoding.of(reserved: [Pattern], wishes: [Wish], widths: [Width]) -> Enco
     encoding.space.reserved == reserved and encoding.layouts.size == wishes.size
   }
 
+  // Each wish gets its own fields, with the width that was chosen for it.
+  claim if result is some(encoding) {
+    every at, layout in encoding.layouts {
+      wishes[at].is_met_by(layout) and layout.constant_width == widths[at]
+    }
+  }
+
   var space = Space(reserved), layouts = List<Layout>()
   for at, wish in wishes {
     invariant layouts.size == at and space.assigned.size == at and space.reserved == reserved

@@ -31,7 +31,18 @@ pub fn Wish.max_width(self) -> Width { @constant?.max_bits else 0 }
 // The bits that the operands take in all, which may be more than a word has.
 pub fn Wish.order(self, constant_width: Width) -> Size { @register_bits.sum() + constant_width }
 
+// The layout has the wish's registers, in order and as wide as it asks, and its kind of constant.
+pub spec fn Wish.is_met_by(self, layout: Layout) -> Bool {
+  @register_bits.size <= max_registers
+    and layout.kind == @constant?.kind
+    and every at in 0..max_registers {
+      layout.register_widths[at] == (@register_bits.get(at) else 0)
+    }
+}
+
 pub fn Wish.layout(self, opcode: Block, constant_width: Width) -> Layout {
+  claim @is_met_by(result) and result.opcode == opcode and result.constant_width == constant_width
+
   var register_widths: [RegisterWidth; max_registers] = [0; max_registers]
   register_widths[..@register_bits.size].copy_from(@register_bits)
   Layout { opcode, register_widths, kind: @constant?.kind, constant_width }
