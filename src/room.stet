@@ -2,17 +2,25 @@
 //
 // Block sizes are powers of two, so a list fits exactly when, for every size, its instructions of
 // that size and up need no more patterns than the free blocks of that size and up have.
-import ./patterns { Width, word_bits }
-import ./space { Space }
+import ./patterns { Block, Width, word_bits }
+import ./space { Space, is_taken_from, supply }
 
 pub const order_count = word_bits + 1
 
 // `patterns[order]` is how many free patterns lie in blocks of at least that order.
 pub data Room { patterns: [u32; order_count] }
 
+pub spec fn Room.counts(self, free: [Block]) -> Bool {
+  every order in 0..order_count { @patterns[order] == supply(free, order) }
+}
+
 pub fn Room.new(space: Space) -> Room {
+  claim result.counts(space.free)
+
   var patterns = [u32(0); order_count]
-  for block in space.free {
+  for at, block in space.free {
+    invariant every order in 0..order_count { patterns[order] == supply(space.free[..at], order) }
+
     for order in 0..=block.order { patterns[order] += u32(block.size()) }
   }
 
@@ -21,6 +29,18 @@ pub fn Room.new(space: Space) -> Room {
 
 // What would be left after `Space.assign`, or none if that would find no block.
 pub fn Room.after(self, order: Width) -> Room? {
+  claim (result is none) == (@patterns[order] == 0)
+  claim if result is some(left) {
+    every least in 0..order_count {
+      left.patterns[least]
+        == if least <= order {
+          @patterns[least] - (1 << order)
+        } else {
+          min(@patterns[least], (left.patterns[least - 1] >> least) << least)
+        }
+    }
+  }
+
   if @patterns[order] == 0 { return none }
 
   var patterns = @patterns
@@ -32,6 +52,42 @@ pub fn Room.after(self, order: Width) -> Room? {
   }
 
   Room { patterns }
+}
+
+// Counting foretells what the allocator does, in any state: whether it finds a block, and what's
+// left.
+pub fn after_foretells_assign(space: Space, order: Width) -> Bool {
+  claim result
+
+  var assigned = copy space
+  foretold = Room(space).after(order)
+  if assigned.assign(order) is none { return foretold is none }
+  left = foretold else return false
+  prove left.counts(assigned.free) by {
+    counts_after(Room(space), left, space.free, assigned.free, order, word_bits)
+  }
+
+  left == Room(assigned)
+}
+
+proof fn counts_after(
+  room: Room,
+  left: Room,
+  before: [Block],
+  after: [Block],
+  order: Width,
+  top: Width,
+) {
+  require room.counts(before), is_taken_from(before, after, order), room.after(order) == left
+  claim every least in 0..=top { left.patterns[least] == supply(after, least) }
+
+  if top > order {
+    counts_after(room, left, before, after, order, top - 1)
+    space.supply_is_whole_blocks(before, top)
+    space.supply_is_whole_blocks(before, top - 1)
+    prove supply(before, top) <= supply(before, top - 1) <= supply(before, order)
+    prove left.patterns[top] == supply(after, top) by { cases top }
+  }
 }
 
 // The instructions with at least `order` bits of operands need more patterns than they can have.

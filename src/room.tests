@@ -1,3 +1,4 @@
+import random
 import ./patterns { Pattern }
 
 const zeros = Pattern { mask: 0xffff, bits: 0 }
@@ -23,17 +24,8 @@ test "one reserved word spoils every block that it's in" {
   expect over([zeros, ones], [14, 14, 13, 13]) == 0
 }
 
-// Large blocks and patterns on the top bits, so that the space is often just too small.
-type LargeOrder = Int where 9 <= it <= 15
-
-test "the counts agree with the allocator" (
-  masks_and_bits: [(u8, u8); 2],
-  orders: List<LargeOrder>,
-) {
-  reserved = masks_and_bits.map(((mask, bits)) => {
-    Pattern { mask: u16(~mask) << 8, bits: u16(bits & ~mask) << 8 }
-  })
-
+// Returns how far over the list is.
+fn check_against_allocator(reserved: [Pattern], orders: [Width]) -> Int {
   expected = over(reserved, orders.map(order => Size(order)))
 
   // In any order, everything is assigned exactly when there's no shortfall.
@@ -55,4 +47,42 @@ test "the counts agree with the allocator" (
   }
 
   expect left_out == expected
+  expected
+}
+
+// Large blocks and patterns on the top bits, so that the space is often just too small.
+type LargeOrder = Int where 9 <= it <= 15
+
+test "the counts agree with the allocator" (
+  masks_and_bits: [(u8, u8); 2],
+  orders: List<LargeOrder>,
+) {
+  reserved = masks_and_bits.map(((mask, bits)) => {
+    Pattern { mask: u16(~mask) << 8, bits: u16(bits & ~mask) << 8 }
+  })
+
+  _ = check_against_allocator(reserved, orders.map(order => Width(order)))
+}
+
+test "the counts agree with the allocator when small blocks are scarce" {
+  var rng = random.new(5), overfull_rounds = 0
+  for _ in 0..400 {
+    // All is reserved but one block, anywhere, and that has holes on any of its bits.
+    span = 1 + rng.below(9)
+    outside = u16(rng.below(65536))
+    var reserved = List.filled_by(16 - span, at => {
+      mask = u16(1) << (span + at)
+      Pattern { mask, bits: outside & mask }
+    })
+
+    for _ in 0..rng.below(4) {
+      mask = u16(rng.below(1 << span) | rng.below(1 << span))
+      reserved.push(Pattern { mask, bits: u16(rng.below(65536)) & mask })
+    }
+
+    orders = List.filled_by(rng.below(9), _ => Width(rng.below(span)))
+    if check_against_allocator(reserved, orders) > 0 { overfull_rounds += 1 }
+  }
+
+  expect 100 < overfull_rounds < 300
 }

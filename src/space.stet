@@ -1,5 +1,5 @@
 // The opcode space, which hands out prefixes as a buddy allocator hands out memory.
-import ./patterns { Block, Pattern, Width, all_words }
+import ./patterns { Block, Pattern, Width, all_words, word_bits }
 
 pub type Space {
   pub readonly reserved: List<Pattern>,
@@ -16,6 +16,26 @@ pub spec fn holders(blocks: [Block], word: u16) -> Int { blocks.count(block => b
 
 pub spec fn is_reserved(reserved: [Pattern], word: u16) -> Bool {
   any pattern in reserved { pattern.has(word) }
+}
+
+// How many patterns lie in the blocks of at least this order.
+pub spec fn supply(blocks: [Block], least_order: Int) -> Int {
+  blocks.sum(block => if block.order >= least_order { 1 << block.order } else { 0 })
+}
+
+// Taking a block of `order` costs each size up to that just its patterns. A larger size loses one
+// whole block if there was nothing smaller to split, and otherwise loses nothing.
+pub spec fn is_taken_from(before: [Block], after: [Block], order: Width) -> Bool {
+  every least in 0..=word_bits {
+    supply(before, least) - supply(after, least)
+      == if least <= order {
+        1 << order
+      } else if supply(before, least) == supply(before, order) {
+        1 << least
+      } else {
+        0
+      }
+  }
 }
 
 pub fn Space.new(reserved: [Pattern]) -> Space {
@@ -61,11 +81,25 @@ pub fn Space.assign(edit self, order: Width) -> Block? {
     block.order == order and @assigned == old @assigned + [block]
   }
 
+  claim if result is not none { is_taken_from(old @free, @free, order) }
+
   at = try @free.find_min_by(block => (block.order < order, block.order, block.prefix))
   if @free[at].order < order { return none }
 
+  spec taken = @free[at].order
+  prove every least in order..=taken { supply(@free, least) == supply(@free, order) }
+  prove every least in taken + 1..=word_bits { supply(@free, least) < supply(@free, order) } by {
+    supply_drops(@free, at, order, least)
+  }
+
   var block = @free.swap_remove(at)
   while block.order > order {
+    invariant order <= block.order <= taken
+    invariant every least in 0..=word_bits {
+      supply(old @free, least) - supply(@free, least)
+        == if least <= taken { 1 << max(least, block.order) } else { 0 }
+    }
+
     invariant every word: u16 {
       holders(@free, word) + Int(block.has(word)) == holders(old @free, word)
     }
@@ -77,4 +111,23 @@ pub fn Space.assign(edit self, order: Width) -> Block? {
 
   @assigned.push(block)
   block
+}
+
+pub proof fn supply_drops(blocks: [Block], at: Int, low: Int, high: Int) {
+  require 0 <= at < blocks.size, low <= blocks[at].order < high
+  claim supply(blocks, high) < supply(blocks, low)
+
+  prove supply(blocks.without(at), high) <= supply(blocks.without(at), low)
+}
+
+pub proof fn supply_is_whole_blocks(blocks: [Block], order: Width) {
+  claim supply(blocks, order) >= 0 and supply(blocks, order) % (1 << order) == 0
+
+  if blocks.last() is some(last) {
+    supply_is_whole_blocks(blocks[..blocks.size - 1], order)
+    prove supply(blocks, order) % (1 << order) == 0 by {
+      cases order
+      cases last.order
+    }
+  }
 }
