@@ -1,8 +1,10 @@
 // A whole instruction set: a layout for each wish, and the table that tells which one a word is.
+import ./assignments { can_fit }
 import ./layouts { Layout, Operands, Words }
 import ./patterns { Block, Pattern, Width, word_bits, word_count }
+import ./room { is_enough }
 import ./space { Space, holders }
-import ./wishes { Wish }
+import ./wishes { Wish, orders_of }
 
 pub type Encoding {
   pub readonly space: Space,
@@ -35,15 +37,36 @@ pub fn Encoding.of(reserved: [Pattern], wishes: [Wish], widths: [Width]) -> Enco
     }
   }
 
+  // It's none only if no assignment of prefixes would do, and counting tells when that is.
+  claim (result is not none) == can_fit(reserved, orders_of(wishes, widths))
+  claim (result is not none) == is_enough(Space(reserved).free, orders_of(wishes, widths))
+
   var space = Space(reserved), layouts = List<Layout>()
+  spec orders = orders_of(wishes, widths)
+  spec is_counted_to_fit = is_enough(space.free, orders)
+  proof assignments.what_can_fit_passes_the_counts(reserved, space.free, orders)
   for at, wish in wishes {
     invariant layouts.size == at and space.assigned.size == at and space.reserved == reserved
+    invariant every done in 0..at { space.assigned[done].order == orders[done] }
+    invariant if is_counted_to_fit { is_enough(space.free, orders[at..]) }
+
+    spec free = space.free
+    prove if is_counted_to_fit {
+      orders[at] <= word_bits and any block in free { block.order >= orders[at] }
+    } by {
+      assignments.first_finds_a_block(reserved, free, orders[at..])
+    }
 
     order = wish.order(widths[at])
     if order > word_bits { return none }
     layouts.push(wish.layout(try space.assign(order), widths[at]))
+    prove if is_counted_to_fit { is_enough(space.free, orders[at + 1..]) } by {
+      assignments.the_rest_still_fit(free, space.free, orders[at..])
+    }
   }
 
+  prove assignments.is_assignment(reserved, space.assigned)
+    and assignments.has_orders(space.assigned, orders)
   owners = owner_table(space.assigned)
   Encoding { space, layouts, owners }
 }

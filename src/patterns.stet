@@ -48,6 +48,10 @@ pub fn Block.has(self, word: u16) -> Bool { Int(word) >> @order == @prefix }
 pub fn Block.size(self) -> Int { 1 << @order }
 pub fn Block.first(self) -> u16 { u16(Int(@prefix) << @order) }
 
+pub spec fn Block.contains(self, other: Block) -> Bool {
+  other.order <= @order and @has(other.first())
+}
+
 pub fn Block.pattern(self) -> Pattern {
   claim every word: u16 { result.has(word) == @has(word) }
 
@@ -61,16 +65,20 @@ pub fn Block.halves(self) -> (Block, Block) {
   }
 
   claim result.0.order == @order - 1
+  claim every other: Block {
+    if @contains(other) and other != self { result.0.contains(other) or result.1.contains(other) }
+  }
 
   order = @order - 1
   (Block { prefix: @prefix * 2, order }, Block { prefix: @prefix * 2 + 1, order })
 }
 
 pub fn Pattern.misses(self, block: Block) -> Bool {
-  claim if result {
-    every word: u16 { not (@has(word) and block.has(word)) }
-  }
+  claim result == every word: u16 { not (@has(word) and block.has(word)) }
 
+  spec nearest = block.first() | (@bits & u16(block.size() - 1))
+  prove block.has(nearest)
+  prove Int((block.first() & @mask) ^ @bits) >> block.order != 0 or @has(nearest)
   Int((block.first() & @mask) ^ @bits) >> block.order != 0
 }
 

@@ -99,11 +99,11 @@ pub fn Shortfall.over(self) -> Int { @needed - @available }
 // the number of patterns that find no place however the prefixes are assigned.
 pub fn Room.shortfall(self, orders: [Size]) -> Shortfall? {
   claim if result is some(worst) {
-    worst.over() > 0 and worst.over() == demand(orders, worst.order) - @patterns[worst.order]
+    worst.over() > 0 and worst.over() == need(orders, worst.order) - @patterns[worst.order]
   }
 
   claim every order in 0..order_count {
-    demand(orders, order) - @patterns[order] <= if result is some(worst) { worst.over() } else { 0 }
+    need(orders, order) - @patterns[order] <= if result is some(worst) { worst.over() } else { 0 }
   }
 
   var worst: Shortfall? = none
@@ -116,6 +116,17 @@ pub fn Room.shortfall(self, orders: [Size]) -> Shortfall? {
 }
 
 // The patterns that are needed by the instructions with at least `least_order` bits of operands.
-pub fn demand(orders: [Size], least_order: Int = 0) -> Int {
+pub spec fn need(orders: [Size], least_order: Int) -> Int {
   orders.sum(order => if order >= least_order { 1 << order } else { 0 })
+}
+
+pub fn demand(orders: [Size], least_order: Int = 0) -> Int {
+  claim result == need(orders, least_order)
+
+  orders.sum(order => if order >= least_order { 1 << order } else { 0 })
+}
+
+// The rule at the top of this file.
+pub spec fn is_enough(free: [Block], orders: [Size]) -> Bool {
+  every least in 0..order_count { need(orders, least) <= supply(free, least) }
 }

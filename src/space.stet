@@ -38,8 +38,20 @@ pub spec fn is_taken_from(before: [Block], after: [Block], order: Width) -> Bool
   }
 }
 
+// The free blocks are as large as can be: any block with no reserved word lies within one of them.
+pub spec fn holds_every_clear_block(free: [Block], reserved: [Pattern]) -> Bool {
+  every clear: Block {
+    if every pattern in reserved { pattern.misses(clear) } { containers(free, clear) >= 1 }
+  }
+}
+
+pub spec fn containers(blocks: [Block], inner: Block) -> Int {
+  blocks.count(block => block.contains(inner))
+}
+
 pub fn Space.new(reserved: [Pattern]) -> Space {
   claim result.reserved == reserved and result.assigned.is_empty()
+  claim holds_every_clear_block(result.free, reserved)
 
   var free: List<Block> = [all_words]
   for pattern in reserved { free = without(free, pattern) }
@@ -53,8 +65,18 @@ fn without(blocks: [Block], pattern: Pattern) -> List<Block> {
     holders(result, word) == if pattern.has(word) { 0 } else { holders(blocks, word) }
   }
 
+  claim every clear: Block {
+    if pattern.misses(clear) { containers(result, clear) >= containers(blocks, clear) }
+  }
+
   var pending = copy blocks, kept = List<Block>()
   while pending.pop() is some(block) {
+    invariant every clear: Block {
+      if pattern.misses(clear) {
+        containers(kept, clear) + containers(pending, clear) >= containers(blocks, clear)
+      }
+    }
+
     invariant every word: u16 {
       holders(kept, word)
         == if pattern.has(word) { 0 } else { holders(blocks, word) - holders(pending, word) }

@@ -31,6 +31,13 @@ pub fn Wish.max_width(self) -> Width { @constant?.max_bits else 0 }
 // The bits that the operands take in all, which may be more than a word has.
 pub fn Wish.order(self, constant_width: Width) -> Size { @register_bits.sum() + constant_width }
 
+pub spec fn orders_of(wishes: [Wish], widths: [Width]) -> [Size] {
+  claim result.size == wishes.size
+  claim every at, wish in wishes { result[at] == wish.order(widths.get(at) else 0) }
+
+  range_list(0, wishes.size).map(at => wishes[at].order(widths.get(at) else 0))
+}
+
 // The layout has the wish's registers, in order and as wide as it asks, and its kind of constant.
 pub spec fn Wish.is_met_by(self, layout: Layout) -> Bool {
   @register_bits.size <= max_registers

@@ -1,0 +1,184 @@
+// What room.stet's counts say about every way of assigning prefixes, and not just the allocator's.
+import ./patterns { Block, Pattern, Width, word_bits, word_count }
+import ./room { is_enough, need, order_count }
+import ./space { holders, is_reserved, is_taken_from, supply }
+
+// No word is in two of the blocks, and no reserved word is in any.
+pub spec fn is_assignment(reserved: [Pattern], blocks: [Block]) -> Bool {
+  every word: u16 {
+    holders(blocks, word) <= if is_reserved(reserved, word) { 0 } else { 1 }
+  }
+}
+
+// There's some way to give a prefix to each instruction. `orders` has their bits of operands.
+pub spec fn can_fit(reserved: [Pattern], orders: [Size]) -> Bool {
+  any blocks: List<Block> {
+    is_assignment(reserved, blocks) and has_orders(blocks, orders)
+  }
+}
+
+pub spec fn has_orders(blocks: [Block], orders: [Size]) -> Bool {
+  blocks.size == orders.size and every at, block in blocks { block.order == orders[at] }
+}
+
+// The counts never turn away a list that some cleverer assignment could fit.
+pub proof fn what_can_fit_passes_the_counts(reserved: [Pattern], free: [Block], orders: [Size]) {
+  require space.holds_every_clear_block(free, reserved)
+  claim if can_fit(reserved, orders) {
+    is_enough(free, orders) and every order in orders { order <= word_bits }
+  }
+
+  prove every blocks: List<Block> {
+    if is_assignment(reserved, blocks) and has_orders(blocks, orders) {
+      is_enough(free, orders) and every order in orders { order <= word_bits }
+    }
+  } by {
+    prove every least in 0..order_count { need(orders, least) <= supply(free, least) } by {
+      supply_is_need(blocks, orders, least)
+      none_beats_the_free_blocks(reserved, free, blocks, least)
+    }
+  }
+}
+
+proof fn supply_is_need(blocks: [Block], orders: [Size], least: Int) {
+  require has_orders(blocks, orders)
+  claim supply(blocks, least) == need(orders, least)
+
+  if blocks.size > 0 {
+    supply_is_need(blocks[..blocks.size - 1], orders[..blocks.size - 1], least)
+  }
+}
+
+// While the counts are met, the next instruction finds a block.
+pub proof fn first_finds_a_block(reserved: [Pattern], free: [Block], orders: [Size]) {
+  require orders.size > 0, is_enough(free, orders), is_assignment(reserved, free)
+  claim orders[0] <= word_bits and any block in free { block.order >= orders[0] }
+
+  spec least = min(orders[0], word_bits)
+  prove need(orders[1..], least) >= 0
+  prove need(orders, least) >= 1 << orders[0]
+  prove orders[0] <= word_bits by {
+    space.supply_is_whole_blocks(free, word_bits)
+    prove supply(free, word_bits) <= holders(free, 0) * word_count
+    if orders[0] > word_bits { shift_of_sum(word_bits + 1, orders[0] - word_bits - 1) }
+  }
+}
+
+// And taking that block never spoils the counts for the rest.
+pub proof fn the_rest_still_fit(before: [Block], after: [Block], orders: [Size]) {
+  require orders.size > 0, orders[0] <= word_bits
+  require is_enough(before, orders), is_taken_from(before, after, orders[0])
+  claim is_enough(after, orders[1..])
+
+  prove every least in 0..order_count { need(orders[1..], least) <= supply(after, least) } by {
+    if least > orders[0] and supply(before, least) == supply(before, orders[0]) {
+      space.supply_is_whole_blocks(before, least)
+      need_is_whole_blocks(orders[1..], least)
+      prove need(orders[1..], least) <= need(orders[1..], orders[0]) < supply(before, least)
+      prove need(orders[1..], least) + (1 << least) <= supply(before, least) by { cases least }
+    }
+  }
+}
+
+proof fn need_is_whole_blocks(orders: [Size], least: Width) {
+  claim need(orders, least) >= 0 and need(orders, least) % (1 << least) == 0
+
+  if orders.last() is some(last) {
+    need_is_whole_blocks(orders[..orders.size - 1], least)
+    if last >= least { shift_of_sum(least, last - least) }
+    prove need(orders, least) % (1 << least) == 0 by { cases least }
+  }
+}
+
+// No assignment has more patterns in blocks of some size and up than a new Space has.
+proof fn none_beats_the_free_blocks(
+  reserved: [Pattern],
+  free: [Block],
+  blocks: [Block],
+  order: Width,
+) {
+  require is_assignment(reserved, blocks), space.holds_every_clear_block(free, reserved)
+  claim supply(blocks, order) <= supply(free, order)
+
+  prove every word in 0..word_count {
+    large_holders(blocks, order, word) <= large_holders(free, order, word)
+  } by {
+    large_holder_is_free(reserved, free, blocks, order, u16(word))
+  }
+
+  supply_by_words(blocks, order)
+  supply_by_words(free, order)
+  sum_le(
+    range_list(0, word_count),
+    word => large_holders(blocks, order, word),
+    word => large_holders(free, order, word),
+  )
+}
+
+spec fn large_holders(blocks: [Block], order: Width, word: Int) -> Int {
+  blocks.sum(block => Int(block.order >= order and word >> block.order == block.prefix))
+}
+
+proof fn large_holder_is_free(
+  reserved: [Pattern],
+  free: [Block],
+  blocks: [Block],
+  order: Width,
+  word: u16,
+) {
+  require is_assignment(reserved, blocks), space.holds_every_clear_block(free, reserved)
+  claim large_holders(blocks, order, word) <= large_holders(free, order, word)
+
+  prove large_holders(blocks, order, word) <= holders(blocks, word)
+  prove large_holders(free, order, word) >= 0
+
+  if blocks.first_where(each => each.order >= order and each.has(word)) is some(block) {
+    prove every other: u16 {
+      if block.has(other) { not is_reserved(reserved, other) }
+    } by {
+      prove holders(blocks, other) >= 1
+    }
+
+    prove every pattern in reserved { pattern.misses(block) }
+    prove free.count(each => each.contains(block)) >= 1
+    prove every each in free {
+      if each.contains(block) { each.order >= order and each.has(word) }
+    }
+
+    prove large_holders(free, order, word) >= free.count(each => each.contains(block))
+  }
+}
+
+proof fn supply_by_words(blocks: [Block], order: Width) {
+  claim supply(blocks, order)
+    == range_list(0, word_count).sum(word => large_holders(blocks, order, word))
+
+  prove every block in blocks {
+    range_list(0, word_count)
+        .sum(word => Int(block.order >= order and word >> block.order == block.prefix))
+      == if block.order >= order { 1 << block.order } else { 0 }
+  } by {
+    words_in_block(block, order, word_count)
+  }
+
+  sum_by_rows_or_columns(
+    blocks,
+    range_list(0, word_count),
+    (block, word) => Int(block.order >= order and word >> block.order == block.prefix),
+    block => if block.order >= order { 1 << block.order } else { 0 },
+    word => large_holders(blocks, order, word),
+  )
+}
+
+proof fn words_in_block(block: Block, order: Width, end: Int) {
+  require 0 <= end <= word_count
+  claim range_list(0, end)
+      .sum(word => Int(block.order >= order and word >> block.order == block.prefix))
+    == if block.order >= order { min(max(end - block.first(), 0), block.size()) } else { 0 }
+
+  if end > 0 {
+    words_in_block(block, order, end - 1)
+    prove ((end - 1) >> block.order == block.prefix)
+      == (block.first() <= end - 1 < block.first() + block.size())
+  }
+}
