@@ -2,7 +2,7 @@
 
 ## Open questions
 - **What does "help the samples most" measure?** It's taken to be their size: the fewest extension words, with each sample counted `weight` times. How often a line runs doesn't count.
-- **How far over is a list when reserved patterns break up the space?** An instruction needs every word under its prefix, so a list can fail to fit although enough patterns are left. "Over by N" is taken to be the number of the list's patterns that find no place, however the prefixes are assigned. The plain totals are printed too.
+- **How far over is a list when reserved patterns break up the space?** An instruction needs every word under its prefix, so a list can fail to fit although enough patterns are left. "Over by N" is taken to be the number of the list's patterns that find no place, however the prefixes are assigned. The plain totals are printed too. An instruction with more than sixteen operand bits counts as several of sixteen each, so one of seventeen by itself is over by 65,536, although none of its 131,072 patterns can be placed.
 - **Should space that helps no sample go to the fields anyway?** It's left free, and listed as remaining.
 - **Do reserved patterns apply to extension words and data?** They're taken not to, since then some constants couldn't be encoded at all. They apply to an instruction's first word.
 

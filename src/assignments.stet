@@ -90,6 +90,97 @@ proof fn need_is_whole_blocks(orders: [Size], least: Width) {
   }
 }
 
+// A list in two parts, by their bits of operands.
+pub spec data Split { kept: List<Size>, left_out: List<Size> }
+
+pub spec fn Split.is_of(self, orders: [Size]) -> Bool { is_permutation(@kept + @left_out, orders) }
+
+// `over` is the largest shortfall at any size, or 0 if there's none.
+pub spec fn is_worst_shortfall(free: [Block], orders: [Size], over: Int) -> Bool {
+  over >= 0
+    and (every least in 0..order_count { need(orders, least) - supply(free, least) <= over })
+    and (over == 0
+      or any least in 0..order_count { need(orders, least) - supply(free, least) == over })
+}
+
+// Whichever instructions get prefixes, those that are left out have at least that many patterns.
+pub proof fn no_split_leaves_out_less(
+  reserved: [Pattern],
+  free: [Block],
+  orders: [Size],
+  over: Int,
+  split: Split,
+) {
+  require space.holds_every_clear_block(free, reserved), is_worst_shortfall(free, orders, over)
+  require split.is_of(orders), can_fit(reserved, split.kept)
+  claim need(split.left_out, 0) >= over
+
+  what_can_fit_passes_the_counts(reserved, free, split.kept)
+  need_is_whole_blocks(split.left_out, 0)
+  prove every least in 0..order_count {
+    need(orders, least) - supply(free, least) <= need(split.left_out, 0)
+  } by {
+    prove need(orders, least) == need(split.kept, least) + need(split.left_out, least)
+    prove need(split.left_out, least) <= need(split.left_out, 0)
+  }
+}
+
+// Leaves out an instruction of the largest size that's short, until none is.
+pub spec fn best_split(free: [Block], orders: [Size]) -> Split {
+  decreases orders.size
+  claim result.is_of(orders)
+
+  top = largest_short(free, orders, word_bits)
+  at = orders.find_where(order => order == top) else return Split { kept: orders, left_out: [] }
+  rest = best_split(free, orders.without(at))
+  Split { kept: rest.kept, left_out: rest.left_out + [orders[at]] }
+}
+
+// It's -1 if no size up to `top` is short.
+spec fn largest_short(free: [Block], orders: [Size], top: Int) -> Int {
+  decreases top + 1
+  claim result == -1 or (0 <= result <= top and need(orders, result) > supply(free, result))
+  claim every least in result + 1..=top { need(orders, least) <= supply(free, least) }
+
+  if top < 0 { return -1 }
+  if need(orders, top) > supply(free, top) { top } else { largest_short(free, orders, top - 1) }
+}
+
+pub proof fn best_split_leaves_out_the_shortfall(free: [Block], orders: [Size]) {
+  decreases orders.size
+  require every order in orders { order <= word_bits }
+  claim is_enough(free, best_split(free, orders).kept)
+  claim is_worst_shortfall(free, orders, need(best_split(free, orders).left_out, 0))
+
+  spec top = largest_short(free, orders, word_bits)
+  if top >= 0 { a_short_size_has_an_instruction(free, orders, top) }
+  if orders.find_where(order => order == top) is some(at) {
+    spec rest = orders.without(at)
+    best_split_leaves_out_the_shortfall(free, rest)
+    prove every least in 0..order_count {
+      need(orders, least) == need(rest, least) + if least <= top { 1 << top } else { 0 }
+    }
+
+    prove need(best_split(free, orders).left_out, 0)
+      == need(best_split(free, rest).left_out, 0) + (1 << top)
+    prove need(rest, top) >= supply(free, top)
+  }
+}
+
+proof fn a_short_size_has_an_instruction(free: [Block], orders: [Size], top: Width) {
+  require every order in orders { order <= word_bits }
+  require need(orders, top) > supply(free, top)
+  require top == word_bits or need(orders, top + 1) <= supply(free, top + 1)
+  claim orders.has(top) and need(orders, top) >= supply(free, top) + (1 << top)
+
+  space.supply_is_whole_blocks(free, top)
+  need_is_whole_blocks(orders, top)
+  prove need(orders, top) >= supply(free, top) + (1 << top) by { cases top }
+  prove supply(free, top + 1) <= supply(free, top)
+  prove if top == word_bits { need(orders, top + 1) == 0 }
+  prove orders.has(top) or need(orders, top) == need(orders, top + 1)
+}
+
 // No assignment has more patterns in blocks of some size and up than a new Space has.
 proof fn none_beats_the_free_blocks(
   reserved: [Pattern],
