@@ -5,7 +5,7 @@
 // patterns break up the space. If they do, those solutions are the bounds for a beam search.
 // With many hundreds of instructions the tables get too large, and a greedy pass stands in.
 import ./patterns { Width }
-import ./room { Room, demand, order_count }
+import ./room { Room, demand, need, order_count }
 
 // Fewer extension words come first, and then less opcode space.
 pub data Cost { words: Int = 0, patterns: Int = 0 }
@@ -38,10 +38,27 @@ const steps_per_lookup = 8
 // One limit's table may take about 100 MB.
 const max_tradeoffs = 4_000_000
 
+// Each item has an order, which is one of its own choices.
+pub spec fn is_picked_from(items: [List<Choice>], orders: [Width]) -> Bool {
+  orders.size == items.size and every at, choices in items { offers(choices, orders[at]) }
+}
+
+pub spec fn offers(choices: [Choice], order: Width) -> Bool {
+  any choice in choices { choice.order == order }
+}
+
 // `items` has the choices for each instruction, smallest first. Returns none only if nothing fits.
 pub fn pack(items: [List<Choice>], room: Room, edit effort: Effort) -> Packing? {
+  claim if result is some(packing) {
+    is_picked_from(items, packing.orders) and room.holds(packing.orders)
+  }
+
   var start = Partial { room, cost: Cost {} }
-  for choices in items {
+  for at, choices in items {
+    invariant every least in 0..order_count {
+      fixed_need(items[..at], least) + start.room.patterns[least] <= room.patterns[least]
+    }
+
     if choices is [only] { start = try start.after(only) }
   }
 
@@ -52,6 +69,8 @@ pub fn pack(items: [List<Choice>], room: Room, edit effort: Effort) -> Packing? 
   // there.
   var best = try search(open, start, bounds, 1, edit effort)
   for beam_size in beam_sizes {
+    invariant is_picked_from(open, best.orders) and start.room.holds(best.orders)
+
     if best.floor == best.cost or effort.is_spent() { break }
     found =
       search(open, start, bounds, beam_size, edit effort) else panic("a narrower beam got there")
@@ -60,24 +79,66 @@ pub fn pack(items: [List<Choice>], room: Room, edit effort: Effort) -> Packing? 
     best.floor = floor
   }
 
-  var picked = best.orders.reversed()
-  best.orders = items.map(choices => {
-    if choices is [only] {
-      only.order
-    } else {
-      picked.pop() else panic("each open item has an order")
-    }
-  })
-
+  best.orders = with_fixed_orders(items, best.orders)
   best
+}
+
+// What the items with a single choice need.
+spec fn fixed_need(items: [List<Choice>], least: Int) -> Int {
+  items.sum(choices => if choices is [only] { share(only.order, least) } else { 0 })
+}
+
+// One instruction's part in `need`.
+spec fn share(order: Width, least: Int) -> Int {
+  if order >= least { 1 << order } else { 0 }
+}
+
+// Puts the items with a single choice back among the others, whose orders are `picked`.
+fn with_fixed_orders(items: [List<Choice>], picked: [Width]) -> List<Width> {
+  proved require is_picked_from(items.filter(choices => choices.size != 1), picked)
+  claim is_picked_from(items, result)
+  claim every least in 0..order_count {
+    need(result, least) == fixed_need(items, least) + need(picked, least)
+  }
+
+  var orders = List<Width>(), used = 0
+  for at, choices in items {
+    invariant used == items[..at].filter(each => each.size != 1).size and used <= picked.size
+    invariant is_picked_from(items[..at], orders)
+    invariant every least in 0..order_count {
+      need(orders, least) == fixed_need(items[..at], least) + need(picked[..used], least)
+    }
+
+    if choices is [only] {
+      orders.push(only.order)
+    } else {
+      prove items.filter(each => each.size != 1)
+        == items[..at].filter(each => each.size != 1)
+          + [choices]
+          + items[at + 1..].filter(each => each.size != 1)
+      orders.push(picked[used])
+      used += 1
+    }
+  }
+
+  orders
 }
 
 data Upgrade { item: Size, choice: Choice, words_saved_per_pattern: F64 }
 
 // Begins with the smallest choices, and takes each upgrade that still fits, best bargain first.
 fn pack_greedily(items: [List<Choice>], room: Room) -> Packing? {
+  claim if result is some(packing) {
+    is_picked_from(items, packing.orders) and room.holds(packing.orders)
+  }
+
   var picks = List<Choice>(), upgrades = List<Upgrade>(), floor = Cost {}
   for item, choices in items {
+    invariant picks.size == item and every done, pick in picks { offers(items[done], pick.order) }
+    invariant every each in upgrades {
+      each.item < items.size and offers(items[each.item], each.choice.order)
+    }
+
     picks.push(try choices.first())
     floor = floor.plus(try choices.map(choice => choice.cost()).min())
     for at in 1..choices.size {
@@ -93,6 +154,13 @@ fn pack_greedily(items: [List<Choice>], room: Room) -> Packing? {
 
   upgrades.sort_by(upgrade => -upgrade.words_saved_per_pattern)
   for Upgrade { item, choice, .. } in upgrades {
+    invariant picks.size == items.size
+      and every done, pick in picks { offers(items[done], pick.order) }
+    invariant spare.size == order_count and every least in 0..order_count {
+      0 <= spare[least]
+        and spare[least] == room.patterns[least] - picks.sum(pick => share(pick.order, least))
+    }
+
     left = List.filled_by(order_count, order => {
       spare[order] + demand([picks[item].order], order) - demand([choice.order], order)
     })
@@ -119,6 +187,27 @@ data Link { parent: Size, order: Width }
 
 data Candidate { partial: Partial, bound: Cost, link: Link }
 
+// The orders that led to this position in the beam.
+spec fn path(trail: [List<Link>], position: Size) -> [Width] {
+  links = trail.last() else return []
+  link = links.get(position) else return []
+  path(trail[..trail.size - 1], link.parent) + [link.order]
+}
+
+// With these orders taken out of `before`, there's at least `after` left.
+spec fn leaves(before: Room, orders: [Width], after: Room) -> Bool {
+  every least in 0..order_count {
+    need(orders, least) + after.patterns[least] <= before.patterns[least]
+  }
+}
+
+spec fn follows(beam: [Partial], choices: [Choice], partial: Partial, link: Link) -> Bool {
+  link.parent < beam.size and offers(choices, link.order) and every least in 0..order_count {
+    share(link.order, least) + partial.room.patterns[least]
+      <= beam[link.parent].room.patterns[least]
+  }
+}
+
 // Sizes the items in turn, and keeps the most promising partial packings at each.
 fn search(
   items: [List<Choice>],
@@ -127,10 +216,21 @@ fn search(
   beam_size: Size,
   edit effort: Effort,
 ) -> Packing? {
+  claim if result is some(packing) {
+    is_picked_from(items, packing.orders) and start.room.holds(packing.orders)
+  }
+
   var beam: List<Partial> = [start], trail = List<List<Link>>(), dropped = List<Cost>()
   for at, choices in items {
+    invariant every position, partial in beam {
+      is_picked_from(items[..at], path(trail, position))
+        and leaves(start.room, path(trail, position), partial.room)
+    }
+
     var candidates = List<Candidate>()
     for (partial, link) in successors(beam, choices) {
+      invariant every each in candidates { follows(beam, choices, each.partial, each.link) }
+
       rest = bounds.least_cost(at + 1, partial.room) else continue
       candidates.push(Candidate { partial, bound: partial.cost.plus(rest), link })
     }
@@ -139,13 +239,20 @@ fn search(
     candidates.sort_by(candidate => candidate.bound)
     if candidates.get(beam_size) is some(runner_up) { dropped.push(runner_up.bound) }
     candidates.truncate(beam_size)
+    prove every each in candidates { follows(beam, choices, each.partial, each.link) }
+    spec earlier = trail
     beam = candidates.map(candidate => candidate.partial)
     trail.push(candidates.map(candidate => candidate.link))
+    prove every position, each in candidates {
+      path(trail, position) == path(earlier, each.link.parent) + [each.link.order]
+    }
   }
 
   cost = (try beam.first()).cost
   var orders = List<Width>(), position = 0
-  for links in reverse trail {
+  for at, links in reverse trail {
+    invariant position >= 0 and path(trail[..at], position) + orders.reversed() == path(trail, 0)
+
     orders.push(links[position].order)
     position = links[position].parent
   }
@@ -155,6 +262,8 @@ fn search(
 
 // Of the partial packings that leave the same room, only the cheapest is worth going on with.
 fn successors(beam: [Partial], choices: [Choice]) -> List<(Partial, Link)> {
+  claim every each in result { follows(beam, choices, each.0, each.1) }
+
   var cheapest = Map<Room, (Partial, Link)>()
   for parent, partial in beam {
     for choice in choices {

@@ -14,6 +14,10 @@ pub spec fn Room.counts(self, free: [Block]) -> Bool {
   every order in 0..order_count { @patterns[order] == supply(free, order) }
 }
 
+pub spec fn Room.holds(self, orders: [Size]) -> Bool {
+  every least in 0..order_count { need(orders, least) <= @patterns[least] }
+}
+
 pub fn Room.new(space: Space) -> Room {
   claim result.counts(space.free)
 
