@@ -7,6 +7,7 @@ import ./patterns { word_bits }
 import ./room { Room, Shortfall, demand, is_enough, need }
 import ./space { Space }
 import ./widening { Widening }
+import ./wishes { minimum_orders }
 
 // A few seconds' worth. Designs of a hobbyist's size are settled long before it runs out.
 const search_effort = Effort { steps_left: 300_000_000 }
@@ -16,28 +17,37 @@ pub data Fit { encoding: Encoding, widening: Widening }
 // The minimum fields don't fit. `needed` and `unreserved` are the plain totals of patterns.
 pub data Overfull { shortfall: Shortfall, needed: Int, unreserved: Int }
 
-spec fn minimum_orders(design: Design) -> [Size] {
-  design.wishes.map(wish => wish.order(wish.min_width()))
-}
-
 pub fn fit(design: Design) -> Fit {
+  // Each wish gets its own fields, with a constant whose width is within its limits.
+  claim if succeeds {
+    result.encoding.space.reserved == design.reserved
+      and result.encoding.layouts.size == design.wishes.size
+      and every at, layout in result.encoding.layouts {
+        design.wishes[at].is_met_by(layout) and design.wishes[at].allows(layout.constant_width)
+      }
+  }
+
+  // The widths that were chosen always fit, so the panic below is never reached.
+  claim every Encoding.of(_, _, _) returned found { found is not none }
+
   // A list is refused only if no assignment of prefixes could fit its minimum fields.
-  claim if fails { not can_fit(design.reserved, minimum_orders(design)) }
+  claim if fails { not can_fit(design.reserved, minimum_orders(design.wishes)) }
 
   // However it's cut down to fit, the instructions that go have at least as many patterns as it's
   // over by.
   claim if fails Overfull(problem) {
     every split: Split {
-      if split.is_of(minimum_orders(design)) and can_fit(design.reserved, split.kept) {
+      if split.is_of(minimum_orders(design.wishes)) and can_fit(design.reserved, split.kept) {
         need(split.left_out, 0) >= problem.shortfall.over()
       }
     }
   }
 
   // And losing exactly that many is enough, if no instruction is larger than a word by itself.
-  claim if fails Overfull(problem) and minimum_orders(design).all(order => order <= word_bits) {
+  claim if fails Overfull(problem)
+      and minimum_orders(design.wishes).all(order => order <= word_bits) {
     any split: Split {
-      split.is_of(minimum_orders(design))
+      split.is_of(minimum_orders(design.wishes))
         and is_enough(Space(design.reserved).free, split.kept)
         and need(split.left_out, 0) == problem.shortfall.over()
     }
@@ -47,7 +57,7 @@ pub fn fit(design: Design) -> Fit {
   room = Room(space)
   orders = design.wishes.map(wish => wish.order(wish.min_width()))
   if room.shortfall(orders) is some(shortfall) {
-    prove orders == minimum_orders(design)
+    prove orders == minimum_orders(design.wishes)
     prove assignments.is_worst_shortfall(space.free, orders, shortfall.over())
     proof assignments.what_can_fit_passes_the_counts(design.reserved, space.free, orders)
     prove every split: Split {

@@ -9,7 +9,7 @@ import ./design { Design }
 import ./knapsack { Choice, Cost, Effort }
 import ./patterns { Width, word_bits }
 import ./room { Room }
-import ./wishes { Wish }
+import ./wishes { Wish, minimum_orders, orders_of }
 
 // The counts are of extension words in all the samples, each times its weight. No widths need fewer
 // than `floor`, which is below `words` only if the search had to stop short.
@@ -18,8 +18,23 @@ pub data Widening { widths: List<Width>, words: Int, words_before: Int, floor: I
 // A range of widths for each wish, with a floor under the cost of any choice from them.
 data Ranges { narrowest: List<Width>, widest: List<Width>, floor: Cost }
 
-// The wishes have to fit in the room at their minimum widths.
+spec fn Ranges.is_allowed_by(self, wishes: [Wish]) -> Bool {
+  @narrowest.size == wishes.size and @widest.size == wishes.size and every at, wish in wishes {
+    wish.min_width() <= @narrowest[at] and @widest[at] <= wish.max_width()
+  }
+}
+
+pub spec fn are_allowed(wishes: [Wish], widths: [Width]) -> Bool {
+  widths.size == wishes.size and every at, wish in wishes { wish.allows(widths[at]) }
+}
+
 pub fn widen(design: Design, room: Room, allowance: Effort) -> Widening {
+  proved require room.holds(minimum_orders(design.wishes))
+
+  // However soon the search stops, the widths are within the designer's limits, and they fit.
+  claim are_allowed(design.wishes, result.widths)
+  claim room.holds(orders_of(design.wishes, result.widths))
+
   var effort = allowance
   minimums = design.wishes.map(wish => wish.min_width())
   maximums = design.wishes.map(wish => Width(min(wish.max_width(), word_bits - wish.order(0))))
@@ -29,7 +44,12 @@ pub fn widen(design: Design, room: Room, allowance: Effort) -> Widening {
   var pending =
     Heap.of([Ranges { narrowest: minimums, widest: maximums, floor: Cost {} }], is_lower)
   var is_first = true
+  prove orders_of(design.wishes, best) == minimum_orders(design.wishes)
   while pending.pop(is_lower) is some(ranges) {
+    invariant every each in pending.items() { each.is_allowed_by(design.wishes) }
+    invariant are_allowed(design.wishes, best) and room.holds(orders_of(design.wishes, best))
+
+    prove ranges.is_allowed_by(design.wishes)
     if ranges.floor >= best_cost or (effort.is_spent() and not is_first) {
       floor = min(floor, ranges.floor)
       break
@@ -44,6 +64,9 @@ pub fn widen(design: Design, room: Room, allowance: Effort) -> Widening {
     packing = knapsack.pack(items, room, edit effort) else continue
     widths =
       List.filled_by(items.size, at => Width(packing.orders[at] - design.wishes[at].order(0)))
+    prove widths.size == design.wishes.size
+      and every at, width in widths { ranges.narrowest[at] <= width <= ranges.widest[at] }
+    prove orders_of(design.wishes, widths) == packing.orders
     cost = true_cost(design, widths, edit effort)
     if cost < best_cost { (best, best_cost) = (widths, cost) }
 
@@ -82,6 +105,8 @@ fn Ranges.split(self, widths: [Width], tallies: [Tally], floor: Cost) -> [Ranges
 
 // A width is only worth its space if it saves something over the one before.
 fn choices(wish: Wish, tally: Tally, narrowest: Width, widest: Width) -> List<Choice> {
+  claim every choice in result { wish.order(narrowest) <= choice.order <= wish.order(widest) }
+
   var worthwhile = List<Choice>()
   for width in narrowest..=widest {
     if width == narrowest or tally.by_width[width] > 0 {
@@ -99,6 +124,8 @@ fn Tally.words(self, width: Width) -> Int { @by_width[width + 1..].sum() }
 
 // Tallies each wish's constants, with the labels where these widths put them.
 fn tally_constants(design: Design, widths: [Width], edit effort: Effort) -> List<Tally> {
+  claim result.size == widths.size
+
   var tallies = List.filled(widths.size, Tally {})
   effort.spend(widths.size * word_bits)
   for sample in design.samples {

@@ -28,6 +28,11 @@ pub fn Wish.operand_count(self) -> Int { @register_bits.size + Int(@constant is 
 pub fn Wish.min_width(self) -> Width { @constant?.min_bits else 0 }
 pub fn Wish.max_width(self) -> Width { @constant?.max_bits else 0 }
 
+// The width is one that the designer allowed. Without a constant, that's only 0.
+pub spec fn Wish.allows(self, width: Width) -> Bool {
+  if @constant is some(field) { field.min_bits <= width <= field.max_bits } else { width == 0 }
+}
+
 // The bits that the operands take in all, which may be more than a word has.
 pub fn Wish.order(self, constant_width: Width) -> Size { @register_bits.sum() + constant_width }
 
@@ -36,6 +41,10 @@ pub spec fn orders_of(wishes: [Wish], widths: [Width]) -> [Size] {
   claim every at, wish in wishes { result[at] == wish.order(widths.get(at) else 0) }
 
   range_list(0, wishes.size).map(at => wishes[at].order(widths.get(at) else 0))
+}
+
+pub spec fn minimum_orders(wishes: [Wish]) -> [Size] {
+  wishes.map(wish => wish.order(wish.min_width()))
 }
 
 // The layout has the wish's registers, in order and as wide as it asks, and its kind of constant.
