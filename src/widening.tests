@@ -1,6 +1,6 @@
 import random
 import ./encoding { Encoding }
-import ./layouts { Kind }
+import ./layouts { Kind, RegisterWidth }
 import ./patterns { Pattern }
 import ./samples { Constant, Line, Sample, Source, Use }
 import ./space { Space }
@@ -86,4 +86,138 @@ test "it finds what assembling with every choice of widths finds" {
   }
 
   expect hasty_misses > 0
+}
+
+// Up to five wishes with registers, some with no constant, in a space that's a little larger than
+// their minimum fields need. Data lines push labels far enough to need fields of any width.
+fn mixed_design(edit rng: random.Rng) -> Design {
+  base_bits = rng.below(1 + rng.below(10))
+  list = List.filled_by(2 + rng.below(4), at => {
+    name = "op{at}"
+    register_bits = List.filled_by(2, _ => RegisterWidth(rng.below(3)))
+    if rng.below(5) == 0 { return Wish { name, operation: :add, register_bits } }
+
+    min_bits = base_bits + rng.below(2)
+    max_bits = if at == 0 { 16 } else { min_bits + rng.below(4) }
+    constant = ConstantField { kind: Kind.all[rng.below(3)], min_bits, max_bits }
+    Wish { name, operation: :add, register_bits, constant }
+  })
+
+  needed = list.sum(wish => 1 << wish.order(wish.min_width()))
+  span = min(needed.bit_width() + rng.below(2), 16)
+  var reserved = List.filled_by(16 - span, at => {
+    Pattern { mask: u16(1) << (span + at), bits: u16(1) << (span + at) }
+  })
+
+  for _ in 0..rng.below(3) {
+    reserved.push(Pattern { mask: 0xffff, bits: u16(rng.below(1 << span)) })
+  }
+
+  samples = List.filled_by(1 + rng.below(3), _ => mixed_sample(list, 1 << base_bits, edit rng))
+  Design { reserved, wishes: list, samples }
+}
+
+fn mixed_sample(list: [Wish], scale: Int, edit rng: random.Rng) -> Sample {
+  size = 1 + rng.below(30)
+  lines = List.filled_by(size, _ => {
+    // Data that's just short of a power of two lets one extension word push a label out of reach.
+    if rng.below(5) == 0 {
+      return Line.words(List.filled(max((scale << rng.below(3)) - rng.below(8), 0), u16(0)))
+    }
+
+    wish = rng.below(list.size)
+    constant = list[wish].constant.map(field => {
+      magnitude = rng.below(scale << rng.below(6))
+      number = if field.kind.is_signed and rng.below(2) == 0 { -magnitude } else { magnitude }
+      source: Source = if rng.below(3) == 0 { :number(number) } else { :label(rng.below(size)) }
+      Constant { kind: field.kind, source }
+    })
+
+    Line.code(Use { wish, registers: [0; 3], constant })
+  })
+
+  weight = if rng.below(9) == 0 { 65535 } else { rng.below(5) }
+  Sample { name: "s", weight: u16(weight), lines, expected_output: none }
+}
+
+// Follows README.md and not the assembler: it lengthens one line at a time, until all are in range.
+fn plain_extension_words(lines: [Line], widths: [Width]) -> Int {
+  var sizes = lines.map(line => if line is :words(words) { Int(words.size) } else { 1 })
+  var count = 0, at = 0
+  while at < lines.size {
+    if lines[at] is :code(Use { wish, constant: some(constant), .. }) and sizes[at] == 1 {
+      value = match constant.source {
+        :number(number) => number
+        :label(target) => sizes[..target].sum()
+          - if constant.kind == :relative { sizes[..at].sum() } else { 0 }
+      }
+
+      values = 1 << widths[wish]
+      is_short = if constant.kind == :unsigned {
+        value < values - 1
+      } else {
+        value.abs() < values / 2
+      }
+
+      if not is_short {
+        sizes[at] = 2
+        count += 1
+        at = 0
+        continue
+      }
+    }
+
+    at += 1
+  }
+
+  count
+}
+
+// Tries every width for each wish after those in `widths`, on the real allocator.
+fn cheapest_from(design: Design, widths: [Width], space: Space) -> Cost? {
+  wish = design.wishes.get(widths.size) else return Cost {
+    words: design.samples.sum(each => plain_extension_words(each.lines, widths) * each.weight),
+    patterns: space.assigned.sum(block => block.size()),
+  }
+
+  var costs = List<Cost>()
+  for width in wish.min_width()..=wish.max_width() {
+    var rest = copy space
+    order = Width.of(wish.register_bits.sum() + width) else break
+    if rest.assign(order) is none { break }
+    if cheapest_from(design, widths + [width], rest) is some(cost) { costs.push(cost) }
+  }
+
+  costs.min()
+}
+
+// Returns whether a search that was cut short missed the best widths.
+fn check_mixed_design(edit rng: random.Rng) -> Bool {
+  design = mixed_design(edit rng)
+  space = Space(design.reserved)
+  best = cheapest_from(design, [], space) else return false
+  found = widen(design, Room(space), Effort { steps_left: 1_000_000_000 })
+  expect assembled_cost(design, found.widths) == best
+  expect found.words == best.words and found.floor == best.words
+  minimums = design.wishes.map(wish => wish.min_width())
+  expect assembled_cost(design, minimums)?.words == found.words_before
+
+  hasty = widen(design, Room(space), Effort { steps_left: rng.below(1000) })
+  expect assembled_cost(design, hasty.widths)?.words == hasty.words
+  expect hasty.floor <= best.words <= hasty.words <= hasty.words_before
+  hasty.words > best.words
+}
+
+test "it finds the best widths with registers, data lines and fields of any size" {
+  set_time_limit(120s)
+  var rng = random.new(7), hasty_misses = 0
+  for _ in 0..3000 { hasty_misses += Int(check_mixed_design(edit rng)) }
+
+  // These are the designs in which labels made the search branch.
+  expect hasty_misses > 20
+}
+
+test "it finds the best widths for a drawn design" (seed: u32) {
+  var rng = random.new(seed)
+  _ = check_mixed_design(edit rng)
 }
