@@ -36,10 +36,29 @@ pub data Constant { kind: Kind, source: Source }
 
 pub type Source = number(Int) | label(line: Size)
 
+// The line uses an instruction of the list, with operands that it takes, and labels that exist.
+pub spec fn Line.suits(self, wishes: [Wish], line_count: Int) -> Bool {
+  :code(use) = self else return true
+  wish = wishes.get(use.wish) else return false
+  use.constant?.kind == wish.constant?.kind
+    and (every at in 0..max_registers {
+      Int(use.registers[at]) < 1 << (wish.register_bits.get(at) else 0)
+    })
+    and if use.constant?.source is some(:label(line)) { line < line_count }
+}
+
+pub spec fn Sample.suits(self, wishes: [Wish]) -> Bool {
+  every line in @lines { line.suits(wishes, @lines.size) }
+}
+
 // What's wrong with a line, before it's known which line that is.
 data BadLine { problem: Text }
 
 pub fn resolve(records: [SampleRecord], wishes: [Wish]) -> List<Sample> {
+  claim if succeeds {
+    every sample in result { sample.suits(wishes) }
+  }
+
   var positions = Map<Text, Size>()
   for at, wish in wishes { positions[wish.name] = at }
   records.map(record => resolve_sample(record, wishes, positions))
@@ -49,6 +68,8 @@ pub fn resolve(records: [SampleRecord], wishes: [Wish]) -> List<Sample> {
 pub fn place(sample_name: Str, line: Size) -> Text { "sample \"{sample_name}\", program[{line}]" }
 
 fn resolve_sample(record: SampleRecord, wishes: [Wish], positions: Map<Text, Size>) -> Sample {
+  claim if succeeds { result.suits(wishes) }
+
   var labels = Map<Text, Size>()
   for at, line in record.program {
     label = line.label else continue
@@ -60,7 +81,10 @@ fn resolve_sample(record: SampleRecord, wishes: [Wish], positions: Map<Text, Siz
   }
 
   var lines = List<Line>()
+  prove every _, at in labels { at < record.program.size }
   for at, line in record.program {
+    invariant lines.size == at and every done in lines { done.suits(wishes, record.program.size) }
+
     lines.push(resolve_line(line, wishes, positions, labels)) catch e {
       fail Mistake { place: place(record.name, at), problem: e.problem }
     }
@@ -76,6 +100,10 @@ fn resolve_line(
   positions: Map<Text, Size>,
   labels: Map<Text, Size>,
 ) -> Line {
+  claim every line_count: Size {
+    if succeeds and (every _, at in labels { at < line_count }) { result.suits(wishes, line_count) }
+  }
+
   name = line.op else {
     if not line.args.is_empty() { fail BadLine { problem: "it has args but no op" } }
     return :words(to_words(line.words))

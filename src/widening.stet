@@ -131,9 +131,10 @@ fn tally_constants(design: Design, widths: [Width], edit effort: Effort) -> List
   for sample in design.samples {
     placement = assembler.place(sample, widths)
     effort.spend((sample.lines.size + 1) * (placement.passes + 1))
-    assembler.for_each_need(sample, placement.addresses, (_, wish, width) => {
+    for at, line in sample.lines {
+      (wish, width) = assembler.need_of(line, at, placement.addresses) else continue
       tallies[wish].by_width[width] += sample.weight
-    })
+    }
   }
 
   tallies
