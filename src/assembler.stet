@@ -2,9 +2,9 @@
 part proofs/assembler
 
 import ./encoding { Encoding, Instruction }
-import ./layouts { Operands, Words }
+import ./layouts { Operands, Words, max_registers }
 import ./patterns { Width, word_bits, word_count }
-import ./samples { Constant, Line, Sample }
+import ./samples { Constant, Line, Sample, Use }
 import ./wishes { Mistake }
 
 // `addresses` has each line's address, and then the sample's size. `passes` is what it took.
@@ -124,8 +124,79 @@ fn value_of(constant: Constant, line: Size, addresses: [Int]) -> Int {
   }
 }
 
+// The words decode as this use of an instruction, whatever follows them.
+pub spec fn decodes_as(words: [u16], use: Use, constant: Int, encoding: Encoding) -> Bool {
+  first = words.first() else return false
+  layout = encoding.layouts.get(use.wish) else return false
+  words.size == 1 + Int(layout.is_extended(first)) and every next: u16 {
+    encoding.decode(first, words.get(1) else next) is some(found)
+      and found.wish == use.wish
+      and found.operands.registers == use.registers
+      and found.operands.constant == constant
+  }
+}
+
+// The words from line `at`'s address up to the next line's are that line.
+pub spec fn has_line(
+  words: [u16],
+  line: Line,
+  at: Int,
+  addresses: [Int],
+  encoding: Encoding,
+) -> Bool {
+  (some(start), some(end)) = (addresses.get(at), addresses.get(at + 1)) else return false
+  0 <= start <= end <= words.size and match line {
+    :words(values) => words[start..end] == values
+    :code(use) => {
+      value = if use.constant is some(constant) { meaning(constant, at, addresses) } else { 0 }
+      decodes_as(words[start..end], use, value, encoding)
+    }
+  }
+}
+
+// The words are the lines, end to end, and nothing else.
+pub spec fn spells(words: [u16], lines: [Line], addresses: [Int], encoding: Encoding) -> Bool {
+  addresses.size == lines.size + 1
+    and addresses[0] == 0
+    and addresses[lines.size] == words.size
+    and every at, line in lines { has_line(words, line, at, addresses, encoding) }
+}
+
+// The encoding has the line's instruction, with fields for its operands.
+pub spec fn has_fields_for(line: Line, encoding: Encoding) -> Bool {
+  :code(use) = line else return true
+  layout = encoding.layouts.get(use.wish) else return false
+  layout.kind == use.constant?.kind
+    and every at in 0..max_registers { Int(use.registers[at]) < 1 << layout.register_widths[at] }
+}
+
+// Each line ends within memory, and each constant fits in sixteen bits.
+pub spec fn is_in_reach(lines: [Line], addresses: [Int]) -> Bool {
+  (every address in addresses { address <= word_count }) and every at, line in lines {
+    if line is :code(use) and use.constant is some(constant) {
+      value = meaning(constant, at, addresses)
+      if constant.kind == :unsigned { 0 <= value < 1 << 16 } else { -(1 << 15) <= value < 1 << 15 }
+    }
+  }
+}
+
 pub fn assemble(sample: Sample, encoding: Encoding) -> Image {
-  addresses = place(sample, encoding.layouts.map(layout => layout.constant_width)).addresses
+  proved require every line in sample.lines { has_fields_for(line, encoding) }
+
+  claim succeeds == is_in_reach(sample.lines, place(sample, encoding.constant_widths()).addresses)
+
+  // The image decodes as the sample's lines, and each label stands for where its line really is.
+  claim if succeeds {
+    any addresses: List<Int> { spells(result.words, sample.lines, addresses, encoding) }
+  }
+
+  claim if succeeds {
+    result.words.size <= word_count
+      and result.words.size
+        == sample.lines.sum(line => shortest_size(line)) + result.extension_words
+  }
+
+  addresses = place(sample, encoding.constant_widths()).addresses
   if addresses[1..].find_where(end => end > word_count) is some(line) {
     problem = "it ends past the {word_count.with_commas()} words of memory"
     fail Mistake { place: samples.place(sample.name, line), problem }
@@ -133,6 +204,14 @@ pub fn assemble(sample: Sample, encoding: Encoding) -> Image {
 
   var image = Image { words: [], extension_words: 0 }
   for at, line in sample.lines {
+    invariant image.words.size == addresses[at]
+    invariant image.words.size
+      == sample.lines[..at].sum(each => shortest_size(each)) + image.extension_words
+    invariant every done in 0..at {
+      has_line(image.words, sample.lines[done], done, addresses, encoding)
+    }
+
+    spec before = image.words
     match line {
       :words(words) => image.words.extend(words)
       :code(use) => {
@@ -147,11 +226,18 @@ pub fn assemble(sample: Sample, encoding: Encoding) -> Image {
       }
     }
 
-    if image.words.size != addresses[at + 1] {
-      panic("a line has the size that it was placed with")
+    prove image.words.size == addresses[at + 1]
+    prove has_line(image.words, line, at, addresses, encoding)
+    prove before.is_prefix_of(image.words)
+    prove every done in 0..at {
+      has_line(image.words, sample.lines[done], done, addresses, encoding)
+    } by {
+      prove image.words[addresses[done]..addresses[done + 1]]
+        == before[addresses[done]..addresses[done + 1]]
     }
   }
 
+  prove spells(image.words, sample.lines, addresses, encoding)
   image
 }
 

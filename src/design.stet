@@ -13,7 +13,13 @@ data DesignRecord is Json {
   samples: List<SampleRecord> = [],
 }
 
+pub spec fn Design.is_sound(self) -> Bool {
+  every sample in @samples { sample.suits(@wishes) }
+}
+
 pub fn Design.read(source: [u8]) -> Design {
+  claim if succeeds { result.is_sound() }
+
   record = json.decode_strict<DesignRecord>(source) catch e {
     offset = e.offset else fail Mistake { place: "the design", problem: "{e}" }
     fail Mistake { place: "line {scan.position(source.utf8_lossy(), offset).line}", problem: "{e}" }

@@ -23,6 +23,10 @@ spec fn is_owner(owner: Size?, opcodes: [Block], word: u16) -> Bool {
   at < opcodes.size and opcodes[at].has(word)
 }
 
+pub spec fn Encoding.meets(self, wishes: [Wish]) -> Bool {
+  @layouts.size == wishes.size and every at, layout in @layouts { wishes[at].is_met_by(layout) }
+}
+
 // `widths` has the width of each wish's constant field. Returns none if they don't fit.
 pub fn Encoding.of(reserved: [Pattern], wishes: [Wish], widths: [Width]) -> Encoding? {
   require widths.size == wishes.size
@@ -84,9 +88,17 @@ fn owner_table(opcodes: [Block]) -> List<Size?> {
   owners
 }
 
+pub fn Encoding.constant_widths(self) -> List<Width> {
+  @layouts.map(layout => layout.constant_width)
+}
+
 pub fn Encoding.encode(self, instruction: Instruction) -> Words {
   require instruction.wish < @layouts.size
   require @layouts[instruction.wish].accepts(instruction.operands)
+
+  // No caller can trip those two guards.
+  proved require @layouts.get(instruction.wish) is some(layout)
+    and layout.accepts(instruction.operands)
   claim every next: u16 {
     @decode(result.first, result.extension else next) == instruction
   }

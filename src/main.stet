@@ -29,6 +29,8 @@ table Status    | exit_code: u8 {
 data Outcome { status: Status, report: Text }
 
 fn examine(design: Design, options: Options) -> Outcome {
+  proved require design.is_sound()
+
   Fit { encoding, widening } = fitting.fit(design) catch Overfull(problem) {
     return Outcome { status: :overfull, report: report.overfull(design.wishes, problem) }
   }

@@ -8,6 +8,17 @@ import ./samples { Sample }
 pub data Trial { sample: read Sample, image: Image, run: Run }
 
 pub fn run_samples(design: Design, encoding: Encoding, max_steps: Size) -> List<Trial> {
+  proved require design.is_sound() and encoding.meets(design.wishes)
+
+  // Each sample gets a trial, whose image decodes as its lines.
+  claim if succeeds {
+    result.size == design.samples.size and every at, trial in result {
+      any addresses: List<Int> {
+        assembler.spells(trial.image.words, design.samples[at].lines, addresses, encoding)
+      }
+    }
+  }
+
   machine = Machine(design.wishes, encoding)
   var trials = List<Trial>()
   for sample in design.samples {
