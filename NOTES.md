@@ -19,7 +19,7 @@
 - Of the widths that need equally few extension words, those that take the least opcode space are chosen.
 - Prefixes are assigned in the list's order, each from the lowest of the smallest free blocks that will do. The same design always gets the same report.
 - A sample is loaded at address 0 of 65,536 words, and starts there. Its registers and the rest of memory start at 0, and r0 is an ordinary register.
-- Code and data share memory, so a sample can change its own code. It fails if it runs a word that's no instruction, or one beyond those that it was loaded with.
+- Code and data share memory, so a sample can change its own code. It fails if it runs a word that's no instruction, or one beyond those that it was loaded with. That's about an instruction's first word: an extension word is read from the next address, whatever is there, and address 0 follows 65,535.
 - A shift by 16 or more shifts every bit out.
 - Data and expected output may be written from -32,768 to 65,535. Output is printed unsigned. Of a sample that never halts, only the first 16 values are printed.
 - A design is refused if, with the widths that were chosen, a sample is larger than memory or a label is outside its constant's range.

@@ -1,8 +1,11 @@
 // The emulator. It fetches every instruction from memory as it runs, so a program can change its
 // own code. To make that quick, all 65,536 words are decoded once, into a table.
+part proofs/machine
+
 import ./encoding { Encoding }
 import ./menu { Operation }
 import ./patterns { word_bits, word_count }
+import ./semantics { State, state_after, wrapped }
 import ./wishes { Wish }
 
 pub type Ending =
@@ -12,6 +15,13 @@ pub type Ending =
   | not_an_instruction(address: u16, word: u16)
 
 pub data Run { ending: Ending, output: List<u16>, steps: Int, extension_fetches: Int }
+
+pub spec fn Run.is_ended_in(self, state: State) -> Bool {
+  @ending == (state.ending else :out_of_steps)
+    and @output == state.output
+    and @steps == state.steps
+    and @extension_fetches == state.extension_fetches
+}
 
 // After the 256 registers is a slot that's always 0, which stands in for any missing operand.
 const zero_slot = 256
@@ -30,10 +40,23 @@ data Step {
   address_mask: u16,
 }
 
-pub type Machine { steps: List<Step?> } where steps.size == word_count
+pub type Machine {
+  steps: List<Step?>,
+  pub readonly wishes: ProofOnly<List<Wish>>,
+  pub readonly encoding: ProofOnly<Encoding>,
+} where steps.size == word_count
+  claim @encoding.meets(@wishes)
+  claim every word: u16 { @steps[word] == step_for(word, @wishes, @encoding) }
 
 pub fn Machine.new(wishes: [Wish], encoding: Encoding) -> Machine {
-  Machine { steps: List.filled_by(word_count, word => step_for(u16(word), wishes, encoding)) }
+  proved require encoding.meets(wishes)
+  claim result.wishes == wishes and identical(result.encoding, encoding)
+
+  Machine {
+    steps: List.filled_by(word_count, word => step_for(u16(word), wishes, encoding)),
+    wishes: proof_only(wishes),
+    encoding: proof_only(encoding),
+  }
 }
 
 fn step_for(word: u16, wishes: [Wish], encoding: Encoding) -> Step? {
@@ -65,12 +88,24 @@ fn step_for(word: u16, wishes: [Wish], encoding: Encoding) -> Step? {
 pub fn Machine.run(self, program: [u16], max_steps: Size) -> Run {
   require program.size <= word_count
 
+  // The run is what comes of decoding each instruction from memory, and doing what the menu says.
+  claim result.is_ended_in(state_after(max_steps, program, @wishes, @encoding))
+
   var memory = List.filled(word_count, u16(0)), registers = [u16(0); zero_slot + 1]
   memory[..program.size].copy_from(program)
 
   var output = List<u16>(), next = u16(0), steps = 0, extension_fetches = 0
   var ending = Ending.out_of_steps
   while steps < max_steps {
+    invariant memory.size == word_count and registers[zero_slot] == 0 and ending == :out_of_steps
+    invariant state_after(steps, program, @wishes, @encoding)
+      == State { memory, registers: registers[..zero_slot], next, output, steps, extension_fetches }
+
+    spec before = state_after(steps, program, @wishes, @encoding)
+    spec after = state_after(steps + 1, program, @wishes, @encoding)
+    prove after == before.stepped(program.size, @wishes, @encoding)
+    proof an_ended_run_stays_so(steps + 1, max_steps, program, @wishes, @encoding)
+
     address = next
     if address >= program.size {
       ending = :left_program(address)
@@ -93,6 +128,11 @@ pub fn Machine.run(self, program: [u16], max_steps: Size) -> Run {
 
     middle = registers[step.middle]
     last = registers[step.last] +% constant +% (address & step.address_mask)
+    spec fetched = State { ..before, next, steps, extension_fetches }
+    prove after == fetched.performed(step.operation, step.first, middle, middle, last) by {
+      a_step_is_its_decoded_words(before, registers, step, program.size, @wishes, @encoding)
+    }
+
     edit first = registers[step.first]
     match step.operation {
       :add => first = middle +% last
@@ -125,6 +165,17 @@ pub fn Machine.run(self, program: [u16], max_steps: Size) -> Run {
         ending = :halted
         break
       }
+    }
+
+    prove fetched.performed(step.operation, step.first, middle, middle, last) == State {
+      memory,
+      registers: registers[..zero_slot],
+      next,
+      output,
+      steps,
+      extension_fetches,
+    } by {
+      cases step.operation
     }
   }
 

@@ -75,6 +75,17 @@ test "a program can change its own extension word" {
     == Run { ending: :halted, output: [3], steps: 4, extension_fetches: 1 }
 }
 
+test "an extension word is read from memory even past the program's end, and wraps around" {
+  bench = Bench()
+  escape = bench.words("out 1 unsigned", constant: 999)[0]
+  expect bench.machine.run([escape], 9)
+    == Run { ending: :left_program(2), output: [0], steps: 1, extension_fetches: 1 }
+
+  var full = bench.words("jump 1 unsigned", constant: 65535)
+  full.grow_to(65536, escape)
+  expect bench.machine.run(full, 2).output == [full[0]]
+}
+
 fn signed(value: Int) -> Int {
   if value >= 32768 { value - 65536 } else { value }
 }

@@ -4,6 +4,7 @@ import ./design { Design }
 import ./encoding { Encoding }
 import ./machine { Machine, Run }
 import ./samples { Sample }
+import ./semantics { state_after }
 
 pub data Trial { sample: read Sample, image: Image, run: Run }
 
@@ -16,6 +17,16 @@ pub fn run_samples(design: Design, encoding: Encoding, max_steps: Size) -> List<
       any addresses: List<Int> {
         assembler.spells(trial.image.words, design.samples[at].lines, addresses, encoding)
       }
+    }
+  }
+
+  // And what's run is that image, in this encoding.
+  claim if succeeds {
+    every at, trial in result {
+      trial.sample == design.samples[at]
+        and trial.run.is_ended_in(
+          state_after(max_steps, trial.image.words, design.wishes, encoding)
+        )
     }
   }
 
