@@ -51,12 +51,59 @@ pub spec fn Sample.suits(self, wishes: [Wish]) -> Bool {
   every line in @lines { line.suits(wishes, @lines.size) }
 }
 
+// The line has the instruction that its record names, and the operands or the data that it gives.
+pub spec fn Line.says(self, record: LineRecord, program: [LineRecord], wishes: [Wish]) -> Bool {
+  match self {
+    :words(words) => record.op is none
+      and words.size == record.words.size
+      and every at, word in words { word == record.words[at].floor_mod(1 << 16) }
+    :code(use) => wishes.get(use.wish) is some(wish)
+      and record.op == wish.name
+      and record.args.size == wish.operand_count()
+      and (every at in 0..wish.register_bits.size {
+        use.registers.get(at) is some(register) and record.args[at].is_register(register)
+      })
+      and if use.constant is some(constant) {
+        record.args.last() is some(last) and last.is_source(constant.source, program)
+      }
+  }
+}
+
+pub spec fn Argument.is_register(self, register: u8) -> Bool {
+  self is :name(name)
+    and name.strip_prefix("r") is some(digits)
+    and digits.parse_digits(10) == register
+}
+
+pub spec fn Argument.is_source(self, source: Source, program: [LineRecord]) -> Bool {
+  match source {
+    :number(number) => self == :number(number)
+    :label(line) =>
+      self is :name(name) and program.get(line) is some(target) and target.label == name
+  }
+}
+
+pub spec fn Sample.says(self, record: SampleRecord, wishes: [Wish]) -> Bool {
+  @weight == record.weight
+    and @lines.size == record.program.size
+    and every at, line in @lines { line.says(record.program[at], record.program, wishes) }
+}
+
+spec fn are_positions(positions: Map<Text, Size>, wishes: [Wish]) -> Bool {
+  every name, at in positions { at < wishes.size and wishes[at].name == name }
+}
+
+spec fn are_labels(labels: Map<Text, Size>, program: [LineRecord]) -> Bool {
+  every name, at in labels { at < program.size and program[at].label == name }
+}
+
 // What's wrong with a line, before it's known which line that is.
 data BadLine { problem: Text }
 
 pub fn resolve(records: [SampleRecord], wishes: [Wish]) -> List<Sample> {
   claim if succeeds {
-    every sample in result { sample.suits(wishes) }
+    result.size == records.size
+      and every at, sample in result { sample.suits(wishes) and sample.says(records[at], wishes) }
   }
 
   var positions = Map<Text, Size>()
@@ -68,7 +115,8 @@ pub fn resolve(records: [SampleRecord], wishes: [Wish]) -> List<Sample> {
 pub fn place(sample_name: Str, line: Size) -> Text { "sample \"{sample_name}\", program[{line}]" }
 
 fn resolve_sample(record: SampleRecord, wishes: [Wish], positions: Map<Text, Size>) -> Sample {
-  claim if succeeds { result.suits(wishes) }
+  proved require are_positions(positions, wishes)
+  claim if succeeds { result.suits(wishes) and result.says(record, wishes) }
 
   var labels = Map<Text, Size>()
   for at, line in record.program {
@@ -81,9 +129,12 @@ fn resolve_sample(record: SampleRecord, wishes: [Wish], positions: Map<Text, Siz
   }
 
   var lines = List<Line>()
-  prove every _, at in labels { at < record.program.size }
+  prove are_labels(labels, record.program)
   for at, line in record.program {
     invariant lines.size == at and every done in lines { done.suits(wishes, record.program.size) }
+    invariant every done in 0..at {
+      lines[done].says(record.program[done], record.program, wishes)
+    }
 
     lines.push(resolve_line(line, wishes, positions, labels)) catch e {
       fail Mistake { place: place(record.name, at), problem: e.problem }
@@ -100,8 +151,11 @@ fn resolve_line(
   positions: Map<Text, Size>,
   labels: Map<Text, Size>,
 ) -> Line {
-  claim every line_count: Size {
-    if succeeds and (every _, at in labels { at < line_count }) { result.suits(wishes, line_count) }
+  proved require are_positions(positions, wishes)
+  claim every program: List<LineRecord> {
+    if succeeds and are_labels(labels, program) {
+      result.suits(wishes, program.size) and result.says(line, program, wishes)
+    }
   }
 
   name = line.op else {
@@ -119,7 +173,15 @@ fn resolve_line(
   }
 
   var registers = [u8(0); max_registers]
-  for at, width in wish.register_bits { registers[at] = resolve_register(line.args[at], width) }
+  for at, width in wish.register_bits {
+    invariant at <= max_registers
+      and every done in 0..at { line.args[done].is_register(registers[done]) }
+    invariant every each in 0..max_registers {
+      Int(registers[each]) < 1 << (wish.register_bits.get(each) else 0)
+    }
+
+    registers[at] = resolve_register(line.args[at], width)
+  }
 
   constant = wish.constant.map(field => {
     resolve_constant(line.args[wish.register_bits.size], field.kind, labels)
@@ -129,6 +191,8 @@ fn resolve_line(
 }
 
 fn resolve_register(argument: Argument, width: RegisterWidth) -> u8 {
+  claim if succeeds { argument.is_register(result) and Int(result) < 1 << width }
+
   if argument is :name(name)
       and name.strip_prefix("r") is some(digits)
       and digits.parse_digits(10) is some(number)
