@@ -205,13 +205,10 @@ pub fn assemble(sample: Sample, encoding: Encoding) -> Image {
   var image = Image { words: [], extension_words: 0 }
   for at, line in sample.lines {
     invariant image.words.size == addresses[at]
-    invariant image.words.size
-      == sample.lines[..at].sum(each => shortest_size(each)) + image.extension_words
     invariant every done in 0..at {
       has_line(image.words, sample.lines[done], done, addresses, encoding)
     }
 
-    spec before = image.words
     match line {
       :words(words) => image.words.extend(words)
       :code(use) => {
@@ -228,16 +225,8 @@ pub fn assemble(sample: Sample, encoding: Encoding) -> Image {
 
     prove image.words.size == addresses[at + 1]
     prove has_line(image.words, line, at, addresses, encoding)
-    prove before.is_prefix_of(image.words)
-    prove every done in 0..at {
-      has_line(image.words, sample.lines[done], done, addresses, encoding)
-    } by {
-      prove image.words[addresses[done]..addresses[done + 1]]
-        == before[addresses[done]..addresses[done + 1]]
-    }
   }
 
-  prove spells(image.words, sample.lines, addresses, encoding)
   image
 }
 

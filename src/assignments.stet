@@ -34,18 +34,8 @@ pub proof fn what_can_fit_passes_the_counts(reserved: [Pattern], free: [Block], 
     }
   } by {
     prove every least in 0..order_count { need(orders, least) <= supply(free, least) } by {
-      supply_is_need(blocks, orders, least)
       none_beats_the_free_blocks(reserved, free, blocks, least)
     }
-  }
-}
-
-proof fn supply_is_need(blocks: [Block], orders: [Size], least: Int) {
-  require has_orders(blocks, orders)
-  claim supply(blocks, least) == need(orders, least)
-
-  if blocks.size > 0 {
-    supply_is_need(blocks[..blocks.size - 1], orders[..blocks.size - 1], least)
   }
 }
 
@@ -56,11 +46,8 @@ pub proof fn first_finds_a_block(reserved: [Pattern], free: [Block], orders: [Si
 
   spec least = min(orders[0], word_bits)
   prove need(orders[1..], least) >= 0
-  prove need(orders, least) >= 1 << orders[0]
   prove orders[0] <= word_bits by {
-    space.supply_is_whole_blocks(free, word_bits)
     prove supply(free, word_bits) <= holders(free, 0) * word_count
-    if orders[0] > word_bits { shift_of_sum(word_bits + 1, orders[0] - word_bits - 1) }
   }
 }
 
@@ -75,7 +62,6 @@ pub proof fn the_rest_still_fit(before: [Block], after: [Block], orders: [Size])
       space.supply_is_whole_blocks(before, least)
       need_is_whole_blocks(orders[1..], least)
       prove need(orders[1..], least) <= need(orders[1..], orders[0]) < supply(before, least)
-      prove need(orders[1..], least) + (1 << least) <= supply(before, least) by { cases least }
     }
   }
 }
@@ -83,11 +69,7 @@ pub proof fn the_rest_still_fit(before: [Block], after: [Block], orders: [Size])
 proof fn need_is_whole_blocks(orders: [Size], least: Width) {
   claim need(orders, least) >= 0 and need(orders, least) % (1 << least) == 0
 
-  if orders.last() is some(last) {
-    need_is_whole_blocks(orders[..orders.size - 1], least)
-    if last >= least { shift_of_sum(least, last - least) }
-    prove need(orders, least) % (1 << least) == 0 by { cases least }
-  }
+  if orders.last() is some(last) { need_is_whole_blocks(orders[..orders.size - 1], least) }
 }
 
 // A list in two parts, by their bits of operands.
@@ -116,13 +98,6 @@ pub proof fn no_split_leaves_out_less(
   claim need(split.left_out, 0) >= over
 
   what_can_fit_passes_the_counts(reserved, free, split.kept)
-  need_is_whole_blocks(split.left_out, 0)
-  prove every least in 0..order_count {
-    need(orders, least) - supply(free, least) <= need(split.left_out, 0)
-  } by {
-    prove need(orders, least) == need(split.kept, least) + need(split.left_out, least)
-    prove need(split.left_out, least) <= need(split.left_out, 0)
-  }
 }
 
 // Leaves out an instruction of the largest size that's short, until none is.
@@ -160,10 +135,6 @@ pub proof fn best_split_leaves_out_the_shortfall(free: [Block], orders: [Size]) 
     prove every least in 0..order_count {
       need(orders, least) == need(rest, least) + if least <= top { 1 << top } else { 0 }
     }
-
-    prove need(best_split(free, orders).left_out, 0)
-      == need(best_split(free, rest).left_out, 0) + (1 << top)
-    prove need(rest, top) >= supply(free, top)
   }
 }
 
@@ -175,10 +146,6 @@ proof fn a_short_size_has_an_instruction(free: [Block], orders: [Size], top: Wid
 
   space.supply_is_whole_blocks(free, top)
   need_is_whole_blocks(orders, top)
-  prove need(orders, top) >= supply(free, top) + (1 << top) by { cases top }
-  prove supply(free, top + 1) <= supply(free, top)
-  prove if top == word_bits { need(orders, top + 1) == 0 }
-  prove orders.has(top) or need(orders, top) == need(orders, top + 1)
 }
 
 // No assignment has more patterns in blocks of some size and up than a new Space has.
@@ -197,6 +164,7 @@ proof fn none_beats_the_free_blocks(
     large_holder_is_free(reserved, free, blocks, order, u16(word))
   }
 
+  // Both sides are then counted a word at a time.
   supply_by_words(blocks, order)
   supply_by_words(free, order)
   sum_le(
@@ -220,23 +188,15 @@ proof fn large_holder_is_free(
   require is_assignment(reserved, blocks), space.holds_every_clear_block(free, reserved)
   claim large_holders(blocks, order, word) <= large_holders(free, order, word)
 
-  prove large_holders(blocks, order, word) <= holders(blocks, word)
-  prove large_holders(free, order, word) >= 0
-
   if blocks.first_where(each => each.order >= order and each.has(word)) is some(block) {
     prove every other: u16 {
       if block.has(other) { not is_reserved(reserved, other) }
-    } by {
-      prove holders(blocks, other) >= 1
     }
 
-    prove every pattern in reserved { pattern.misses(block) }
     prove free.count(each => each.contains(block)) >= 1
     prove every each in free {
       if each.contains(block) { each.order >= order and each.has(word) }
     }
-
-    prove large_holders(free, order, word) >= free.count(each => each.contains(block))
   }
 }
 
@@ -267,9 +227,5 @@ proof fn words_in_block(block: Block, order: Width, end: Int) {
       .sum(word => Int(block.order >= order and word >> block.order == block.prefix))
     == if block.order >= order { min(max(end - block.first(), 0), block.size()) } else { 0 }
 
-  if end > 0 {
-    words_in_block(block, order, end - 1)
-    prove ((end - 1) >> block.order == block.prefix)
-      == (block.first() <= end - 1 < block.first() + block.size())
-  }
+  if end > 0 { words_in_block(block, order, end - 1) }
 }

@@ -51,7 +51,8 @@ pub fn Encoding.of(reserved: [Pattern], wishes: [Wish], widths: [Width]) -> Enco
   proof assignments.what_can_fit_passes_the_counts(reserved, space.free, orders)
   for at, wish in wishes {
     invariant layouts.size == at and space.assigned.size == at and space.reserved == reserved
-    invariant every done in 0..at { space.assigned[done].order == orders[done] }
+
+    // Each wish leaves enough for those after it, which is why their order doesn't matter.
     invariant if is_counted_to_fit { is_enough(space.free, orders[at..]) }
 
     spec free = space.free

@@ -57,7 +57,6 @@ pub fn fit(design: Design) -> Fit {
   room = Room(space)
   orders = design.wishes.map(wish => wish.order(wish.min_width()))
   if room.shortfall(orders) is some(shortfall) {
-    prove orders == minimum_orders(design.wishes)
     prove assignments.is_worst_shortfall(space.free, orders, shortfall.over())
     proof assignments.what_can_fit_passes_the_counts(design.reserved, space.free, orders)
     prove every split: Split {

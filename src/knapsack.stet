@@ -104,7 +104,6 @@ fn with_fixed_orders(items: [List<Choice>], picked: [Width]) -> List<Width> {
   var orders = List<Width>(), used = 0
   for at, choices in items {
     invariant used == items[..at].filter(each => each.size != 1).size and used <= picked.size
-    invariant is_picked_from(items[..at], orders)
     invariant every least in 0..order_count {
       need(orders, least) == fixed_need(items[..at], least) + need(picked[..used], least)
     }

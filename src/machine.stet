@@ -97,7 +97,6 @@ pub fn Machine.run(self, program: [u16], max_steps: Size) -> Run {
   var output = List<u16>(), next = u16(0), steps = 0, extension_fetches = 0
   var ending = Ending.out_of_steps
   while steps < max_steps {
-    invariant memory.size == word_count and registers[zero_slot] == 0 and ending == :out_of_steps
     invariant state_after(steps, program, @wishes, @encoding)
       == State { memory, registers: registers[..zero_slot], next, output, steps, extension_fetches }
 
@@ -167,16 +166,8 @@ pub fn Machine.run(self, program: [u16], max_steps: Size) -> Run {
       }
     }
 
-    prove fetched.performed(step.operation, step.first, middle, middle, last) == State {
-      memory,
-      registers: registers[..zero_slot],
-      next,
-      output,
-      steps,
-      extension_fetches,
-    } by {
-      cases step.operation
-    }
+    prove fetched.performed(step.operation, step.first, middle, middle, last)
+      == State { memory, registers: registers[..zero_slot], next, output, steps, extension_fetches }
   }
 
   Run { ending, output, steps, extension_fetches }

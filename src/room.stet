@@ -22,9 +22,7 @@ pub fn Room.new(space: Space) -> Room {
   claim result.counts(space.free)
 
   var patterns = [u32(0); order_count]
-  for at, block in space.free {
-    invariant every order in 0..order_count { patterns[order] == supply(space.free[..at], order) }
-
+  for block in space.free {
     for order in 0..=block.order { patterns[order] += u32(block.size()) }
   }
 
@@ -90,7 +88,7 @@ proof fn counts_after(
     space.supply_is_whole_blocks(before, top)
     space.supply_is_whole_blocks(before, top - 1)
     prove supply(before, top) <= supply(before, top - 1) <= supply(before, order)
-    prove left.patterns[top] == supply(after, top) by { cases top }
+    prove left.patterns[top] == supply(after, top)
   }
 }
 

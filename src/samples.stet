@@ -132,9 +132,6 @@ fn resolve_sample(record: SampleRecord, wishes: [Wish], positions: Map<Text, Siz
   prove are_labels(labels, record.program)
   for at, line in record.program {
     invariant lines.size == at and every done in lines { done.suits(wishes, record.program.size) }
-    invariant every done in 0..at {
-      lines[done].says(record.program[done], record.program, wishes)
-    }
 
     lines.push(resolve_line(line, wishes, positions, labels)) catch e {
       fail Mistake { place: place(record.name, at), problem: e.problem }
@@ -176,9 +173,6 @@ fn resolve_line(
   for at, width in wish.register_bits {
     invariant at <= max_registers
       and every done in 0..at { line.args[done].is_register(registers[done]) }
-    invariant every each in 0..max_registers {
-      Int(registers[each]) < 1 << (wish.register_bits.get(each) else 0)
-    }
 
     registers[at] = resolve_register(line.args[at], width)
   }

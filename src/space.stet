@@ -138,18 +138,10 @@ pub fn Space.assign(edit self, order: Width) -> Block? {
 pub proof fn supply_drops(blocks: [Block], at: Int, low: Int, high: Int) {
   require 0 <= at < blocks.size, low <= blocks[at].order < high
   claim supply(blocks, high) < supply(blocks, low)
-
-  prove supply(blocks.without(at), high) <= supply(blocks.without(at), low)
 }
 
 pub proof fn supply_is_whole_blocks(blocks: [Block], order: Width) {
   claim supply(blocks, order) >= 0 and supply(blocks, order) % (1 << order) == 0
 
-  if blocks.last() is some(last) {
-    supply_is_whole_blocks(blocks[..blocks.size - 1], order)
-    prove supply(blocks, order) % (1 << order) == 0 by {
-      cases order
-      cases last.order
-    }
-  }
+  if blocks.last() is some(last) { supply_is_whole_blocks(blocks[..blocks.size - 1], order) }
 }

@@ -44,9 +44,10 @@ pub fn widen(design: Design, room: Room, allowance: Effort) -> Widening {
   var pending =
     Heap.of([Ranges { narrowest: minimums, widest: maximums, floor: Cost {} }], is_lower)
   var is_first = true
-  prove orders_of(design.wishes, best) == minimum_orders(design.wishes)
   while pending.pop(is_lower) is some(ranges) {
     invariant every each in pending.items() { each.is_allowed_by(design.wishes) }
+
+    // So the search may stop at any point.
     invariant are_allowed(design.wishes, best) and room.holds(orders_of(design.wishes, best))
 
     prove ranges.is_allowed_by(design.wishes)

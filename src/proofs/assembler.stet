@@ -26,7 +26,6 @@ proof fn oversized_stays_so(lines: [Line], earlier: [Int], later: [Int], widths:
     if is_oversized(line, at, earlier, widths) { is_oversized(line, at, later, widths) }
   } by {
     if line is :code(use) and use.constant?.source is some(:label(target)) and target < later.size {
-      distances_grow(earlier, later, 0, target)
       distances_grow(earlier, later, min(at, target), max(at, target))
     }
   }

@@ -65,8 +65,6 @@ proof fn a_step_is_its_decoded_words(
   an_extension_word_is_the_constant(encoding, state.word_at(here), state.word_at(here + 1))
   if encoding.decode(state.word_at(here), state.word_at(here + 1)) is some(instruction) {
     spec wish = wishes[instruction.wish]
-    prove state.stepped(program_size, wishes, encoding)
-      == fetched.executed(wish, instruction.operands, here)
     prove fetched.last_operand(wish, instruction.operands, here) == last
     one_middle_is_enough(fetched, step.operation, step.first, last)
   }
@@ -76,7 +74,5 @@ proof fn one_middle_is_enough(state: State, operation: Operation, target: u8, x:
   spec a = state.register(target)
   spec middle = if operation.is_arithmetic { a } else { 0 }
   claim state.performed(operation, target, a, 0, x)
-      == state.performed(operation, target, middle, middle, x) by {
-    cases operation
-  }
+    == state.performed(operation, target, middle, middle, x)
 }
