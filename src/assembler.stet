@@ -183,6 +183,7 @@ pub spec fn is_in_reach(lines: [Line], addresses: [Int]) -> Bool {
 pub fn assemble(sample: Sample, encoding: Encoding) -> Image {
   proved require every line in sample.lines { has_fields_for(line, encoding) }
 
+  // A sample is refused only for being too large, or for a label that no extension word reaches.
   claim succeeds == is_in_reach(sample.lines, place(sample, encoding.constant_widths()).addresses)
 
   // The image decodes as the sample's lines, and each label stands for where its line really is.

@@ -174,10 +174,12 @@ proof fn none_beats_the_free_blocks(
   )
 }
 
+// How many of the blocks of at least this order have the word.
 spec fn large_holders(blocks: [Block], order: Width, word: Int) -> Int {
   blocks.sum(block => Int(block.order >= order and word >> block.order == block.prefix))
 }
 
+// An assigned block has no reserved word, so it lies within a free block that's at least as large.
 proof fn large_holder_is_free(
   reserved: [Pattern],
   free: [Block],

@@ -13,6 +13,7 @@ data DesignRecord is Json {
   samples: List<SampleRecord> = [],
 }
 
+// What the assembler relies on.
 pub spec fn Design.is_sound(self) -> Bool {
   every sample in @samples { sample.suits(@wishes) }
 }

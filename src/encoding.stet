@@ -23,6 +23,7 @@ spec fn is_owner(owner: Size?, opcodes: [Block], word: u16) -> Bool {
   at < opcodes.size and opcodes[at].has(word)
 }
 
+// There's a layout for each wish, in the list's order, with that wish's fields.
 pub spec fn Encoding.meets(self, wishes: [Wish]) -> Bool {
   @layouts.size == wishes.size and every at, layout in @layouts { wishes[at].is_met_by(layout) }
 }

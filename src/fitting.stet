@@ -21,9 +21,9 @@ pub fn fit(design: Design) -> Fit {
   // Each wish gets its own fields, with a constant whose width is within its limits.
   claim if succeeds {
     result.encoding.space.reserved == design.reserved
-      and result.encoding.layouts.size == design.wishes.size
+      and result.encoding.meets(design.wishes)
       and every at, layout in result.encoding.layouts {
-        design.wishes[at].is_met_by(layout) and design.wishes[at].allows(layout.constant_width)
+        design.wishes[at].allows(layout.constant_width)
       }
   }
 

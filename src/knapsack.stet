@@ -200,6 +200,7 @@ spec fn leaves(before: Room, orders: [Width], after: Room) -> Bool {
   }
 }
 
+// `partial` comes of giving the link's parent one of the choices.
 spec fn follows(beam: [Partial], choices: [Choice], partial: Partial, link: Link) -> Bool {
   link.parent < beam.size and offers(choices, link.order) and every least in 0..order_count {
     share(link.order, least) + partial.room.patterns[least]

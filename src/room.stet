@@ -14,6 +14,7 @@ pub spec fn Room.counts(self, free: [Block]) -> Bool {
   every order in 0..order_count { @patterns[order] == supply(free, order) }
 }
 
+// The rule at the top of this file, by these counts.
 pub spec fn Room.holds(self, orders: [Size]) -> Bool {
   every least in 0..order_count { need(orders, least) <= @patterns[least] }
 }
@@ -128,7 +129,7 @@ pub fn demand(orders: [Size], least_order: Int = 0) -> Int {
   orders.sum(order => if order >= least_order { 1 << order } else { 0 })
 }
 
-// The rule at the top of this file.
+// The rule at the top of this file, by the blocks themselves.
 pub spec fn is_enough(free: [Block], orders: [Size]) -> Bool {
   every least in 0..order_count { need(orders, least) <= supply(free, least) }
 }

@@ -45,6 +45,7 @@ pub spec fn holds_every_clear_block(free: [Block], reserved: [Pattern]) -> Bool 
   }
 }
 
+// How many of the blocks have all of `inner`.
 pub spec fn containers(blocks: [Block], inner: Block) -> Int {
   blocks.count(block => block.contains(inner))
 }

@@ -36,6 +36,7 @@ pub spec fn Wish.allows(self, width: Width) -> Bool {
 // The bits that the operands take in all, which may be more than a word has.
 pub fn Wish.order(self, constant_width: Width) -> Size { @register_bits.sum() + constant_width }
 
+// Each wish's bits of operands, with these widths for the constants.
 pub spec fn orders_of(wishes: [Wish], widths: [Width]) -> [Size] {
   claim result.size == wishes.size
   claim every at, wish in wishes { result[at] == wish.order(widths.get(at) else 0) }
@@ -43,8 +44,9 @@ pub spec fn orders_of(wishes: [Wish], widths: [Width]) -> [Size] {
   range_list(0, wishes.size).map(at => wishes[at].order(widths.get(at) else 0))
 }
 
+// This reads the wishes' own fields, so that a slip in the methods above can't change the claims.
 pub spec fn minimum_orders(wishes: [Wish]) -> [Size] {
-  wishes.map(wish => wish.order(wish.min_width()))
+  wishes.map(wish => wish.register_bits.sum() + (wish.constant?.min_bits else 0))
 }
 
 // The layout has the wish's registers, in order and as wide as it asks, and its kind of constant.
