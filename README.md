@@ -108,18 +108,29 @@ Output
 
 ## What's proved, and what isn't
 
+The proofs begin once the JSON has been read into records, and end before the report is printed. They're about runs that finish: nothing proves that the program never panics, or that its searches end.
+
 Proved, of every encoding that the program can make:
 - No word matches the prefixes of two instructions.
 - No reserved word matches a prefix, or decodes as an instruction.
+- Each instruction's layout has its own register widths, in order, and its own kind of constant. The constant's width is from `min_bits` to `max_bits`, even if the search is cut short.
 - An instruction that's encoded decodes as itself with the same operands, for any registers that fit their fields and any constant in its kind's range. It takes an extension word exactly when its constant is outside the field's "in one word" range.
 - The remaining blocks hold each word that's neither reserved nor an instruction exactly once, and no other word.
 
-Only tested:
-- A list is refused only if it can't fit, and the number that it's over by is right. Both are compared with what the prefix allocator can place.
-- The widths are within your limits and are the best, or within the margin that the report gives. On small designs, they're compared with every choice of widths.
-- The emulator follows the menu. It's compared with a plain interpreter on random programs.
-- Reading the design, placing labels and printing the report.
+Proved, of every list:
+- It's reported as over only if no assignment of prefixes at all could fit its minimum fields. Otherwise the widths that are chosen fit, and every instruction gets a prefix.
+- If it's over by N, then however you cut it down to fit, the instructions that go have at least N patterns. Some way of cutting it loses exactly N, unless an instruction has more than sixteen operand bits by itself.
 
-Checked on every run: the chosen widths fit, and each line is assembled at the address that the labels assumed.
+Proved, of every sample:
+- Its words are its lines, end to end. Data is as you gave it, and each instruction decodes as the one that you named, with your registers and your constant. A label stands for the address where its line really is, or for the distance to it if the constant is relative.
+- Once its names are looked up, it's refused only if, as its lines were placed, it's larger than memory or a constant, such as a label's, is outside its kind's range.
+- Its run has the output, the ending and the counts that come of decoding each instruction from memory, extension word included, and doing what the menu says. The menu is written out for that proof in src/semantics.stet. That it matches the table above is only tested, by a separate plain interpreter and cases worked by hand.
+
+Only tested:
+- The widths are the best, or within the margin that the report gives, and its counts of extension words by weight are right. On thousands of small designs, with registers, data and labels, they're compared with every choice of widths.
+- Labels are placed with as few extension words as they allow.
+- The plain totals that are printed for a list that's over, and the count for an instruction of more than sixteen operand bits.
+- Reading the JSON and the reserved patterns' text, and that a well-formed design isn't refused there or when its names are looked up.
+- Printing the report, comparing a run with its expected output, and the exit code. Words that are put together from the printed layouts are decoded, and the printed blocks are compared with the reserved patterns as they were written.
 
 The search for widths has a fixed allowance of work, which takes a few seconds. Many hundreds of labeled jumps, or of constant fields, can be too much to settle. The report then gives the best widths that it found, and the most that any others could save.

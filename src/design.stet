@@ -21,6 +21,18 @@ pub spec fn Design.is_sound(self) -> Bool {
 pub fn Design.read(source: [u8]) -> Design {
   claim if succeeds { result.is_sound() }
 
+  // The design is the one in the records.
+  claim if succeeds {
+    any json.decode_strict<DesignRecord>(_) returned written {
+      result.reserved == written.reserved
+        and result.wishes == written.instructions
+        and result.samples.size == written.samples.size
+        and every at, sample in result.samples {
+          sample.says(written.samples[at], written.instructions)
+        }
+    }
+  }
+
   record = json.decode_strict<DesignRecord>(source) catch e {
     offset = e.offset else fail Mistake { place: "the design", problem: "{e}" }
     fail Mistake { place: "line {scan.position(source.utf8_lossy(), offset).line}", problem: "{e}" }
