@@ -221,3 +221,29 @@ test "it finds the best widths for a drawn design" (seed: u32) {
   var rng = random.new(seed)
   _ = check_mixed_design(edit rng)
 }
+
+test "a search that's cut short doesn't widen a field for a label that stays out of its reach" {
+  list = Kind.all.map(kind => {
+    Wish { name: kind.name, operation: :jump, constant: ConstantField { kind, min_bits: 0 } }
+  })
+
+  // Four bits would reach the label, but only if there were room to hold 999 in one word.
+  lines: List<Line> = [
+    jump(:relative, :label(3)),
+    jump(:signed, :number(999)),
+    :words([0, 0, 0, 0, 0]),
+    jump(:unsigned, :number(2)),
+  ]
+  design = Design {
+    reserved: [Pattern { mask: 32, bits: 32 }],
+    wishes: list,
+    samples: [Sample { name: "s", weight: 1, lines, expected_output: none }],
+  }
+
+  hasty = widen(design, Room(Space(design.reserved)), Effort { steps_left: 0 })
+  expect hasty.widths == [2, 0, 0] and hasty.words == 2
+}
+
+fn jump(kind: Kind, source: Source) -> Line {
+  :code(Use { wish: Int(kind), registers: [0; 3], constant: Constant { kind, source } })
+}
