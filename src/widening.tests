@@ -82,6 +82,7 @@ test "it finds what assembling with every choice of widths finds" {
     hasty = widen(design, room, Effort { steps_left: rng.below(2000) })
     expect assembled_cost(design, hasty.widths)?.words == hasty.words
     expect hasty.floor <= best.words <= hasty.words <= hasty.words_before
+    expect fields_with_a_spare_bit(design, hasty.widths) == []
     if hasty.words > best.words { hasty_misses += 1 }
   }
 
@@ -173,10 +174,28 @@ fn plain_extension_words(lines: [Line], widths: [Width]) -> Int {
   count
 }
 
+fn plain_words_by_weight(design: Design, widths: [Width]) -> Int {
+  design.samples.sum(each => plain_extension_words(each.lines, widths) * each.weight)
+}
+
+// The fields that could give back a bit, and leave the samples as small as they are.
+fn fields_with_a_spare_bit(design: Design, widths: [Width]) -> List<Text> {
+  words = plain_words_by_weight(design, widths)
+  var names = List<Text>()
+  for at, wish in design.wishes {
+    if widths[at] == wish.min_width() { continue }
+    var narrower = copy widths
+    narrower[at] -= 1
+    if plain_words_by_weight(design, narrower) <= words { names.push(wish.name) }
+  }
+
+  names
+}
+
 // Tries every width for each wish after those in `widths`, on the real allocator.
 fn cheapest_from(design: Design, widths: [Width], space: Space) -> Cost? {
   wish = design.wishes.get(widths.size) else return Cost {
-    words: design.samples.sum(each => plain_extension_words(each.lines, widths) * each.weight),
+    words: plain_words_by_weight(design, widths),
     patterns: space.assigned.sum(block => block.size()),
   }
 
@@ -205,6 +224,7 @@ fn check_mixed_design(edit rng: random.Rng) -> Bool {
   hasty = widen(design, Room(space), Effort { steps_left: rng.below(1000) })
   expect assembled_cost(design, hasty.widths)?.words == hasty.words
   expect hasty.floor <= best.words <= hasty.words <= hasty.words_before
+  expect fields_with_a_spare_bit(design, hasty.widths) == []
   hasty.words > best.words
 }
 
