@@ -16,7 +16,7 @@
 7. My samples run from their encoded words, and each operation does what the menu says.
 
 ## Other rules
-- Of the widths that need equally few extension words, those that take the least opcode space are chosen.
+- Of the widths that need equally few extension words, those that take the least opcode space are chosen. A search that runs out of work may miss them, but even then no field has an added bit that it could lose for nothing.
 - Prefixes are assigned in the list's order, each from the lowest of the smallest free blocks that will do. The same design always gets the same report.
 - A sample is loaded at address 0 of 65,536 words, and starts there. Its registers and the rest of memory start at 0, and r0 is an ordinary register.
 - Code and data share memory, so a sample can change its own code. It fails if it runs a word that's no instruction, or one beyond those that it was loaded with. That's about an instruction's first word: an extension word is read from the next address, whatever is there, and address 0 follows 65,535.

@@ -79,11 +79,24 @@ pub fn widen(design: Design, room: Room, allowance: Effort) -> Widening {
   }
 
   Widening {
-    widths: best,
+    widths: without_spare_bits(design, best, edit effort),
     words: best_cost.words,
     words_before: cost_before.words,
     floor: min(floor, best_cost).words,
   }
+}
+
+// A search that stops short may have widened a field for a label that ended up nearer than
+// expected, or out of its reach. Narrowing each field to the constants that it really holds adds no
+// extension word that counts, and so moves no label in those samples.
+fn without_spare_bits(design: Design, widths: [Width], edit effort: Effort) -> List<Width> {
+  claim result.size == widths.size and every at, width in result { width <= widths[at] }
+  claim if are_allowed(design.wishes, widths) { are_allowed(design.wishes, result) }
+
+  tallies = tally_constants(design, widths, edit effort)
+  List.filled_by(widths.size, at => {
+    tallies[at].width_in_use(design.wishes[at].min_width(), widths[at])
+  })
 }
 
 fn is_lower(one: Ranges, other: Ranges) -> Bool { one.floor < other.floor }
@@ -122,6 +135,15 @@ fn choices(wish: Wish, tally: Tally, narrowest: Width, widest: Width) -> List<Ch
 data Tally { by_width: [Int; word_bits + 2] = [0; word_bits + 2] }
 
 fn Tally.words(self, width: Width) -> Int { @by_width[width + 1..].sum() }
+
+// The least width in this range that holds all the constants that `widest` does.
+fn Tally.width_in_use(self, narrowest: Width, widest: Width) -> Width {
+  claim min(narrowest, widest) <= result <= widest
+
+  var width = widest
+  while width > narrowest and @by_width[width] == 0 { width -= 1 }
+  width
+}
 
 // Tallies each wish's constants, with the labels where these widths put them.
 fn tally_constants(design: Design, widths: [Width], edit effort: Effort) -> List<Tally> {
