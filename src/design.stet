@@ -33,15 +33,23 @@ pub fn Design.read(source: [u8]) -> Design {
     }
   }
 
-  record = json.decode_strict<DesignRecord>(source) catch e {
-    offset = e.offset else fail Mistake { place: "the design", problem: "{e}" }
-    fail Mistake { place: "line {scan.position(source.utf8_lossy(), offset).line}", problem: "{e}" }
-  }
-
+  record = json.decode_strict<DesignRecord>(source) catch e { fail mistake_in(source, e) }
   wishes.check(record.instructions)
   Design {
     reserved: record.reserved,
     wishes: record.instructions,
     samples: samples.resolve(record.samples, record.instructions),
   }
+}
+
+fn mistake_in(source: [u8], error: json.Error) -> Mistake {
+  // The reason for an unknown field has the line of its name, while the offset is of its value.
+  has_line = "{error.reason}".starts_with("line ")
+  place = if error.offset is some(offset) and not has_line {
+    "line {scan.position(source.utf8_lossy(), offset).line}"
+  } else {
+    "the design"
+  }
+
+  Mistake { place, problem: "{error}" }
 }
