@@ -2,9 +2,13 @@
 
 ## Open questions
 - **What does "help the samples most" measure?** It's taken to be their size: the fewest extension words, with each sample counted `weight` times. How often a line runs doesn't count.
-- **How far over is a list when reserved patterns break up the space?** An instruction needs every word under its prefix, so a list can fail to fit although enough patterns are left. "Over by N" is taken to be the number of the list's patterns that find no place, however the prefixes are assigned. The plain totals are printed too. An instruction with more than sixteen operand bits counts as several of sixteen each, so one of seventeen by itself is over by 65,536, although none of its 131,072 patterns can be placed.
+- **How far over is a list when reserved patterns break up the space?** An instruction needs every word under its prefix, so a list can fail to fit although enough patterns are left. "Over by N" is taken to be the number of the list's patterns that find no place, however the prefixes are assigned. The plain totals are printed too. An instruction with more than sixteen operand bits counts as several of sixteen each, so one of seventeen by itself is over by 65,536, although none of its 131,072 patterns can be placed. Reserve a single word, and it's over by 131,072, for which the report blames the reserved patterns. It could instead always count in full, and be named as too large.
 - **Should space that helps no sample go to the fields anyway?** It's left free, and listed as remaining.
 - **Do reserved patterns apply to extension words and data?** They're taken not to, since then some constants couldn't be encoded at all. They apply to an instruction's first word.
+- **Should the widths be chosen so that every sample can be assembled?** Only extension words by weight count. So a design with a sample that just fills memory, or a label at the edge of its range, can be refused although other widths would do, and in a tie that depends on the list's order. Raising the sample's `weight` or the field's `min_bits` gets around it.
+- **Should a label wrap around, as addresses do?** It doesn't, so that every operand comes back exactly. A relative jump to a label 40,002 words ahead is refused, although the number -25,534 gets there, and so is a signed constant for a label above 32,767.
+- **Should a run fail if an extension word is past the program's end?** It's read from memory, so a sample whose last word is hand-coded or overwritten can pass with a constant of 0 that nobody wrote.
+- **Should the designer be able to ask for a longer search?** The allowance is fixed, and a design of 30 constant fields and 150 lines can use it up. The report says so, and by how much it might have missed.
 
 ## Rules that must always hold
 1. No word ever decodes as two of my instructions.

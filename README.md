@@ -87,7 +87,7 @@ Output
 - `constant` has a `kind`, its `min_bits` and, if you like, its `max_bits`. The kind is `unsigned` (0 to 65,535), `signed` (-32,768 to 32,767), or `relative`, which is signed and is added to the instruction's own address.
 - One value of a constant field says that the constant is in an extension word. So four bits hold 0 to 14, or -7 to 7, and anything else takes a second word.
 
-**`samples`** are the programs. A line has an `op` with its `args`, or `words` of data, and may have a `label`. A label can stand for any constant. If a sample gives its `output`, the run has to match it. Its `weight`, from 0 to 65,535 and 1 by default, is how many times its size counts.
+**`samples`** are the programs. A line has an `op` with its `args`, or `words` of data, and may have a `label`. A label can stand for any constant, if its address or distance is in that kind's range. If a sample gives its `output`, the run has to match it. Its `weight`, from 0 to 65,535 and 1 by default, is how many times its size counts.
 
 ## The menu
 
@@ -123,14 +123,17 @@ Proved, of every list:
 
 Proved, of every sample:
 - Its words are its lines, end to end. Data is as you gave it, and each instruction decodes as the one that you named, with your registers and your constant. A label stands for the address where its line really is, or for the distance to it if the constant is relative.
-- Once its names are looked up, it's refused only if, as its lines were placed, it's larger than memory or a constant, such as a label's, is outside its kind's range.
+- Once its names are looked up, it's refused only if it's larger than memory or a constant, such as a label's, is outside its kind's range. That's with the widths that were chosen, and others might have let it through.
 - Its run has the output, the ending and the counts that come of decoding each instruction from memory, extension word included, and doing what the menu says. The menu is written out for that proof in src/semantics.stet. That it matches the table above is only tested, by a separate plain interpreter and cases worked by hand.
 
 Only tested:
 - The widths are the best, or within the margin that the report gives, and its counts of extension words by weight are right. On thousands of small designs, with registers, data and labels, they're compared with every choice of widths.
+- No field is widened by a bit that helps no sample, even if the search is cut short.
 - Labels are placed with as few extension words as they allow.
 - The plain totals that are printed for a list that's over, and the count for an instruction of more than sixteen operand bits.
 - Reading the JSON and the reserved patterns' text, and that a well-formed design isn't refused there or when its names are looked up.
 - Printing the report, comparing a run with its expected output, and the exit code. Words that are put together from the printed layouts are decoded, and the printed blocks are compared with the reserved patterns as they were written.
 
-The search for widths has a fixed allowance of work, which takes a few seconds. Many hundreds of labeled jumps, or of constant fields, can be too much to settle. The report then gives the best widths that it found, and the most that any others could save.
+The search for widths has a fixed allowance of work, which takes a few seconds. Where a few dozen constant fields compete for the space, fewer than a hundred uses of labels can be too much to settle, and so can many hundreds of fields with no labels. The report then gives the best widths that it found, and the most that any others could save. Some of the remaining space might then still help a field.
+
+Placing a sample's labels is never cut short. If each extension word pushes one more label out of reach, that can take half a minute for a sample that fills memory.

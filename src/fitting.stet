@@ -9,7 +9,7 @@ import ./space { Space }
 import ./widening { Widening }
 import ./wishes { minimum_orders }
 
-// A few seconds' worth. Designs of a hobbyist's size are settled long before it runs out.
+// A few seconds' worth. README.md says which designs can use it up.
 const search_effort = Effort { steps_left: 300_000_000 }
 
 pub data Fit { encoding: Encoding, widening: Widening }
