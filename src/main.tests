@@ -74,6 +74,121 @@ test "a list that's over only because the space is broken up" with scenarios {
   })
 }
 
+const zero_word = "0000 0000 0000 0000"
+const mv = `{"name": "mv", "operation": "move", "register_bits": [8, 8]}`
+
+const addi = `{"name": "addi", "operation": "add", "register_bits": [5, 5],`
+  + ` "constant": {"kind": "signed", "min_bits": 7}}`
+
+fn unreserved_design(instructions: [Str]) -> Text {
+  "\{\"instructions\": [{instructions.join(", ")}]}"
+}
+
+fn expect_overfull(input: Str, stdout: Str) {
+  with_tool(() => {
+    expect run_command("", input: input) == CommandResult { exit_code: 1, stdout }
+  })
+}
+
+test "an instruction that's too large is named, and a reserved word isn't blamed" with scenarios {
+  stdout = """
+    The list is over by 131,072 bit patterns.
+    addi has 17 operand bits, too many for a word, so none of its 131,072 patterns fits.
+    The rest of the list fits.
+
+      name  operand bits  patterns
+      addi            17   131,072
+      halt             0         1
+
+    """
+  expect_overfull(design(zero_word, [halt, addi]), stdout)
+}
+
+test "an instruction that's too large counts in full, even by itself" with scenarios {
+  stdout = """
+    The list is over by 131,072 bit patterns.
+    addi has 17 operand bits, too many for a word, so none of its 131,072 patterns fits.
+
+      name  operand bits  patterns
+      addi            17   131,072
+
+    """
+  expect_overfull(unreserved_design([addi]), stdout)
+}
+
+test "those that are too large are named in the list's order" with scenarios {
+  stdout = """
+    The list is over by 393,217 bit patterns.
+    li has 17 operand bits, too many for a word, so none of its 131,072 patterns fits.
+    add has 18 operand bits, too many for a word, so none of its 262,144 patterns fits.
+    The rest of the list is over by 1 bit pattern.
+    Its minimum fields need 65,537, and the unreserved space has 65,536.
+
+      name  operand bits  patterns
+      add             18   262,144
+      li              17   131,072
+      mv              16    65,536
+      halt             0         1
+
+    """
+  wide_li = `{"name": "li", "operation": "move", "register_bits": [1],`
+    + ` "constant": {"kind": "unsigned", "min_bits": 16}}`
+  wide_add = add.replace("5, 5, 4", "6, 6, 6")
+  expect_overfull(unreserved_design([mv, wide_li, halt, wide_add]), stdout)
+}
+
+test "reserved patterns are blamed for what they cost the rest of the list" with scenarios {
+  stdout = """
+    The list is over by 131,088 bit patterns.
+    addi has 17 operand bits, too many for a word, so none of its 131,072 patterns fits.
+    The rest of the list is over by 16 bit patterns.
+    Its minimum fields need 17, and the unreserved space has 32,768.
+    The reserved patterns break up that space:
+    instructions with at least 1 operand bit need 16 patterns, and free blocks that large have 0.
+
+      name  operand bits  patterns
+      addi            17   131,072
+      out              4        16
+      halt             0         1
+
+    """
+  out = `{"name": "out", "operation": "out", "register_bits": [4]}`
+  expect_overfull(design("xxxx xxxx xxxx xxx1", [addi, out, halt]), stdout)
+}
+
+test "the rest of the list can be both too many and broken up" with scenarios {
+  stdout = """
+    The list is over by 196,608 bit patterns.
+    addi has 17 operand bits, too many for a word, so none of its 131,072 patterns fits.
+    The rest of the list is over by 65,536 bit patterns.
+    Its minimum fields need 65,537, and the unreserved space has 65,535.
+    That alone is 2 too many. The reserved patterns break up that space:
+    instructions with at least 16 operand bits need 65,536 patterns, and free blocks that large have 0.
+
+      name  operand bits  patterns
+      addi            17   131,072
+      mv              16    65,536
+      halt             0         1
+
+    """
+  expect_overfull(design(zero_word, [addi, mv, halt]), stdout)
+}
+
+test "sixteen operand bits aren't too large, whatever max_bits is" with scenarios {
+  stdout = """
+    The list is over by 65,536 bit patterns.
+    Its minimum fields need 65,536, and the unreserved space has 65,535.
+    That alone is 1 too many. The reserved patterns break up that space:
+    instructions with at least 16 operand bits need 65,536 patterns, and free blocks that large have 0.
+
+      name  operand bits  patterns
+      addi            16    65,536
+
+    """
+  narrower = addi.replace(`"min_bits": 7`, `"min_bits": 6, "max_bits": 12`)
+  expect_overfull(design(zero_word, [narrower]), stdout)
+}
+
 fn refusal(message: Str) -> CommandResult {
   CommandResult { exit_code: 2, stderr: "opcode-room: {message}\n" }
 }

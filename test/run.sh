@@ -20,7 +20,7 @@ expect_text() {
 
 echo '{"instructions": [{"name": "add", "operation": "add", "register_bits": [6, 6, 5]}]}' > over.json
 expect_exit 1 "$PROGRAM" over.json
-expect_text out 'The list is over by 65,536 bit patterns.'
+expect_text out 'The list is over by 131,072 bit patterns.'
 
 expect_exit 2 "$PROGRAM" missing
 expect_text err 'no such file or folder'
