@@ -43,9 +43,8 @@ pub fn fit(design: Design) -> Fit {
     }
   }
 
-  // And losing exactly that many is enough, if no instruction is larger than a word by itself.
-  claim if fails Overfull(problem)
-      and minimum_orders(design.wishes).all(order => order <= word_bits) {
+  // And losing exactly that many is enough, however large the instructions are.
+  claim if fails Overfull(problem) {
     any split: Split {
       split.is_of(minimum_orders(design.wishes))
         and is_enough(Space(design.reserved).free, split.kept)

@@ -1,5 +1,6 @@
 // A designer builds her processor from the printed report, so these read it as she would.
 import random
+import ./design { Design }
 import ./encoding { Instruction }
 import ./layouts { Kind, Operands, RegisterWidth }
 import ./patterns { Pattern, Width }
@@ -104,4 +105,64 @@ test "the printed blocks hold each word that's neither reserved, as it was writt
       expect rows.count(row => matches(row[0], word)) == Int(not is_taken)
     }
   }
+}
+
+// The minimum fields of this wish take `order` bits, which can be as many as the format allows.
+fn wish_of(name: Str, order: Int) -> Wish {
+  register_bits: List<RegisterWidth> = [order / 4, (order + 2) / 4]
+  constant = ConstantField { kind: :signed, min_bits: order - register_bits.sum() }
+  Wish { name, operation: :add, register_bits, constant }
+}
+
+// There are no lines if the list fits.
+fn lines_above_table(reserved: [Pattern], list: [Wish]) -> List<Text> {
+  _ = fitting.fit(Design { reserved, wishes: list, samples: [] }) catch Overfull(problem) {
+    return overfull(list, problem).cut_text("\n\n").0.lines().map(line => Text(line))
+  }
+
+  []
+}
+
+fn stated_over(line: Str) -> Int {
+  line.replace(",", "").words().filter_map(word => word.to_int())[0]
+}
+
+test "instructions that are too large add their own patterns, and change nothing for the rest" {
+  var rng = random.new(10), report_sizes = Set<Int>()
+  for _ in 0..1000 {
+    reserved = List.filled_by(rng.below(3), _ => {
+      mask = u16(rng.below(word_count))
+      Pattern { mask, bits: u16(rng.below(word_count)) & mask }
+    })
+
+    var list =
+      List.filled_by(rng.below(5), at => wish_of("op{at}", 16 - rng.below(1 + rng.below(17))))
+    var rest = lines_above_table(reserved, list), over = 0
+    _ = report_sizes.add(rest.size)
+    if not rest.is_empty() {
+      over = stated_over(rest[0])
+      rest[0] = rest[0].replace("The list", "The rest of the list")
+    } else if not list.is_empty() {
+      rest.push("The rest of the list fits.")
+    }
+
+    var named = List<Text>(), position = 0
+    for at in 0..=rng.below(3) {
+      (name, order) = ("The list {at}", 17 + rng.below(1 + rng.below(16)))
+      position += rng.below(list.size - position + 1)
+      list.insert(position, wish_of(name, order))
+      position += 1
+      over += 1 << order
+      named.push(
+        "{name} has {order} operand bits, too many for a word,"
+          + " so none of its {(1 << order).with_commas()} patterns fits."
+      )
+    }
+
+    expect lines_above_table(reserved, list)
+      == ["The list is over by {over.with_commas()} bit patterns."] + named + rest
+  }
+
+  // The rest has fitted, been too many, and found the space broken up.
+  expect report_sizes == Set.of([0, 2, 4])
 }
