@@ -2,7 +2,6 @@
 
 ## Open questions
 - **What does "help the samples most" measure?** It's taken to be their size: the fewest extension words, with each sample counted `weight` times. How often a line runs doesn't count.
-- **How far over is a list when reserved patterns break up the space?** An instruction needs every word under its prefix, so a list can fail to fit although enough patterns are left. "Over by N" is taken to be the number of the list's patterns that find no place, however the prefixes are assigned. The plain totals are printed too. An instruction with more than sixteen operand bits counts as several of sixteen each, so one of seventeen by itself is over by 65,536, although none of its 131,072 patterns can be placed. Reserve a single word, and it's over by 131,072, for which the report blames the reserved patterns. It could instead always count in full, and be named as too large.
 - **Should space that helps no sample go to the fields anyway?** It's left free, and listed as remaining.
 - **Do reserved patterns apply to extension words and data?** They're taken not to, since then some constants couldn't be encoded at all. They apply to an instruction's first word.
 - **Should the widths be chosen so that every sample can be assembled?** Only extension words by weight count. So a design with a sample that just fills memory, or a label at the edge of its range, can be refused although other widths would do, and in a tie that depends on the list's order. Raising the sample's `weight` or the field's `min_bits` gets around it.
@@ -18,8 +17,11 @@
 5. No other choice of widths makes my samples smaller, unless the report says that one might.
 6. The space that's listed as remaining really is free, and none is left out.
 7. My samples run from their encoded words, and each operation does what the menu says.
+8. If my list is over by N, any instructions that I drop to make it fit have at least N patterns, and some choice has exactly N, however large my instructions are.
+9. Reserved patterns are blamed only for what they cost instructions that could fit in a word.
 
 ## Other rules
+- Instructions that are too large for a word are named in the list's order. Any others are then reported as "the rest of the list", just as they would be by themselves, and the table has the whole list.
 - Of the widths that need equally few extension words, those that take the least opcode space are chosen. A search that runs out of work may miss them, but even then no field has an added bit that it could lose for nothing.
 - Prefixes are assigned in the list's order, each from the lowest of the smallest free blocks that will do. The same design always gets the same report.
 - A sample is loaded at address 0 of 65,536 words, and starts there. Its registers and the rest of memory start at 0, and r0 is an ordinary register.

@@ -89,6 +89,24 @@ Output
 
 **`samples`** are the programs. A line has an `op` with its `args`, or `words` of data, and may have a `label`. A label can stand for any constant, if its address or distance is in that kind's range. If a sample gives its `output`, the run has to match it. Its `weight`, from 0 to 65,535 and 1 by default, is how many times its size counts.
 
+## A list that doesn't fit
+
+"Over by N" means that the instructions you drop to make the list fit have at least N bit patterns, and that some choice of them has exactly N.
+
+An instruction is too large for a word if its register bits and `min_bits` add up to more than 16. The report names each of those, and then judges the rest of the list without them:
+
+```text
+The list is over by 131,072 bit patterns.
+addi has 17 operand bits, too many for a word, so none of its 131,072 patterns fits.
+The rest of the list fits.
+
+  name  operand bits  patterns
+  addi            17   131,072
+  halt             0         1
+```
+
+An instruction needs every word under its prefix, so reserved patterns can break up the space and keep it out although enough patterns are left. The report says so when that adds to N.
+
 ## The menu
 
 `x` is the last operand, which is a register or the constant. `a` and `b` are registers. Values have sixteen bits and wrap around, and an address counts words.
@@ -119,7 +137,8 @@ Proved, of every encoding that the program can make:
 
 Proved, of every list:
 - It's reported as over only if no assignment of prefixes at all could fit its minimum fields. Otherwise the widths that are chosen fit, and every instruction gets a prefix.
-- If it's over by N, then however you cut it down to fit, the instructions that go have at least N patterns. Some way of cutting it loses exactly N, unless an instruction has more than sixteen operand bits by itself.
+- If it's over by N, then however you cut it down to fit, the instructions that go have at least N patterns. Some way of cutting it loses exactly N.
+- The counts of what it needs and what the space has are right, and leave out the instructions that are too large for a word. Those add just their own patterns to N.
 
 Proved, of every sample:
 - Its words are its lines, end to end. Data is as you gave it, and each instruction decodes as the one that you named, with your registers and your constant. A label stands for the address where its line really is, or for the distance to it if the constant is relative.
@@ -130,7 +149,7 @@ Only tested:
 - The widths are the best, or within the margin that the report gives, and its counts of extension words by weight are right. On thousands of small designs, with registers, data and labels, they're compared with every choice of widths.
 - No field is widened by a bit that helps no sample, even if the search is cut short.
 - Labels are placed with as few extension words as they allow.
-- The plain totals that are printed for a list that's over, and the count for an instruction of more than sixteen operand bits.
+- Which instructions are named as too large, and when the counts lead the report to blame the reserved patterns.
 - Reading the JSON and the reserved patterns' text, and that a well-formed design isn't refused there or when its names are looked up.
 - Printing the report, comparing a run with its expected output, and the exit code. Words that are put together from the printed layouts are decoded, and the printed blocks are compared with the reserved patterns as they were written.
 

@@ -85,6 +85,29 @@ pub spec fn is_worst_shortfall(free: [Block], orders: [Size], over: Int) -> Bool
       or any least in 0..order_count { need(orders, least) - supply(free, least) == over })
 }
 
+pub spec fn within_a_word(orders: [Size]) -> [Size] { orders.filter(order => order <= word_bits) }
+
+// An instruction that's too large for a word counts in full, and the rest by their worst shortfall.
+pub spec fn is_over_by(free: [Block], orders: [Size], over: Int) -> Bool {
+  is_worst_shortfall(free, within_a_word(orders), over - need(orders, word_bits + 1))
+}
+
+proof fn need_in_two_parts(orders: [Size]) {
+  claim every least in 0..order_count {
+    need(orders, least) == need(orders, word_bits + 1) + need(within_a_word(orders), least)
+  }
+}
+
+pub proof fn over_by_nothing_is_enough(free: [Block], orders: [Size], over: Int) {
+  require is_over_by(free, orders, over)
+  claim over >= 0
+  claim (over == 0) == (is_enough(free, orders) and orders.all(order => order <= word_bits))
+
+  need_in_two_parts(orders)
+  prove need(orders, word_bits + 1) >= 0
+  prove (need(orders, word_bits + 1) == 0) == orders.all(order => order <= word_bits)
+}
+
 // Whichever instructions get prefixes, those that are left out have at least that many patterns.
 pub proof fn no_split_leaves_out_less(
   reserved: [Pattern],
@@ -93,15 +116,36 @@ pub proof fn no_split_leaves_out_less(
   over: Int,
   split: Split,
 ) {
-  require space.holds_every_clear_block(free, reserved), is_worst_shortfall(free, orders, over)
+  require space.holds_every_clear_block(free, reserved), is_over_by(free, orders, over)
   require split.is_of(orders), can_fit(reserved, split.kept)
   claim need(split.left_out, 0) >= over
 
   what_can_fit_passes_the_counts(reserved, free, split.kept)
+  need_in_two_parts(orders)
+  prove every least in 0..=order_count {
+    need(orders, least) <= need(split.kept, least) + need(split.left_out, 0)
+  }
+
+  prove need(split.kept, word_bits + 1) == 0
+}
+
+pub proof fn some_split_leaves_out_no_more(free: [Block], orders: [Size], over: Int) {
+  require is_over_by(free, orders, over)
+  claim any split: Split {
+    split.is_of(orders) and is_enough(free, split.kept) and need(split.left_out, 0) == over
+  }
+
+  spec too_large = orders.filter(order => order > word_bits)
+  spec rest = best_split(free, within_a_word(orders))
+  spec whole = Split { kept: rest.kept, left_out: rest.left_out + too_large }
+  best_split_leaves_out_the_shortfall(free, within_a_word(orders))
+  permutation_partition(orders, order => order <= word_bits, order => order > word_bits)
+  prove whole.is_of(orders)
+  prove is_enough(free, whole.kept) and need(whole.left_out, 0) == over
 }
 
 // Leaves out an instruction of the largest size that's short, until none is.
-pub spec fn best_split(free: [Block], orders: [Size]) -> Split {
+spec fn best_split(free: [Block], orders: [Size]) -> Split {
   decreases orders.size
   claim result.is_of(orders)
 
@@ -121,7 +165,7 @@ spec fn largest_short(free: [Block], orders: [Size], top: Int) -> Int {
   if need(orders, top) > supply(free, top) { top } else { largest_short(free, orders, top - 1) }
 }
 
-pub proof fn best_split_leaves_out_the_shortfall(free: [Block], orders: [Size]) {
+proof fn best_split_leaves_out_the_shortfall(free: [Block], orders: [Size]) {
   decreases orders.size
   require every order in orders { order <= word_bits }
   claim is_enough(free, best_split(free, orders).kept)

@@ -64,17 +64,20 @@ test "a list is over by the least that any assignment leaves out" {
       continue
     }
 
-    expect problem.shortfall.over() == expected and expected > 0
-    expect (problem.needed, problem.unreserved) == (orders.sum(order => 1 << order), unreserved)
-    if expected > problem.needed - unreserved { broken_up_rounds += 1 }
+    crowding = problem.crowding else panic("none is too large")
+    expect problem.over == expected and crowding.shortfall.over() == expected and expected > 0
+    expect (crowding.needed, crowding.unreserved) == (orders.sum(order => 1 << order), unreserved)
+    if expected > crowding.needed - unreserved { broken_up_rounds += 1 }
   }
 
   expect fitting_rounds > 50 and broken_up_rounds > 20
 }
 
-test "an instruction that's larger than a word counts as several of a whole word each" {
+test "an instruction that's larger than a word counts in full, and takes no room from the rest" {
   one_word = [Pattern { mask: 0xffff, bits: 0 }]
-  expect overfull([], [18])?.shortfall.over() == 3 * 65536
-  expect overfull([], [16, 16, 16, 16])?.shortfall.over() == 3 * 65536
-  expect overfull(one_word, [18])?.shortfall.over() == 4 * 65536
+  expect overfull([], [18])?.over == 4 * 65536
+  expect overfull([], [16, 16, 16, 16])?.over == 3 * 65536
+  expect overfull(one_word, [18])?.over == 4 * 65536
+  expect overfull([], [17, 3])?.over == 2 * 65536
+  expect overfull([], [16, 17, 3])?.over == 2 * 65536 + 8
 }

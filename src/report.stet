@@ -1,7 +1,7 @@
 // The sections of the report. Each is whole lines of text.
 import unicode { Align }
 import ./encoding { Encoding }
-import ./fitting { Overfull }
+import ./fitting { Crowding, Overfull }
 import ./layouts { Layout }
 import ./machine { Run }
 import ./patterns { Block, word_count }
@@ -11,9 +11,34 @@ import ./widening { Widening }
 import ./wishes { Wish }
 
 pub fn overfull(wishes: [Wish], problem: Overfull) -> Text {
-  Overfull { shortfall, needed, unreserved } = problem
-  var text = "The list is over by {shortfall.over().with_noun("bit pattern")}.\n"
-  text.add("Its minimum fields need {needed.with_commas()}")
+  Overfull { over, too_large, crowding } = problem
+  var text = "The list {over_by(over)}.\n"
+  for wish in too_large {
+    text.add("{wish.name} has {wish.min_order()} operand bits, too many for a word")
+    text.add(", so none of its {(1 << wish.min_order()).with_commas()} patterns fits.\n")
+  }
+
+  if 0 < too_large.size < wishes.size {
+    standing = if crowding is some(rest) { over_by(rest.shortfall.over()) } else { "fits" }
+    text.add("The rest of the list {standing}.\n")
+  }
+
+  if crowding is some(rest) { text.add(explanation(rest)) }
+
+  var rows: List<List<Text>> = [["name", "operand bits", "patterns"]]
+  for wish in wishes.sorted_by(each => -each.min_order()) {
+    order = wish.min_order()
+    rows.push([wish.name, "{order}", (1 << order).with_commas()])
+  }
+
+  text + "\n" + indented_table(rows, [:left, :right, :right])
+}
+
+fn over_by(patterns: Int) -> Text { "is over by {patterns.with_noun("bit pattern")}" }
+
+fn explanation(crowding: Crowding) -> Text {
+  Crowding { shortfall, needed, unreserved } = crowding
+  var text = "Its minimum fields need {needed.with_commas()}"
   text.add(", and the unreserved space has {unreserved.with_commas()}.\n")
   if shortfall.over() > needed - unreserved {
     if needed > unreserved {
@@ -26,13 +51,7 @@ pub fn overfull(wishes: [Wish], problem: Overfull) -> Text {
     text.add(", and free blocks that large have {shortfall.available.with_commas()}.\n")
   }
 
-  var rows: List<List<Text>> = [["name", "operand bits", "patterns"]]
-  for wish in wishes.sorted_by(each => -each.order(each.min_width())) {
-    order = wish.order(wish.min_width())
-    rows.push([wish.name, "{order}", (1 << order).with_commas()])
-  }
-
-  text + "\n" + indented_table(rows, [:left, :right, :right])
+  text
 }
 
 pub fn layouts(wishes: [Wish], encoding: Encoding) -> Text {

@@ -101,8 +101,13 @@ pub fn Shortfall.over(self) -> Int { @needed - @available }
 // `orders` has each instruction's bits of operands. Returns the worst shortfall, whose `over` is
 // the number of patterns that find no place however the prefixes are assigned.
 pub fn Room.shortfall(self, orders: [Size]) -> Shortfall? {
+  // The counts would let part of a larger instruction take the free space.
+  proved require every order in orders { order <= word_bits }
+
   claim if result is some(worst) {
-    worst.over() > 0 and worst.over() == need(orders, worst.order) - @patterns[worst.order]
+    worst.over() > 0
+      and worst.needed == need(orders, worst.order)
+      and worst.available == @patterns[worst.order]
   }
 
   claim every order in 0..order_count {

@@ -12,7 +12,7 @@ test "shortfalls, worked by hand" {
   expect over([], []) == 0
   expect over([], [15, 14, 14]) == 0
   expect over([], [15, 14, 14, 0]) == 1
-  expect over([], [17, 3]) == 65536 + 8
+  expect over([], [16, 16, 3]) == 65536 + 8
   expect over([Pattern { mask: 0xf000, bits: 0xf000 }], [15, 14, 13, 12, 12]) == 4096
   expect over([Pattern { mask: 0, bits: 0 }], [0]) == 1
 }

@@ -35,6 +35,7 @@ pub spec fn Wish.allows(self, width: Width) -> Bool {
 
 // The bits that the operands take in all, which may be more than a word has.
 pub fn Wish.order(self, constant_width: Width) -> Size { @register_bits.sum() + constant_width }
+pub fn Wish.min_order(self) -> Size { @order(@min_width()) }
 
 // Each wish's bits of operands, with these widths for the constants.
 pub spec fn orders_of(wishes: [Wish], widths: [Width]) -> [Size] {
