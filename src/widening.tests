@@ -267,3 +267,75 @@ test "a search that's cut short doesn't widen a field for a label that stays out
 fn jump(kind: Kind, source: Source) -> Line {
   :code(Use { wish: Int(kind), registers: [0; 3], constant: Constant { kind, source } })
 }
+
+// An instruction that saves `weight` extension words if its field is widened to `width` bits.
+data Bid { width: Width, weight: u16 }
+
+// Each bid has a field and a sample of its own, and `halt` comes last.
+fn design_of_bids(bids: [Bid]) -> Design {
+  var design = Design { reserved: [], wishes: [], samples: [] }
+  for wish, bid in bids {
+    field = ConstantField { kind: :unsigned, min_bits: 0 }
+    design.wishes.push(Wish { name: "out{wish}", operation: :output, constant: field })
+
+    constant = Constant { kind: :unsigned, source: :number((1 << bid.width) - 2) }
+    lines: List<Line> = [
+      :code(Use { wish, registers: [0; 3], constant }),
+      :code(Use { wish: bids.size, registers: [0; 3], constant: none }),
+    ]
+    design.samples.push(Sample {
+      name: "s{wish}",
+      weight: bid.weight,
+      lines,
+      expected_output: none,
+    })
+  }
+
+  design.wishes.push(Wish { name: "halt", operation: :halt })
+  design
+}
+
+// With nothing reserved and no minimum widths, it's the textbook knapsack.
+fn fewest_words_for(bids: [Bid]) -> Int {
+  spare = 65536 - (bids.size + 1)
+  var most_saved = List.filled(spare + 1, 0)
+  for bid in bids {
+    added = (1 << bid.width) - 1
+    for patterns in reverse added..spare + 1 {
+      most_saved[patterns] = max(most_saved[patterns], most_saved[patterns - added] + bid.weight)
+    }
+  }
+
+  bids.sum(bid => Int(bid.weight)) - most_saved[spare]
+}
+
+// Returns whether the search missed the best widths.
+fn check_margin(design: Design, effort: Effort, fewest_words: Int) -> Bool {
+  found = widen(design, Room(Space(design.reserved)), effort)
+  expect assembled_cost(design, found.widths)?.words == found.words
+  expect found.floor <= fewest_words <= found.words <= found.words_before
+  found.words > fewest_words
+}
+
+test "the margin reaches the best widths for a list of a thousand fields" {
+  set_time_limit(120s)
+  bids = List.filled_by(1000, at => Bid { width: 1 + at % 12, weight: u16((2 << (at % 12)) + at) })
+  expect fewest_words_for(bids) == 745_304
+  _ = check_margin(design_of_bids(bids), Effort { steps_left: 1_000_000_000 }, 745_304)
+}
+
+test "the margin reaches the best widths however long the list is" {
+  set_time_limit(120s)
+  var rng = random.new(11), misses = 0
+  for size in [30, 100, 300, 1000, 3000] {
+    bids = List.filled_by(size, _ => {
+      width = 1 + rng.below(12)
+      Bid { width, weight: u16((1 << width) + rng.below(1000)) }
+    })
+
+    effort = Effort { steps_left: 1_000_000_000 }
+    misses += Int(check_margin(design_of_bids(bids), effort, fewest_words_for(bids)))
+  }
+
+  expect misses > 0
+}

@@ -2,6 +2,7 @@
 """Runs the built program, $PROGRAM, on designs at the limits of a sixteen-bit machine."""
 import json
 import os
+import re
 import subprocess
 
 HALT = {"name": "halt", "operation": "halt"}
@@ -14,6 +15,7 @@ def check(design, exit_code, *texts, options=()):
     assert result.returncode == exit_code, (result.returncode, result.stderr)
     for text in texts:
         assert text in result.stdout, (text, result.stdout[-600:])
+    return result.stdout
 
 
 def with_constant(name, operation, register_bits, kind, **limits):
@@ -25,6 +27,19 @@ def with_constant(name, operation, register_bits, kind, **limits):
 nops = [{"name": f"nop{n}", "operation": "nop"} for n in range(65536)]
 check({"instructions": nops}, 0, "1111 1111 1111 1111", "assigned   65,536  100.0%")
 check({"instructions": nops + [HALT]}, 1, "over by 1 bit pattern.")
+
+# Too many fields for the search to settle. The margin has to reach down to the best widths' count.
+instructions = [with_constant(f"out{n}", "out", [], "unsigned") for n in range(1000)]
+samples = []
+for n in range(1000):
+    values = 2 ** (1 + n % 12)
+    program = [{"op": f"out{n}", "args": [values - 2]}, {"op": "halt"}]
+    samples.append({"name": f"say{n}", "weight": values + n, "program": program})
+report = check({"instructions": instructions + [HALT], "samples": samples}, 0).replace(",", "")
+words = int(re.search(r"(\d+) with these", report)[1])
+is_sure = "No other widths need fewer." in report
+margin = 0 if is_sure else int(re.search(r"up to (\d+) fewer", report)[1])
+assert words - margin <= 745_304 <= words, (words, margin)
 
 # A sample that fills memory with jumps, one in ten of them too far for the field.
 program = [
