@@ -27,16 +27,16 @@ pub data Packing { orders: List<Width>, cost: Cost, floor: Cost }
 // How much more searching may be done for a better answer. It counts steps of work and not time, so
 // that a design always gets the same report. A step is about as much as reading one line of a
 // sample.
-pub data Effort { steps_left: Int }
+pub data Effort {
+  steps_left: Int,
+  max_tradeoffs: Int = 4_000_000,  // One limit's table may take about 100 MB.
+}
 
 pub fn Effort.spend(edit self, steps: Int) { @steps_left -= steps }
 pub fn Effort.is_spent(self) -> Bool { @steps_left <= 0 }
 
 const beam_sizes = [16, 256, 4096]
 const steps_per_lookup = 8
-
-// One limit's table may take about 100 MB.
-const max_tradeoffs = 4_000_000
 
 // Each item has an order, which is one of its own choices.
 pub spec fn is_picked_from(items: [List<Choice>], orders: [Width]) -> Bool {
@@ -323,7 +323,7 @@ fn Limit.of(items: [List<Choice>], order: Width, capacity: Int, edit effort: Eff
     }
 
     stored += curves[at].size
-    if stored > max_tradeoffs { return none }
+    if stored > effort.max_tradeoffs { return none }
   }
 
   Limit { order, curves }

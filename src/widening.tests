@@ -339,3 +339,19 @@ test "the margin reaches the best widths however long the list is" {
 
   expect misses > 0
 }
+
+// With no room for tables, a short list is searched as a long one is, and can still be tried in
+// full.
+test "the margin reaches the best widths when labels and reserved patterns meet a greedy search" {
+  set_time_limit(120s)
+  var rng = random.new(12), misses = 0
+  for _ in 0..3000 {
+    design = if rng.below(2) == 0 { random_design(edit rng) } else { mixed_design(edit rng) }
+    best = cheapest_from(design, [], Space(design.reserved)) else continue
+    for steps_left in [rng.below(1000), 1_000_000_000] {
+      misses += Int(check_margin(design, Effort { steps_left, max_tradeoffs: 0 }, best.words))
+    }
+  }
+
+  expect misses > 100
+}
