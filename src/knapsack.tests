@@ -115,6 +115,28 @@ test "it finds the best when large and middling blocks are both scarce" {
   expect hard_rounds > 0
 }
 
+test "wherever the beams are cut short, no longer search gets below their floor" {
+  set_time_limit(120s)
+  var rng = random.new(13), slow_rounds = 0
+  for _ in 0..40 {
+    items = List.filled_by(40, _ => {
+      order = 9 + rng.below(4)
+      choices_of([(rng.below(9), (40 + rng.below(40)) << (order - 9)), (order, 0)])
+    })
+
+    packings = List.filled_by(7, at => {
+      packed(items, staircase, steps: 4096 << (2 * at)) else panic("the smallest choices fit")
+    })
+
+    costs = Set.of(packings.map(packing => packing.cost))
+    for packing in packings { expect costs.all(cost => packing.floor <= cost) }
+    if costs.size > 2 { slow_rounds += 1 }
+  }
+
+  // In these, a wider beam improved on the first, and still missed the best.
+  expect slow_rounds > 0
+}
+
 test "with too many items for the tables, the best bargains get the space" {
   items = List.filled_by(6000, at => choices_of([(0, at), (4, 0)]))
   upgraded = (65536 - 6000) / 15

@@ -178,6 +178,9 @@ fn gain(widening: Widening) -> Text {
 expect gain(Widening { widths: [], words: 7, words_before: 9, floor: 5 })
   .ends_with("up to 2 fewer.\n")
 
+expect gain(Widening { widths: [], words: 7, words_before: 9, floor: 6 })
+  .ends_with("up to 1 fewer.\n")
+
 fn total_size(blocks: [Block]) -> Int { blocks.sum(block => block.size()) }
 
 fn share(title: Str, patterns: Int) -> List<Text> {
