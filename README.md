@@ -146,7 +146,7 @@ Proved, of every sample:
 - Its run has the output, the ending and the counts that come of decoding each instruction from memory, extension word included, and doing what the menu says. The menu is written out for that proof in src/semantics.stet. That it matches the table above is only tested, by a separate plain interpreter and cases worked by hand.
 
 Only tested:
-- The widths are the best, or within the margin that the report gives, and its counts of extension words by weight are right. On thousands of small designs, with registers, data and labels, they're compared with every choice of widths.
+- The widths are the best, or within the margin that the report gives, and its counts of extension words by weight are right. On thousands of small designs, with registers, data and labels, they're compared with every choice of widths, also when they're searched in the quicker way that long lists are. Lists of up to 3,000 fields, with no labels or reserved patterns, are compared with a plain knapsack.
 - No field is widened by a bit that helps no sample, even if the search is cut short.
 - Labels are placed with as few extension words as they allow.
 - Which instructions are named as too large, and when the counts lead the report to blame the reserved patterns.
