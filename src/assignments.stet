@@ -102,10 +102,6 @@ pub proof fn over_by_nothing_is_enough(free: [Block], orders: [Size], over: Int)
   require is_over_by(free, orders, over)
   claim over >= 0
   claim (over == 0) == (is_enough(free, orders) and orders.all(order => order <= word_bits))
-
-  need_in_two_parts(orders)
-  prove need(orders, word_bits + 1) >= 0
-  prove (need(orders, word_bits + 1) == 0) == orders.all(order => order <= word_bits)
 }
 
 // Whichever instructions get prefixes, those that are left out have at least that many patterns.
@@ -125,8 +121,6 @@ pub proof fn no_split_leaves_out_less(
   prove every least in 0..=order_count {
     need(orders, least) <= need(split.kept, least) + need(split.left_out, 0)
   }
-
-  prove need(split.kept, word_bits + 1) == 0
 }
 
 pub proof fn some_split_leaves_out_no_more(free: [Block], orders: [Size], over: Int) {
@@ -139,7 +133,6 @@ pub proof fn some_split_leaves_out_no_more(free: [Block], orders: [Size], over: 
   spec rest = best_split(free, within_a_word(orders))
   spec whole = Split { kept: rest.kept, left_out: rest.left_out + too_large }
   best_split_leaves_out_the_shortfall(free, within_a_word(orders))
-  permutation_partition(orders, order => order <= word_bits, order => order > word_bits)
   prove whole.is_of(orders)
   prove is_enough(free, whole.kept) and need(whole.left_out, 0) == over
 }
