@@ -2,9 +2,10 @@
 import ./assignments { can_fit }
 import ./layouts { Layout, Operands, Words }
 import ./patterns { Block, Pattern, Width, word_bits, word_count }
+import ./pins { off_limits }
 import ./room { is_enough }
 import ./space { Space, holders }
-import ./wishes { Wish, orders_of }
+import ./wishes { Wish, unpinned_orders }
 
 pub type Encoding {
   pub readonly space: Space,
@@ -31,6 +32,9 @@ pub spec fn Encoding.meets(self, wishes: [Wish]) -> Bool {
 // `widths` has the width of each wish's constant field. Returns none if they don't fit.
 pub fn Encoding.of(reserved: [Pattern], wishes: [Wish], widths: [Width]) -> Encoding? {
   require widths.size == wishes.size
+  proved require pins.are_apart(reserved, wishes)
+  proved require widths.size == wishes.size
+    and every at, wish in wishes { wish.keeps_pin(widths[at]) }
   claim if result is some(encoding) {
     encoding.space.reserved == reserved and encoding.layouts.size == wishes.size
   }
@@ -42,39 +46,56 @@ pub fn Encoding.of(reserved: [Pattern], wishes: [Wish], widths: [Width]) -> Enco
     }
   }
 
-  // It's none only if no assignment of prefixes would do, and counting tells when that is.
-  claim (result is not none) == can_fit(reserved, orders_of(wishes, widths))
-  claim (result is not none) == is_enough(Space(reserved).free, orders_of(wishes, widths))
+  // A pinned wish gets its pin.
+  claim if result is some(encoding) {
+    every at, layout in encoding.layouts {
+      if wishes[at].pin is some(opcode) { layout.opcode == opcode }
+    }
+  }
 
-  var space = Space(reserved), layouts = List<Layout>()
-  spec orders = orders_of(wishes, widths)
+  // It's none only if no assignment of the other prefixes would do, and counting tells when that
+  // is.
+  claim (result is not none)
+    == can_fit(off_limits(reserved, wishes), unpinned_orders(wishes, widths, 0))
+  claim (result is not none)
+    == is_enough(Space(off_limits(reserved, wishes)).free, unpinned_orders(wishes, widths, 0))
+
+  taken = off_limits(reserved, wishes)
+  var space = Space(taken), layouts = List<Layout>()
+  spec orders = unpinned_orders(wishes, widths, 0)
   spec is_counted_to_fit = is_enough(space.free, orders)
-  proof assignments.what_can_fit_passes_the_counts(reserved, space.free, orders)
+  proof assignments.what_can_fit_passes_the_counts(taken, space.free, orders)
   for at, wish in wishes {
-    invariant layouts.size == at and space.assigned.size == at and space.reserved == reserved
+    invariant layouts.size == at and space.reserved == taken
 
     // Each wish leaves enough for those after it, which is why their order doesn't matter.
-    invariant if is_counted_to_fit { is_enough(space.free, orders[at..]) }
+    invariant if is_counted_to_fit { is_enough(space.free, unpinned_orders(wishes, widths, at)) }
+
+    if wish.pin is some(opcode) {
+      layouts.push(wish.layout(opcode, widths[at]))
+      continue
+    }
 
     spec free = space.free
+    spec left = unpinned_orders(wishes, widths, at)
     prove if is_counted_to_fit {
-      orders[at] <= word_bits and any block in free { block.order >= orders[at] }
+      left[0] <= word_bits and any block in free { block.order >= left[0] }
     } by {
-      assignments.first_finds_a_block(reserved, free, orders[at..])
+      assignments.first_finds_a_block(taken, free, left)
     }
 
     order = wish.order(widths[at])
     if order > word_bits { return none }
     layouts.push(wish.layout(try space.assign(order), widths[at]))
-    prove if is_counted_to_fit { is_enough(space.free, orders[at + 1..]) } by {
-      assignments.the_rest_still_fit(free, space.free, orders[at..])
+    prove if is_counted_to_fit { is_enough(space.free, left[1..]) } by {
+      assignments.the_rest_still_fit(free, space.free, left)
     }
   }
 
-  prove assignments.is_assignment(reserved, space.assigned)
+  prove assignments.is_assignment(taken, space.assigned)
     and assignments.has_orders(space.assigned, orders)
-  owners = owner_table(space.assigned)
-  Encoding { space, layouts, owners }
+  opcodes = layouts.map(layout => layout.opcode)
+  Encoding { space: space.redivided(reserved, opcodes), layouts, owners: owner_table(opcodes) }
 }
 
 fn owner_table(opcodes: [Block]) -> List<Size?> {

@@ -60,6 +60,16 @@ pub fn Space.new(reserved: [Pattern]) -> Space {
   Space { reserved, assigned: [], free }
 }
 
+// The same free blocks, with the other words divided anew between reserved and assigned.
+pub fn Space.redivided(take self, reserved: [Pattern], assigned: [Block]) -> Space {
+  proved require every word: u16 {
+    holders(assigned, word) + holders(@free, word)
+      == if is_reserved(reserved, word) { 0 } else { 1 }
+  }
+
+  Space { reserved, assigned, free: @free }
+}
+
 // Cuts a pattern's words out of the blocks, and keeps what's left in pieces as large as can be.
 fn without(blocks: [Block], pattern: Pattern) -> List<Block> {
   claim every word: u16 {

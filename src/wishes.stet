@@ -14,15 +14,20 @@ pub type Name = Text
 pub data ConstantField { kind: Kind, min_bits: Width, max_bits: Width = word_bits }
   where min_bits <= max_bits, "has min_bits above max_bits"
 
-// The operands are the registers, and then the constant if there is one.
+// The operands are the registers, and then the constant if there is one. `pin` is the prefix that
+// the design's pins give it, and the bits that the registers leave below that are the constant's.
 pub data Wish {
   name: Name,
   operation: Operation,
   register_bits: List<RegisterWidth> = [],
   constant: ConstantField? = none,
+  pin: Block? = none,
 }
+  where if pin is some(opcode) {
+    (constant?.min_bits else 0) <= opcode.order - register_bits.sum() <= (constant?.max_bits else 0)
+  }
 
-pub Wish is Json
+pub Wish is Json { skip pin }
 
 pub fn Wish.operand_count(self) -> Int { @register_bits.size + Int(@constant is not none) }
 pub fn Wish.min_width(self) -> Width { @constant?.min_bits else 0 }
@@ -37,12 +42,26 @@ pub spec fn Wish.allows(self, width: Width) -> Bool {
 pub fn Wish.order(self, constant_width: Width) -> Size { @register_bits.sum() + constant_width }
 pub fn Wish.min_order(self) -> Size { @order(@min_width()) }
 
+// With this width, the operands take just the bits that the pin leaves them, if there is one.
+pub spec fn Wish.keeps_pin(self, width: Width) -> Bool {
+  if @pin is some(opcode) { @register_bits.sum() + width == opcode.order }
+}
+
 // Each wish's bits of operands, with these widths for the constants.
 pub spec fn orders_of(wishes: [Wish], widths: [Width]) -> [Size] {
   claim result.size == wishes.size
   claim every at, wish in wishes { result[at] == wish.order(widths.get(at) else 0) }
 
   range_list(0, wishes.size).map(at => wishes[at].order(widths.get(at) else 0))
+}
+
+// The same for just the unpinned wishes, from the position `from` on.
+pub spec fn unpinned_orders(wishes: [Wish], widths: [Width], from: Int) -> [Size] {
+  decreases wishes.size - from
+
+  wish = wishes.get(from) else return []
+  rest = unpinned_orders(wishes, widths, from + 1)
+  if wish.pin is none { [wish.order(widths.get(from) else 0)] + rest } else { rest }
 }
 
 // This reads the wishes' own fields, so that a slip in the methods above can't change the claims.

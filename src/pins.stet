@@ -1,0 +1,16 @@
+// Pins: the layouts that the designer has wired, and that nothing may move.
+import ./assignments { is_assignment }
+import ./patterns { Block, Pattern }
+import ./wishes { Wish }
+
+pub fn opcodes(wishes: [Wish]) -> List<Block> { wishes.filter_map(wish => wish.pin) }
+
+// No word is in two pins, and no reserved word is in any.
+pub spec fn are_apart(reserved: [Pattern], wishes: [Wish]) -> Bool {
+  is_assignment(reserved, opcodes(wishes))
+}
+
+// To the unpinned instructions, a pinned pattern is as good as reserved.
+pub fn off_limits(reserved: [Pattern], wishes: [Wish]) -> List<Pattern> {
+  reserved + opcodes(wishes).map(opcode => opcode.pattern())
+}
