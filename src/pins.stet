@@ -1,6 +1,7 @@
 // Pins: the layouts that the designer has wired, and that nothing may move.
 import ./assignments { is_assignment }
 import ./patterns { Block, Pattern }
+import ./room { Room }
 import ./wishes { Wish }
 
 pub fn opcodes(wishes: [Wish]) -> List<Block> { wishes.filter_map(wish => wish.pin) }
@@ -14,3 +15,8 @@ pub spec fn are_apart(reserved: [Pattern], wishes: [Wish]) -> Bool {
 pub fn off_limits(reserved: [Pattern], wishes: [Wish]) -> List<Pattern> {
   reserved + opcodes(wishes).map(opcode => opcode.pattern())
 }
+
+// The room for the whole list, given the blocks that are free around the pins. Each pin adds a
+// block that its own instruction fills exactly, so a search needn't know which instructions are
+// pinned.
+pub fn room_for(wishes: [Wish], free: [Block]) -> Room { Room.of(free + opcodes(wishes)) }

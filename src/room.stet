@@ -22,8 +22,15 @@ pub spec fn Room.holds(self, orders: [Size]) -> Bool {
 pub fn Room.new(space: Space) -> Room {
   claim result.counts(space.free)
 
+  Room.of(space.free)
+}
+
+// Blocks that lie side by side aren't joined.
+pub fn Room.of(blocks: [Block]) -> Room {
+  claim result.counts(blocks)
+
   var patterns = [u32(0); order_count]
-  for block in space.free {
+  for block in blocks {
     for order in 0..=block.order { patterns[order] += u32(block.size()) }
   }
 

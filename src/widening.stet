@@ -9,10 +9,11 @@ import ./design { Design }
 import ./knapsack { Choice, Cost, Effort }
 import ./patterns { Width, word_bits }
 import ./room { Room }
-import ./wishes { Wish, minimum_orders, orders_of }
+import ./wishes { Wish, narrowest_orders, orders_of }
 
-// The counts are of extension words in all the samples, each times its weight. No widths need fewer
-// than `floor`, which is below `words` only if the search had to stop short.
+// The counts are of extension words in all the samples, each times its weight. `words_before` is
+// with the minimum fields, pinned or not. No widths that keep the pins need fewer than `floor`,
+// which is below `words` only if the search had to stop short.
 pub data Widening { widths: List<Width>, words: Int, words_before: Int, floor: Int }
 
 // A range of widths for each wish, with a floor under the cost of any choice from them.
@@ -20,29 +21,29 @@ data Ranges { narrowest: List<Width>, widest: List<Width>, floor: Cost }
 
 spec fn Ranges.is_allowed_by(self, wishes: [Wish]) -> Bool {
   @narrowest.size == wishes.size and @widest.size == wishes.size and every at, wish in wishes {
-    wish.min_width() <= @narrowest[at] and @widest[at] <= wish.max_width()
+    wish.narrowest() <= @narrowest[at] and @widest[at] <= wish.widest()
   }
 }
 
 pub spec fn are_allowed(wishes: [Wish], widths: [Width]) -> Bool {
-  widths.size == wishes.size and every at, wish in wishes { wish.allows(widths[at]) }
+  widths.size == wishes.size
+    and every at, wish in wishes { wish.allows(widths[at]) and wish.keeps_pin(widths[at]) }
 }
 
 pub fn widen(design: Design, room: Room, allowance: Effort) -> Widening {
-  proved require room.holds(minimum_orders(design.wishes))
+  proved require room.holds(narrowest_orders(design.wishes))
 
-  // However soon the search stops, the widths are within the designer's limits, and they fit.
+  // However soon the search stops, the widths keep the designer's limits and pins, and they fit.
   claim are_allowed(design.wishes, result.widths)
   claim room.holds(orders_of(design.wishes, result.widths))
 
   var effort = allowance
-  minimums = design.wishes.map(wish => wish.min_width())
-  maximums = design.wishes.map(wish => Width(min(wish.max_width(), word_bits - wish.order(0))))
-  cost_before = true_cost(design, minimums, edit effort)
+  narrowest = design.wishes.map(wish => wish.narrowest())
+  widest = design.wishes.map(wish => Width(min(wish.widest(), word_bits - wish.order(0))))
+  first_cost = true_cost(design, narrowest, edit effort)
 
-  var best = copy minimums, best_cost = cost_before, floor = cost_before
-  var pending =
-    Heap.of([Ranges { narrowest: minimums, widest: maximums, floor: Cost {} }], is_lower)
+  var best = copy narrowest, best_cost = first_cost, floor = first_cost
+  var pending = Heap.of([Ranges { narrowest, widest, floor: Cost {} }], is_lower)
   var is_first = true
   while pending.pop(is_lower) is some(ranges) {
     invariant every each in pending.items() { each.is_allowed_by(design.wishes) }
@@ -78,6 +79,13 @@ pub fn widen(design: Design, room: Room, allowance: Effort) -> Widening {
     }
   }
 
+  minimums = design.wishes.map(wish => wish.min_width())
+  cost_before = if minimums == narrowest {
+    first_cost
+  } else {
+    true_cost(design, minimums, edit effort)
+  }
+
   Widening {
     widths: without_spare_bits(design, best, edit effort),
     words: best_cost.words,
@@ -95,7 +103,7 @@ fn without_spare_bits(design: Design, widths: [Width], edit effort: Effort) -> L
 
   tallies = tally_constants(design, widths, edit effort)
   List.filled_by(widths.size, at => {
-    tallies[at].width_in_use(design.wishes[at].min_width(), widths[at])
+    tallies[at].width_in_use(design.wishes[at].narrowest(), widths[at])
   })
 }
 

@@ -1,7 +1,8 @@
 import random
 import ./encoding { Encoding }
 import ./layouts { Kind, RegisterWidth }
-import ./patterns { Pattern }
+import ./patterns { Block, Pattern }
+import ./pins
 import ./samples { Constant, Line, Sample, Source, Use }
 import ./space { Space }
 import ./wishes { ConstantField }
@@ -183,7 +184,7 @@ fn fields_with_a_spare_bit(design: Design, widths: [Width]) -> List<Text> {
   words = plain_words_by_weight(design, widths)
   var names = List<Text>()
   for at, wish in design.wishes {
-    if widths[at] == wish.min_width() { continue }
+    if widths[at] == wish.min_width() or wish.pin is not none { continue }
     var narrower = copy widths
     narrower[at] -= 1
     if plain_words_by_weight(design, narrower) <= words { names.push(wish.name) }
@@ -192,11 +193,17 @@ fn fields_with_a_spare_bit(design: Design, widths: [Width]) -> List<Text> {
   names
 }
 
-// Tries every width for each wish after those in `widths`, on the real allocator.
+// Tries every width for each wish after those in `widths`, on the real allocator. Any pinned
+// patterns are reserved in `space`.
 fn cheapest_from(design: Design, widths: [Width], space: Space) -> Cost? {
   wish = design.wishes.get(widths.size) else return Cost {
     words: plain_words_by_weight(design, widths),
-    patterns: space.assigned.sum(block => block.size()),
+    patterns: space.assigned.sum(block => block.size())
+      + design.wishes.sum(each => each.pin?.size() else 0),
+  }
+
+  if wish.pin is some(opcode) {
+    return cheapest_from(design, widths + [Width(opcode.order - wish.register_bits.sum())], space)
   }
 
   var costs = List<Cost>()
@@ -240,6 +247,57 @@ test "it finds the best widths with registers, data lines and fields of any size
 test "it finds the best widths for a drawn design" (seed: u32) {
   var rng = random.new(seed)
   _ = check_mixed_design(edit rng)
+}
+
+// Pins some wishes at any width that they allow, wherever that's clear. Returns the pinned and
+// reserved patterns.
+fn pin_some(edit design: Design, edit rng: random.Rng) -> List<Pattern> {
+  var taken = copy design.reserved
+  for edit wish in design.wishes {
+    width = wish.min_width() + rng.below(min(wish.max_width() - wish.min_width(), 4) + 1)
+    order = Width.of(wish.register_bits.sum() + width) else continue
+    hosts = Space(taken).free.filter(block => block.order >= order)
+    if hosts.is_empty() or rng.below(2) == 0 { continue }
+
+    host = hosts[rng.below(hosts.size)]
+    opcode = Block { prefix: u16((host.first() + rng.below(host.size())) >> order), order }
+    wish.pin = opcode
+    taken.push(opcode.pattern())
+  }
+
+  taken
+}
+
+test "it finds the best widths that keep the pins, or a margin that reaches them" {
+  set_time_limit(120s)
+  var rng = random.new(13), misses = 0, costly_pins = 0
+  for _ in 0..2000 {
+    var design = if rng.below(2) == 0 { random_design(edit rng) } else { mixed_design(edit rng) }
+    unpinned_best = cheapest_from(design, [], Space(design.reserved)) else continue
+    space = Space(pin_some(edit design, edit rng))
+    best = cheapest_from(design, [], space) else continue
+    costly_pins += Int(best.words > unpinned_best.words)
+
+    room = pins.room_for(design.wishes, space.free)
+    found = widen(design, room, Effort { steps_left: 1_000_000_000 })
+    expect assembled_cost(design, found.widths) == best
+    expect found.words == best.words and found.floor == best.words
+    expect found.words_before
+      == plain_words_by_weight(design, design.wishes.map(wish => wish.min_width()))
+
+    for effort in [
+      Effort { steps_left: rng.below(1000) },
+      Effort { steps_left: 1_000_000_000, max_tradeoffs: 0 },
+    ] {
+      hasty = widen(design, room, effort)
+      expect assembled_cost(design, hasty.widths)?.words == hasty.words
+      expect hasty.floor <= best.words <= hasty.words <= hasty.words_before
+      expect fields_with_a_spare_bit(design, hasty.widths) == []
+      misses += Int(hasty.words > best.words)
+    }
+  }
+
+  expect costly_pins > 200 and misses > 20
 }
 
 test "a search that's cut short doesn't widen a field for a label that stays out of its reach" {

@@ -42,6 +42,11 @@ pub spec fn Wish.allows(self, width: Width) -> Bool {
 pub fn Wish.order(self, constant_width: Width) -> Size { @register_bits.sum() + constant_width }
 pub fn Wish.min_order(self) -> Size { @order(@min_width()) }
 
+// The range that the constant's width is chosen from. A pin leaves no choice.
+pub fn Wish.narrowest(self) -> Width { @pinned_width() else @min_width() }
+pub fn Wish.widest(self) -> Width { @pinned_width() else @max_width() }
+fn Wish.pinned_width(self) -> Width? { @pin.map(opcode => Width(opcode.order - @order(0))) }
+
 // With this width, the operands take just the bits that the pin leaves them, if there is one.
 pub spec fn Wish.keeps_pin(self, width: Width) -> Bool {
   if @pin is some(opcode) { @register_bits.sum() + width == opcode.order }
@@ -67,6 +72,13 @@ pub spec fn unpinned_orders(wishes: [Wish], widths: [Width], from: Int) -> [Size
 // This reads the wishes' own fields, so that a slip in the methods above can't change the claims.
 pub spec fn minimum_orders(wishes: [Wish]) -> [Size] {
   wishes.map(wish => wish.register_bits.sum() + (wish.constant?.min_bits else 0))
+}
+
+// The same, except that a pinned wish takes all that its pin does.
+pub spec fn narrowest_orders(wishes: [Wish]) -> [Size] {
+  wishes.map(
+    wish => wish.pin?.order else wish.register_bits.sum() + (wish.constant?.min_bits else 0)
+  )
 }
 
 // The layout has the wish's registers, in order and as wide as it asks, and its kind of constant.
