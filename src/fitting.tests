@@ -1,6 +1,5 @@
 import random
 import ./layouts { RegisterWidth }
-import ./patterns { Pattern }
 import ./wishes { ConstantField, Wish }
 
 // The minimum fields of this wish take `order` bits, some in a register and the rest in a constant.
@@ -71,6 +70,46 @@ test "a list is over by the least that any assignment leaves out" {
   }
 
   expect fitting_rounds > 50 and broken_up_rounds > 20
+}
+
+test "a list with pins is over by the least that any assignment around them leaves out" {
+  // Only the first sixteen words are unreserved.
+  reserved = List.filled_by(12, at => Pattern { mask: u16(16) << at, bits: u16(16) << at })
+  var rng = random.new(14), fitting_rounds = 0, rewiring_rounds = 0, hopeless_rounds = 0
+  for _ in 0..400 {
+    var list = List<Wish>(), unpinned = List<Int>(), pinned_words = 0
+    for _ in 0..=rng.below(6) {
+      var wish = wish_of(rng.below(4))
+      order = wish.min_order() + rng.below(2)
+      opcode = Block { prefix: u16(rng.below(16) >> order), order }
+      words = ((1 << opcode.size()) - 1) << opcode.first()
+      if pinned_words == 0 or (words & pinned_words == 0 and rng.below(2) == 0) {
+        wish.pin = opcode
+        pinned_words |= words
+      } else {
+        unpinned.push(wish.min_order())
+      }
+
+      list.insert(rng.below(list.size + 1), wish)
+    }
+
+    expected = least_left_out(unpinned, pinned_words)
+    fitted = fit(Design { reserved, wishes: list, samples: [] }) catch Overfull(problem) {
+      without_pins = least_left_out(list.map(wish => Int(wish.min_order())), 0)
+      expect problem.over == expected and problem.over_without_pins == without_pins
+      if without_pins == 0 { rewiring_rounds += 1 } else { hopeless_rounds += 1 }
+      continue
+    }
+
+    expect expected == 0
+    for at, layout in fitted.encoding.layouts {
+      expect list[at].pin is none or list[at].pin == layout.opcode
+    }
+
+    fitting_rounds += 1
+  }
+
+  expect fitting_rounds > 50 and rewiring_rounds > 20 and hopeless_rounds > 20
 }
 
 test "an instruction that's larger than a word counts in full, and takes no room from the rest" {

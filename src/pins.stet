@@ -4,7 +4,9 @@ import ./patterns { Block, Pattern }
 import ./room { Room }
 import ./wishes { Wish }
 
+pub fn are_any(wishes: [Wish]) -> Bool { wishes.any(wish => wish.pin is not none) }
 pub fn opcodes(wishes: [Wish]) -> List<Block> { wishes.filter_map(wish => wish.pin) }
+pub fn unpinned(wishes: [Wish]) -> List<Wish> { wishes.filter(wish => wish.pin is none) }
 
 // No word is in two pins, and no reserved word is in any.
 pub spec fn are_apart(reserved: [Pattern], wishes: [Wish]) -> Bool {

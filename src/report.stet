@@ -11,7 +11,7 @@ import ./widening { Widening }
 import ./wishes { Wish }
 
 pub fn overfull(wishes: [Wish], problem: Overfull) -> Text {
-  Overfull { over, too_large, crowding } = problem
+  Overfull { over, too_large, crowding, .. } = problem
   var text = "The list {over_by(over)}.\n"
   for wish in too_large {
     text.add("{wish.name} has {wish.min_order()} operand bits, too many for a word")
