@@ -2,6 +2,7 @@
 import json { Json }
 import scan
 import ./patterns { Pattern }
+import ./pins { PinRecord }
 import ./samples { Sample, SampleRecord }
 import ./wishes { Mistake, Wish }
 
@@ -11,11 +12,12 @@ data DesignRecord is Json {
   reserved: List<Pattern> = [],
   instructions: List<Wish>,
   samples: List<SampleRecord> = [],
+  pins: List<PinRecord> = [],
 }
 
-// What the assembler relies on.
+// What fitting and the assembler rely on.
 pub spec fn Design.is_sound(self) -> Bool {
-  every sample in @samples { sample.suits(@wishes) }
+  pins.are_apart(@reserved, @wishes) and every sample in @samples { sample.suits(@wishes) }
 }
 
 pub fn Design.read(source: [u8]) -> Design {
@@ -25,20 +27,20 @@ pub fn Design.read(source: [u8]) -> Design {
   claim if succeeds {
     any json.decode_strict<DesignRecord>(_) returned written {
       result.reserved == written.reserved
-        and result.wishes == written.instructions
+        and pins.are_attached(written.pins, written.instructions, result.wishes)
         and result.samples.size == written.samples.size
-        and every at, sample in result.samples {
-          sample.says(written.samples[at], written.instructions)
-        }
+        and every at, sample in result.samples { sample.says(written.samples[at], result.wishes) }
     }
   }
 
   record = json.decode_strict<DesignRecord>(source) catch e { fail mistake_in(source, e) }
   wishes.check(record.instructions)
+  pinned = pins.attach(record.pins, record.instructions)
+  pins.check_apart(record.reserved, pinned)
   Design {
     reserved: record.reserved,
-    wishes: record.instructions,
-    samples: samples.resolve(record.samples, record.instructions),
+    samples: samples.resolve(record.samples, pinned),
+    wishes: pinned,
   }
 }
 

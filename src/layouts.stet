@@ -66,6 +66,13 @@ pub data Layout {
       == register_widths[0] + register_widths[1] + register_widths[2] + constant_width
     and (kind is not none or constant_width == 0)
 
+// The register fields as a layout is written, such as "bbbaaa" for two of three bits.
+pub fn register_letters(widths: [RegisterWidth]) -> Text {
+  var letters = ""
+  for at, width in reverse widths { letters.add(["a", "b", "c"][at].repeat(width)) }
+  letters
+}
+
 pub fn Layout.accepts(self, operands: Operands) -> Bool {
   for at in 0..max_registers {
     if Int(operands.registers[at]) >= 1 << @register_widths[at] { return false }

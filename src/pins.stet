@@ -1,8 +1,14 @@
 // Pins: the layouts that the designer has wired, and that nothing may move.
+import json { Json }
 import ./assignments { is_assignment }
-import ./patterns { Block, Pattern }
+import ./layouts { register_letters }
+import ./patterns { Block, Pattern, word_bits, word_count }
 import ./room { Room }
-import ./wishes { Wish }
+import ./wishes { Mistake, Name, Wish }
+
+pub data PinRecord { name: Name, layout: Text }
+
+pub PinRecord is Json
 
 pub fn are_any(wishes: [Wish]) -> Bool { wishes.any(wish => wish.pin is not none) }
 pub fn opcodes(wishes: [Wish]) -> List<Block> { wishes.filter_map(wish => wish.pin) }
@@ -22,3 +28,78 @@ pub fn off_limits(reserved: [Pattern], wishes: [Wish]) -> List<Pattern> {
 // block that its own instruction fills exactly, so a search needn't know which instructions are
 // pinned.
 pub fn room_for(wishes: [Wish], free: [Block]) -> Room { Room.of(free + opcodes(wishes)) }
+
+// `pinned` is `written`, with the pin of each record on the wish that it names, and no other pins.
+pub spec fn are_attached(records: [PinRecord], written: [Wish], pinned: [Wish]) -> Bool {
+  pinned.size == written.size
+    and (every at, wish in pinned {
+      Wish { ..wish, pin: none } == Wish { ..written[at], pin: none }
+    })
+    and (every record in records {
+      any wish in pinned { wish.name == record.name and wish.pin is not none }
+    })
+}
+
+pub fn attach(records: [PinRecord], written: [Wish]) -> List<Wish> {
+  claim if succeeds { are_attached(records, written, result) }
+
+  var pinned = copy written, positions = Map<Text, Size>()
+  if records.is_empty() { return pinned }
+
+  for at, wish in written { positions[wish.name] = at }
+  for PinRecord { name, layout } in records {
+    at = positions.get(name) else fail mistake(name, "no instruction has that name")
+    if pinned[at].pin is not none { fail mistake(name, "that instruction is already pinned") }
+    pinned[at].pin = opcode_in(layout, written[at])
+  }
+
+  pinned
+}
+
+// Reads a layout such as "0001 kkkk kkkk aaaa", and returns its prefix.
+fn opcode_in(layout: Str, wish: Wish) -> Block {
+  symbols = layout.bytes.filter(symbol => symbol != ' ' and symbol != '_')
+  prefix = symbols[..symbols.find_where(symbol => symbol is not '0' | '1') else symbols.size]
+  width = symbols.count(symbol => symbol == 'k')
+  registers = register_letters(wish.register_bits)
+  if symbols.size != word_bits or symbols != concat([prefix, "k".repeat(width), registers]) {
+    ending = if registers.is_empty() { "no registers" } else { "then {registers}" }
+    fail mistake(wish.name, "a layout has sixteen bits: a prefix of 0 and 1, any k, and {ending}")
+  }
+
+  if not (wish.min_width() <= width <= wish.max_width()) {
+    allowed = if wish.constant is some(field) {
+      "min_bits is {field.min_bits} and max_bits is {field.max_bits}"
+    } else {
+      "the instruction has no constant"
+    }
+
+    fail mistake(wish.name, "it has {width.with_noun("bit")} of k, but {allowed}")
+  }
+
+  var bits = u16(0)
+  for symbol in prefix { bits = bits * 2 + u16(symbol - '0') }
+  Block { prefix: bits, order: word_bits - prefix.size }
+}
+
+pub fn check_apart(reserved: [Pattern], wishes: [Wish]) {
+  claim succeeds == are_apart(reserved, wishes)
+
+  var owners: List<Size?> = List.filled(word_count, none)
+  for at, wish in wishes {
+    opcode = wish.pin else continue
+    if reserved.find_where(pattern => not pattern.misses(opcode)) is some(position) {
+      fail mistake(wish.name, "it shares a word with reserved[{position}]")
+    }
+
+    first = Int(opcode.first())
+    edit words = owners[first..first + opcode.size()]
+    if words.first_where(owner => owner is not none) is some(some(other)) {
+      fail mistake(wish.name, "it shares a word with pin \"{wishes[other].name}\"")
+    }
+
+    words.fill(at)
+  }
+}
+
+fn mistake(name: Str, problem: Str) -> Mistake { Mistake { place: "pin \"{name}\"", problem } }

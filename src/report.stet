@@ -2,7 +2,7 @@
 import unicode { Align }
 import ./encoding { Encoding }
 import ./fitting { Crowding, Overfull }
-import ./layouts { Layout }
+import ./layouts { Layout, register_letters }
 import ./machine { Run }
 import ./patterns { Block, word_count }
 import ./space { Space }
@@ -188,9 +188,8 @@ fn share(title: Str, patterns: Int) -> List<Text> {
 }
 
 fn diagram(layout: Layout) -> Text {
-  [first, second, third] = layout.register_widths
   prefix = "{layout.opcode.pattern()}".replace("x", "")
-  registers = "c".repeat(third) + "b".repeat(second) + "a".repeat(first)
+  registers = register_letters(layout.register_widths)
   in_nibbles(prefix + "k".repeat(layout.constant_width) + registers)
 }
 
