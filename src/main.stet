@@ -6,6 +6,7 @@ import io
 import system
 import ./design { Design }
 import ./fitting { Fit, Overfull }
+import ./pins
 import ./report
 import ./trials
 import ./wishes { Mistake }
@@ -40,7 +41,9 @@ fn examine(design: Design, options: Options) -> Outcome {
     report.layouts(design.wishes, encoding),
     report.remaining_space(encoding.space),
   ]
-  if not results.is_empty() { sections.push(report.samples(results, widening)) }
+  if not results.is_empty() {
+    sections.push(report.samples(results, widening, pins.are_any(design.wishes)))
+  }
 
   status: Status = if results.all(trial => trial.has_passed()) { :fits } else { :sample_failed }
   Outcome { status, report: sections.join("\n") }

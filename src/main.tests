@@ -326,3 +326,157 @@ test "README.md shows the small example, and the report that it gets" {
   expect readme.contains(countdown)
   expect readme.contains(examine(Design.read(countdown), Options { design: none }).report)
 }
+
+fn pin(name: Str, layout: Str) -> Text { "\{\"name\": \"{name}\", \"layout\": \"{layout}\"}" }
+
+// Pastes a list of pins into a design that has none.
+fn pasted(source: [u8], list: Str) -> Text { "\{\"pins\": {list}, {source[1..].utf8_lossy()}" }
+
+fn with_pins(source: [u8], list: [Text]) -> Text { pasted(source, "[{list.join(", ")}]") }
+
+test "pinned instructions keep their layouts, and the others go around them" with scenarios {
+  stdout = """
+    Layouts
+      name  operation  layout               pinned  patterns  constant  bits  added  in one word
+      li    move       0001 kkkk kkkk aaaa  yes        4,096  unsigned     8     +4  0 to 254
+      addi  add        0010 kkkk bbbb aaaa  no         4,096  signed       4     +0  -7 to 7
+      bnz   bne        0011 kkkk kkkk aaaa  no         4,096  relative     8     +0  -127 to 127
+      out   out        0000 0000 0001 aaaa  no            16
+      halt  halt       0000 0000 0000 0000  yes            1
+
+      a, b and c are the registers, in order, and k is the constant. An extension word
+      follows if k is 11...1 in an unsigned field, or 10...0 in any other.
+
+    Opcode space
+      assigned   12,305  18.8%
+      reserved   16,384  25.0%
+      remaining  36,847  56.2%
+
+    Remaining blocks
+      01xx xxxx xxxx xxxx  16,384  room for 14 operand bits
+      10xx xxxx xxxx xxxx  16,384  room for 14 operand bits
+      0000 1xxx xxxx xxxx   2,048  room for 11 operand bits
+      0000 01xx xxxx xxxx   1,024  room for 10 operand bits
+      0000 001x xxxx xxxx     512  room for 9 operand bits
+      0000 0001 xxxx xxxx     256  room for 8 operand bits
+      0000 0000 1xxx xxxx     128  room for 7 operand bits
+      0000 0000 01xx xxxx      64  room for 6 operand bits
+      0000 0000 001x xxxx      32  room for 5 operand bits
+      0000 0000 0000 1xxx       8  room for 3 operand bits
+      0000 0000 0000 01xx       4  room for 2 operand bits
+      0000 0000 0000 001x       2  room for 1 operand bit
+      0000 0000 0000 0001       1  room for 0 operand bits
+
+    Samples
+      name       weight  words  extensions  steps  fetches  result
+      countdown       1      7           2     11       15  halted, with the expected output
+
+      Extension words, by weight: 2 with the minimum fields, and 2 with these.
+      No other widths that keep the pins need fewer.
+
+    Output
+      countdown: 300 200 100
+
+    """
+  source = countdown
+    .replace("-300", "-100")
+    .replace("900, 600, 300", "300, 200, 100")
+    .replace("900", "300")
+  input = with_pins(source, [pin("halt", zero_word), pin("li", "0001 kkkk kkkk aaaa")])
+  with_tool(() => {
+    expect run_command("", input: input) == CommandResult { stdout }
+  })
+}
+
+test "added bits and the minimum fields go by min_bits, and not by the pin" with scenarios {
+  with_tool(() => {
+    stdout = run_command("", input: with_pins(countdown, [pin("li", "00kk kkkk kkkk aaaa")])).stdout
+    expect stdout.contains("yes       16,384  unsigned    10     +6")
+    expect stdout.contains("2 with the minimum fields, and 1 with these.")
+  })
+}
+
+test "an empty list of pins is the same as none" with scenarios {
+  with_tool(() => {
+    for source in [countdown.utf8_lossy(), design(zero_word, [mv])] {
+      expect run_command("", input: with_pins(source, [])) == run_command("", input: source)
+    }
+  })
+}
+
+test "pins can break up the space, and the report says that rewiring would help" with scenarios {
+  stdout = """
+    The list is over by 32,768 bit patterns.
+    Its unpinned minimum fields need 32,768, and the unreserved, unpinned space has 65,534.
+    Pinned or reserved patterns break up that space:
+    instructions with at least 15 operand bits need 32,768 patterns, and free blocks that large have 0.
+    Without the pins, the list fits.
+
+      name  operand bits  patterns
+      add             15    32,768
+
+    """
+  source = unreserved_design([`{"name": "nop", "operation": "nop"}`, halt, add.replace("4", "5")])
+  expect_overfull(
+    with_pins(source, [pin("nop", zero_word), pin("halt", "1111 1111 1111 1111")]),
+    stdout,
+  )
+}
+
+test "a list can be over without its pins too" with scenarios {
+  stdout = """
+    The list is over by 131,073 bit patterns.
+    addi has 17 operand bits, too many for a word, so none of its 131,072 patterns fits.
+    The rest of the list is over by 1 bit pattern.
+    Its unpinned minimum fields need 16,385, and the unreserved, unpinned space has 16,384.
+    Without the pins, the list is over by 131,072 bit patterns.
+
+      name  operand bits  patterns
+      addi            17   131,072
+      ld              14    16,384
+      halt             0         1
+
+    """
+  wide_li = `{"name": "li", "operation": "move", "register_bits": [4],`
+    + ` "constant": {"kind": "unsigned", "min_bits": 8}}`
+  ld = `{"name": "ld", "operation": "load", "register_bits": [4, 4],`
+    + ` "constant": {"kind": "unsigned", "min_bits": 6}}`
+  source = design("11xx xxxx xxxx xxxx", [wide_li, addi, ld, halt])
+  expect_overfull(with_pins(source, [pin("li", "0kkk kkkk kkkk aaaa")]), stdout)
+}
+
+test "pinned instructions aren't the rest of the list" with scenarios {
+  stdout = """
+    The list is over by 131,072 bit patterns.
+    addi has 17 operand bits, too many for a word, so none of its 131,072 patterns fits.
+    Without the pins, the list is over by 131,072 bit patterns.
+
+      name  operand bits  patterns
+      addi            17   131,072
+
+    """
+  expect_overfull(with_pins(unreserved_design([halt, addi]), [pin("halt", zero_word)]), stdout)
+}
+
+test "a pin is never dropped, even where that would lose less" with scenarios {
+  stdout = """
+    The list is over by 65,536 bit patterns.
+    Its unpinned minimum fields need 65,536, and the unreserved, unpinned space has 65,535.
+    That alone is 1 too many. Pinned or reserved patterns break up that space:
+    instructions with at least 16 operand bits need 65,536 patterns, and free blocks that large have 0.
+    Without the pins, the list is over by 1 bit pattern.
+
+      name  operand bits  patterns
+      mv              16    65,536
+
+    """
+  expect_overfull(with_pins(unreserved_design([halt, mv]), [pin("halt", zero_word)]), stdout)
+}
+
+test "a bad pin is refused, even if the list is over" with scenarios {
+  with_tool(() => {
+    expect run_command("", input: with_pins(design(zero_word, [halt, addi]), [
+      pin("halt", zero_word),
+    ])) == refusal(`pin "halt": it shares a word with reserved[0]`)
+  })
+}

@@ -5,28 +5,35 @@ import ./fitting { Crowding, Overfull }
 import ./layouts { Layout, register_letters }
 import ./machine { Run }
 import ./patterns { Block, word_count }
+import ./pins
 import ./space { Space }
 import ./trials { Trial }
 import ./widening { Widening }
 import ./wishes { Wish }
 
 pub fn overfull(wishes: [Wish], problem: Overfull) -> Text {
-  Overfull { over, too_large, crowding, .. } = problem
+  Overfull { over, too_large, crowding, over_without_pins } = problem
+  unpinned = pins.unpinned(wishes)
   var text = "The list {over_by(over)}.\n"
   for wish in too_large {
     text.add("{wish.name} has {wish.min_order()} operand bits, too many for a word")
     text.add(", so none of its {(1 << wish.min_order()).with_commas()} patterns fits.\n")
   }
 
-  if 0 < too_large.size < wishes.size {
+  if 0 < too_large.size < unpinned.size {
     standing = if crowding is some(rest) { over_by(rest.shortfall.over()) } else { "fits" }
     text.add("The rest of the list {standing}.\n")
   }
 
-  if crowding is some(rest) { text.add(explanation(rest)) }
+  if crowding is some(rest) { text.add(explanation(rest, pins.are_any(wishes))) }
+  if over_without_pins is some(patterns) {
+    text.add(
+      "Without the pins, the list {if patterns == 0 { "fits" } else { over_by(patterns) }}.\n"
+    )
+  }
 
   var rows: List<List<Text>> = [["name", "operand bits", "patterns"]]
-  for wish in wishes.sorted_by(each => -each.min_order()) {
+  for wish in unpinned.sorted_by(each => -each.min_order()) {
     order = wish.min_order()
     rows.push([wish.name, "{order}", (1 << order).with_commas()])
   }
@@ -36,16 +43,22 @@ pub fn overfull(wishes: [Wish], problem: Overfull) -> Text {
 
 fn over_by(patterns: Int) -> Text { "is over by {patterns.with_noun("bit pattern")}" }
 
-fn explanation(crowding: Crowding) -> Text {
+fn explanation(crowding: Crowding, has_pins: Bool) -> Text {
   Crowding { shortfall, needed, unreserved } = crowding
-  var text = "Its minimum fields need {needed.with_commas()}"
-  text.add(", and the unreserved space has {unreserved.with_commas()}.\n")
+  (fields, space, culprits) = if has_pins {
+    ("unpinned minimum fields", "unreserved, unpinned space", "Pinned or reserved patterns")
+  } else {
+    ("minimum fields", "unreserved space", "The reserved patterns")
+  }
+
+  var text = "Its {fields} need {needed.with_commas()}"
+  text.add(", and the {space} has {unreserved.with_commas()}.\n")
   if shortfall.over() > needed - unreserved {
     if needed > unreserved {
       text.add("That alone is {(needed - unreserved).with_commas()} too many. ")
     }
 
-    text.add("The reserved patterns break up that space:\n")
+    text.add("{culprits} break up that space:\n")
     text.add("instructions with at least {shortfall.order.with_noun("operand bit")}")
     text.add(" need {shortfall.needed.with_commas()} patterns")
     text.add(", and free blocks that large have {shortfall.available.with_commas()}.\n")
@@ -58,6 +71,7 @@ pub fn layouts(wishes: [Wish], encoding: Encoding) -> Text {
   var rows: List<List<Text>> = [
     ["name", "operation", "layout", "patterns", "constant", "bits", "added", "in one word"],
   ]
+  var alignments: List<Align> = [:left, :left, :left, :right, :left, :right, :right]
   for at, layout in encoding.layouts {
     wish = wishes[at]
     var row: List<Text> = [
@@ -76,8 +90,18 @@ pub fn layouts(wishes: [Wish], encoding: Encoding) -> Text {
     rows.push(row)
   }
 
-  "Layouts\n" + indented_table(rows, [:left, :left, :left, :right, :left, :right, :right]) + legend
+  if pins.are_any(wishes) {
+    alignments.insert(pinned_column, :left)
+    rows[0].insert(pinned_column, "pinned")
+    for at, wish in wishes {
+      rows[at + 1].insert(pinned_column, if wish.pin is none { "no" } else { "yes" })
+    }
+  }
+
+  "Layouts\n" + indented_table(rows, alignments) + legend
 }
+
+const pinned_column = 3
 
 const legend =
   "\n  a, b and c are the registers, in order, and k is the constant. An extension word"
@@ -102,7 +126,7 @@ pub fn remaining_space(space: Space) -> Text {
   text + "\nRemaining blocks\n" + indented_table(rows, [:left, :right])
 }
 
-pub fn samples(trials: [Trial], widening: Widening) -> Text {
+pub fn samples(trials: [Trial], widening: Widening, has_pins: Bool) -> Text {
   var rows: List<List<Text>> = [
     ["name", "weight", "words", "extensions", "steps", "fetches", "result"],
   ]
@@ -119,7 +143,7 @@ pub fn samples(trials: [Trial], widening: Widening) -> Text {
   }
 
   table = indented_table(rows, [:left, :right, :right, :right, :right, :right])
-  text = "Samples\n{table}\n{gain(widening)}"
+  text = "Samples\n{table}\n{gain(widening, has_pins)}"
   if outputs.is_empty() { text } else { "{text}\nOutput\n{outputs}" }
 }
 
@@ -163,23 +187,27 @@ fn shown_output(run: Run) -> Text {
   "{text} and {(run.output.size - shown.size).with_commas()} more"
 }
 
-fn gain(widening: Widening) -> Text {
+fn gain(widening: Widening, has_pins: Bool) -> Text {
+  others = if has_pins { "other widths that keep the pins" } else { "other widths" }
   doubt = widening.words - widening.floor
   assurance = if doubt == 0 {
-    "No other widths need fewer."
+    "No {others} need fewer."
   } else {
-    "The search was cut short, and other widths might need up to {doubt.with_commas()} fewer."
+    "The search was cut short, and {others} might need up to {doubt.with_commas()} fewer."
   }
 
   "  Extension words, by weight: {widening.words_before.with_commas()} with the minimum fields"
     + ", and {widening.words.with_commas()} with these.\n  {assurance}\n"
 }
 
-expect gain(Widening { widths: [], words: 7, words_before: 9, floor: 5 })
+expect gain(Widening { widths: [], words: 7, words_before: 9, floor: 5 }, has_pins: false)
   .ends_with("up to 2 fewer.\n")
 
-expect gain(Widening { widths: [], words: 7, words_before: 9, floor: 6 })
+expect gain(Widening { widths: [], words: 7, words_before: 9, floor: 6 }, has_pins: false)
   .ends_with("up to 1 fewer.\n")
+
+expect gain(Widening { widths: [], words: 7, words_before: 9, floor: 5 }, has_pins: true)
+  .ends_with("cut short, and other widths that keep the pins might need up to 2 fewer.\n")
 
 fn total_size(blocks: [Block]) -> Int { blocks.sum(block => block.size()) }
 
