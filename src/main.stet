@@ -1,4 +1,4 @@
-// opcode-room [--max-steps N] [DESIGN]
+// opcode-room [--max-steps N] [--pins] [DESIGN]
 //
 // Reads a design from the named file, or from standard input, and prints its report.
 import cli
@@ -15,9 +15,12 @@ import ./wishes { Mistake }
 data Options {
   design: cli.File?,             // the design, as JSON
   max_steps: Size = 10_000_000,  // stop a sample after this many instructions
+  prints_pins: Bool = false,     // print every instruction's pin, in place of the report
 }
 
-Options is cli.Cli { design as "DESIGN" }
+Options is cli.Cli { design as "DESIGN", prints_pins as "--pins" }
+
+fn Options.replaces_report(self) -> Bool { @prints_pins }
 
 table Status    | exit_code: u8 {
   fits          | 0
@@ -32,8 +35,17 @@ data Outcome { status: Status, report: Text }
 fn examine(design: Design, options: Options) -> Outcome {
   proved require design.is_sound()
 
+  // Firmware may never halt.
+  claim if options.replaces_report() { trials.run_samples never called }
+
   Fit { encoding, widening } = fitting.fit(design) catch Overfull(problem) {
     return Outcome { status: :overfull, report: report.overfull(design.wishes, problem) }
+  }
+
+  if options.replaces_report() {
+    // A sample that can't be assembled is refused here, as it is for the report.
+    _ = trials.assemble_samples(design, encoding)
+    return Outcome { status: :fits, report: report.all_pins(design.wishes, encoding) }
   }
 
   results = trials.run_samples(design, encoding, options.max_steps)
@@ -61,6 +73,12 @@ fn main() -> u8 {
 
   outcome = examine(Design.read(source), options) catch Mistake(mistake) {
     return give_up(:bad_input, "{mistake.place}: {mistake.problem}")
+  }
+
+  // Standard output may be going into a design or a ROM.
+  if outcome.status == :overfull and options.replaces_report() {
+    io.print_error(outcome.report.trim_suffix("\n"))
+    return outcome.status.exit_code
   }
 
   io.with_stdout(print => print(outcome.report)) catch e {

@@ -480,3 +480,90 @@ test "a bad pin is refused, even if the list is over" with scenarios {
     ])) == refusal(`pin "halt": it shares a word with reserved[0]`)
   })
 }
+
+test "--pins prints every instruction's pin, in the list's order" with scenarios {
+  stdout = """
+    [
+      \{"name": "li", "layout": "10kk kkkk kkkk aaaa"},
+      \{"name": "addi", "layout": "0000 kkkk bbbb aaaa"},
+      \{"name": "bnz", "layout": "0001 kkkk kkkk aaaa"},
+      \{"name": "out", "layout": "0010 0000 0000 aaaa"},
+      \{"name": "halt", "layout": "0010 0000 0001 0000"}
+    ]
+
+    """
+  with_tool(() => {
+    expect run_command("--pins", input: countdown) == CommandResult { stdout }
+    expect run_command("--pins", input: pasted(countdown, stdout)) == CommandResult { stdout }
+    expect run_command("--pins", input: unreserved_design([])) == CommandResult { stdout: "[]\n" }
+  })
+}
+
+test "what --pins prints can be pasted in, whatever an instruction's name is" with scenarios {
+  source = unreserved_design([halt.replace(`"name": "halt"`, `"name": " \"é\\ {😀} "`)])
+  with_tool(() => {
+    stdout = run_command("--pins", input: source).stdout
+    expect run_command("--pins", input: pasted(source, stdout)) == CommandResult { stdout }
+  })
+}
+
+test "pins keep the example's layouts when a sample is added" with scenarios {
+  sample = `{"name": "new", "program": [{"op": "li", "args": ["r1", 500]}, {"op": "halt"}]},`
+  changed = risc.replace(`"samples": [`, `"samples": [` + sample)
+  with_tool(() => {
+    wired = run_command("--pins", input: risc).stdout
+    moved =
+      run_command("--pins", input: changed).stdout.lines().count(line => not wired.contains(line))
+    expect moved == 15
+    expect run_command("--pins", input: pasted(changed, wired)).stdout == wired
+  })
+}
+
+// The options that print something in place of the report.
+const replacements = ["--pins"]
+
+// The first sample never halts.
+fn design_with_samples(instructions: [Str], second_program: Str) -> Text {
+  """
+    \{"instructions": [{instructions.join(", ")},
+      \{"name": "j", "operation": "jump", "constant": \{"kind": "relative", "min_bits": 4}}],
+     "samples": [\{"name": "s", "program": [\{"label": "top", "op": "j", "args": ["top"]}]},
+      \{"name": "t", "program": [{second_program}]}]}
+    """
+}
+
+test "an option runs no sample" with scenarios {
+  input = design_with_samples([halt], "")
+  with_tool(() => {
+    expect run_command("--max-steps 9", input: input).exit_code == 3
+    for option in replacements {
+      expect run_command("{option} --max-steps 1000000000000", input: input).exit_code == 0
+    }
+  })
+}
+
+test "an option refuses a design that the report would refuse" with scenarios {
+  too_long = design_with_samples([halt], "\{\"words\": [{"0, ".repeat(65536)}0]}")
+  shift = `{"name": "shift", "operation": "shl", "register_bits": [3, 3],`
+    + ` "constant": {"kind": "unsigned", "min_bits": 3, "max_bits": 4}}`
+  too_wide = with_pins(unreserved_design([shift]), [pin("shift", "0000 0kkk kkbb baaa")])
+  with_tool(() => {
+    for option in replacements {
+      expect run_command(option, input: too_long)
+        == refusal(`sample "t", program[0]: it ends past the 65,536 words of memory`)
+      expect run_command(option, input: too_wide)
+        == refusal(`pin "shift": it has 5 bits of k, but min_bits is 3 and max_bits is 4`)
+    }
+  })
+}
+
+test "with an option, the report of a list that's over goes to standard error" with scenarios {
+  input = design_with_samples([mv.replace("mv", "mövé 😀")], "")
+  with_tool(() => {
+    stderr = run_command("", input: input).stdout
+    expect stderr.starts_with("The list is over by 16 bit patterns.")
+    for option in replacements {
+      expect run_command(option, input: input) == CommandResult { exit_code: 1, stderr }
+    }
+  })
+}

@@ -1,4 +1,5 @@
-// The sections of the report. Each is whole lines of text.
+// The sections of the report, and what an option prints in its place. Each is whole lines of text.
+import json
 import unicode { Align }
 import ./encoding { Encoding }
 import ./fitting { Crowding, Overfull }
@@ -208,6 +209,18 @@ expect gain(Widening { widths: [], words: 7, words_before: 9, floor: 6 }, has_pi
 
 expect gain(Widening { widths: [], words: 7, words_before: 9, floor: 5 }, has_pins: true)
   .ends_with("cut short, and other widths that keep the pins might need up to 2 fewer.\n")
+
+// Every instruction's pin, as JSON that a design can have as its `pins`.
+pub fn all_pins(wishes: [Wish], encoding: Encoding) -> Text {
+  if wishes.is_empty() { return "[]\n" }
+
+  var records = List<Text>()
+  for at, layout in encoding.layouts {
+    records.push("  \{\"name\": {json.quote(wishes[at].name)}, \"layout\": \"{diagram(layout)}\"}")
+  }
+
+  "[\n{records.join(",\n")}\n]\n"
+}
 
 fn total_size(blocks: [Block]) -> Int { blocks.sum(block => block.size()) }
 

@@ -8,6 +8,21 @@ import ./semantics { state_after }
 
 pub data Trial { sample: read Sample, image: Image, run: Run }
 
+pub fn assemble_samples(design: Design, encoding: Encoding) -> List<Image> {
+  proved require design.is_sound() and encoding.meets(design.wishes)
+
+  // Each sample gets an image, which decodes as its lines.
+  claim if succeeds {
+    result.size == design.samples.size and every at, image in result {
+      any addresses: List<Int> {
+        assembler.spells(image.words, design.samples[at].lines, addresses, encoding)
+      }
+    }
+  }
+
+  design.samples.map(sample => assembler.assemble(sample, encoding))
+}
+
 pub fn run_samples(design: Design, encoding: Encoding, max_steps: Size) -> List<Trial> {
   proved require design.is_sound() and encoding.meets(design.wishes)
 
@@ -30,12 +45,12 @@ pub fn run_samples(design: Design, encoding: Encoding, max_steps: Size) -> List<
     }
   }
 
+  images = assemble_samples(design, encoding)
   machine = Machine(design.wishes, encoding)
   var trials = List<Trial>()
-  for sample in design.samples {
-    image = assembler.assemble(sample, encoding)
+  for at, image in take images {
     run = machine.run(image.words, max_steps)
-    trials.push(Trial { sample, image, run })
+    trials.push(Trial { sample: design.samples[at], image, run })
   }
 
   trials
