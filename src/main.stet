@@ -1,6 +1,7 @@
-// opcode-room [--max-steps N] [--pins] [DESIGN]
+// opcode-room [--max-steps N] [--pins | --image NAME] [DESIGN]
 //
-// Reads a design from the named file, or from standard input, and prints its report.
+// Reads a design from the named file, or from standard input, and prints its report, its pins or
+// a sample's words.
 import cli
 import io
 import system
@@ -8,6 +9,7 @@ import ./design { Design }
 import ./fitting { Fit, Overfull }
 import ./pins
 import ./report
+import ./samples
 import ./trials
 import ./wishes { Mistake }
 
@@ -16,11 +18,14 @@ data Options {
   design: cli.File?,             // the design, as JSON
   max_steps: Size = 10_000_000,  // stop a sample after this many instructions
   prints_pins: Bool = false,     // print every instruction's pin, in place of the report
+  image: cli.AnyText? = none,    // print that sample's words in hex, in place of the report
+} where not prints_pins or image is none, "--pins and --image can't be given together"
+
+Options is cli.Cli {
+  design as "DESIGN", prints_pins as "--pins", image as "--image NAME"
 }
 
-Options is cli.Cli { design as "DESIGN", prints_pins as "--pins" }
-
-fn Options.replaces_report(self) -> Bool { @prints_pins }
+fn Options.replaces_report(self) -> Bool { @prints_pins or @image is not none }
 
 table Status    | exit_code: u8 {
   fits          | 0
@@ -38,14 +43,21 @@ fn examine(design: Design, options: Options) -> Outcome {
   // Firmware may never halt.
   claim if options.replaces_report() { trials.run_samples never called }
 
+  wanted = options.image.map(name => samples.position_of(name.text(), design.samples))
   Fit { encoding, widening } = fitting.fit(design) catch Overfull(problem) {
     return Outcome { status: :overfull, report: report.overfull(design.wishes, problem) }
   }
 
   if options.replaces_report() {
-    // A sample that can't be assembled is refused here, as it is for the report.
-    _ = trials.assemble_samples(design, encoding)
-    return Outcome { status: :fits, report: report.all_pins(design.wishes, encoding) }
+    // Any sample that can't be assembled is refused here, as it is for the report.
+    images = trials.assemble_samples(design, encoding)
+    text = if wanted is some(at) {
+      report.hex_words(images[at].words)
+    } else {
+      report.all_pins(design.wishes, encoding)
+    }
+
+    return Outcome { status: :fits, report: text }
   }
 
   results = trials.run_samples(design, encoding, options.max_steps)

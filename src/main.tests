@@ -520,7 +520,7 @@ test "pins keep the example's layouts when a sample is added" with scenarios {
 }
 
 // The options that print something in place of the report.
-const replacements = ["--pins"]
+const replacements = ["--pins", "--image s"]
 
 // The first sample never halts.
 fn design_with_samples(instructions: [Str], second_program: Str) -> Text {
@@ -564,6 +564,46 @@ test "with an option, the report of a list that's over goes to standard error" w
     expect stderr.starts_with("The list is over by 16 bit patterns.")
     for option in replacements {
       expect run_command(option, input: input) == CommandResult { exit_code: 1, stderr }
+    }
+  })
+}
+
+test "--image prints a sample's words, with its extension words and data" with scenarios {
+  j = `{"name": "j", "operation": "jump", "constant": {"kind": "relative", "min_bits": 4}},`
+  blink = `{"name": "blink", "weight": 50, "program": [`
+    + `{"label": "top", "op": "addi", "args": ["r2", "r2", -100]}, {"op": "out", "args": ["r2"]},`
+    + `{"op": "j", "args": ["top"]}, {"words": [-2, 171]}]}`
+  changed = countdown
+    .replace(`"instructions": [`, `"instructions": [` + j)
+    .replace("]}\n  ]", "]}, {blink}]")
+  with_tool(() => {
+    input = pasted(changed, run_command("--pins", input: countdown).stdout)
+    expect run_command("--image blink", input: input)
+      == CommandResult { stdout: "0822\nff9c\n2002\n202d\nfffe\n00ab\n" }
+    expect run_command("--image countdown", input: input)
+      == CommandResult { stdout: "b841\n2001\n0811\nfed4\n1fd1\n2010\n" }
+  })
+}
+
+test "a sample with no words has an empty image" with scenarios {
+  input = design_with_samples([halt], "").replace(`"t"`, `"-é"`)
+  with_tool(() => {
+    expect run_command("--image -é", input: input) == CommandResult {}
+  })
+}
+
+test "--image names exactly one sample, without --pins, even if the list is over" with scenarios {
+  with_tool(() => {
+    for instruction in [halt, mv] {
+      input = design_with_samples([instruction], "")
+      expect run_command("--image S", input: input)
+        == refusal(`sample "S": no sample has that name`)
+      expect run_command("--image s", input: input.replace(`"t"`, `"s"`))
+        == refusal(`sample "s": 2 samples have that name`)
+
+      both = run_command("--pins --image s", input: input)
+      expect both.exit_code == 2 and both.stdout.is_empty()
+      expect both.stderr.contains("--pins and --image can't be given together")
     }
   })
 }

@@ -222,6 +222,8 @@ pub fn all_pins(wishes: [Wish], encoding: Encoding) -> Text {
   "[\n{records.join(",\n")}\n]\n"
 }
 
+pub fn hex_words(words: [u16]) -> Text { words.map(word => "{word.hex(4)}\n").join("") }
+
 fn total_size(blocks: [Block]) -> Int { blocks.sum(block => block.size()) }
 
 fn share(title: Str, patterns: Int) -> List<Text> {

@@ -111,6 +111,18 @@ pub fn resolve(records: [SampleRecord], wishes: [Wish]) -> List<Sample> {
   records.map(record => resolve_sample(record, wishes, positions))
 }
 
+// Samples may share a name, but then none of them can be asked for by it.
+pub fn position_of(name: Str, samples: [Sample]) -> Size {
+  claim succeeds == (samples.count(sample => sample.name == name) == 1)
+  claim if succeeds { result < samples.size and samples[result].name == name }
+
+  count = samples.count(sample => sample.name == name)
+  if count == 1 and samples.find_where(sample => sample.name == name) is some(at) { return at }
+
+  problem = if count == 0 { "no sample has that name" } else { "{count} samples have that name" }
+  fail Mistake { place: "sample \"{name}\"", problem }
+}
+
 // Names a line for a message. Its position counts from 0, as in the messages about the JSON.
 pub fn place(sample_name: Str, line: Size) -> Text { "sample \"{sample_name}\", program[{line}]" }
 
