@@ -1,7 +1,10 @@
 // These tests run the real main on a simulated machine.
+import json
+import random
 import tasks
 import server/scenarios { CommandResult, run_command }
 import ./patterns { Pattern }
+import ./pins { PinRecord }
 
 fn with_tool(scene: fn()) { scenarios.run(main, autostart: false, scene) }
 
@@ -606,4 +609,87 @@ test "--image names exactly one sample, without --pins, even if the list is over
       expect both.stderr.contains("--pins and --image can't be given together")
     }
   })
+}
+
+// The records of some instructions, and of a sample that uses only those. Its labels and numbers
+// compete for the widths.
+data Part { instructions: List<Text>, sample: Text }
+
+fn random_part(name: Str, edit rng: random.Rng) -> Part {
+  count = 1 + rng.below(4)
+  instructions = List.filled_by(count, at => {
+    kind = ["unsigned", "signed", "relative"][rng.below(3)]
+    "\{\"name\": \"{name}{at}\", \"operation\": \"move\", \"register_bits\": [{4 + rng.below(5)}],"
+      + " \"constant\": \{\"kind\": \"{kind}\", \"min_bits\": {rng.below(3)}}}"
+  })
+
+  size = 1 + rng.below(30)
+  lines = List.filled_by(size, at => {
+    constant = if rng.below(2) == 0 {
+      "{rng.below(1 << rng.below(10))}"
+    } else {
+      "\"at{rng.below(size)}\""
+    }
+
+    args = "[\"r{rng.below(16)}\", {constant}]"
+    "\{\"label\": \"at{at}\", \"op\": \"{name}{rng.below(count)}\", \"args\": {args}}"
+  })
+
+  sample = "\{\"name\": \"{name}\", \"weight\": {rng.below(9)}, \"program\": [{lines.join(", ")}]}"
+  Part { instructions, sample }
+}
+
+fn design_of(parts: [Part], reserved: [Text] = []) -> Text {
+  patterns = reserved.map(pattern => "\"{pattern}\"").join(", ")
+  instructions = parts.flat_map(each => each.instructions).join(", ")
+  samples = parts.map(each => each.sample).join(", ")
+  "\{\"reserved\": [{patterns}], \"instructions\": [{instructions}], \"samples\": [{samples}]}"
+}
+
+fn printed_by(arguments: Str, input: Str) -> Text {
+  result = run_command(arguments, input: input)
+  expect result.exit_code == 0
+  result.stdout
+}
+
+fn records_in(list: Str) -> List<PinRecord> { json.decode_strict<List<PinRecord>>(list) }
+
+test "pasted pins keep each layout and image, also when more is added to the design"
+    with scenarios {
+  set_time_limit(120s)
+  var rng = random.new(16), moved_rounds = 0
+  with_tool(() => {
+    for _ in 0..60 {
+      (wired, added) = (random_part("wired", edit rng), random_part("added", edit rng))
+
+      // A quarter of the space is held back for what's added.
+      source = design_of([wired], ["{rng.below(2)}{rng.below(2)}xx xxxx xxxx xxxx"])
+      (list, image) = (printed_by("--pins", source), printed_by("--image wired", source))
+      expect printed_by("--pins", pasted(source, list)) == list
+      expect printed_by("--image wired", pasted(source, list)) == image
+
+      larger = design_of([added, wired])
+      moved_rounds += Int(printed_by("--image wired", larger) != image)
+      expect printed_by("--image wired", pasted(larger, list)) == image
+
+      // What's added gets what it would by itself, if the pinned patterns were reserved.
+      taken = records_in(list)
+        .map(record => { "{printed_pattern(record.layout) else panic("a layout")}" })
+
+      expect records_in(printed_by("--pins", pasted(larger, list)))
+        == records_in(printed_by("--pins", design_of([added], taken))) + records_in(list)
+    }
+  })
+
+  expect moved_rounds > 30
+}
+
+test "an image is the words that the report's run starts from" {
+  example = Design.read(risc)
+  results = trials.run_samples(example, fitting.fit(example).encoding, 10_000_000)
+  for trial in results {
+    options = Options { design: none, image: cli.AnyText(trial.sample.name) }
+    expect examine(example, options).report.lines().map(line => line.parse_digits(16))
+      == trial.image.words.map(word => some(Int(word)))
+  }
 }
