@@ -67,6 +67,12 @@ pub fn Encoding.of(reserved: [Pattern], wishes: [Wish], widths: [Width]) -> Enco
   proof assignments.what_can_fit_passes_the_counts(taken, space.free, orders)
   for at, wish in wishes {
     invariant layouts.size == at and space.reserved == taken
+    invariant space.assigned.map(block => Size(block.order)) + unpinned_orders(wishes, widths, at)
+      == orders
+    invariant every word: u16 {
+      holders(layouts.map(layout => layout.opcode), word)
+        == holders(space.assigned, word) + holders(pins.opcodes(wishes[..at]), word)
+    }
 
     // Each wish leaves enough for those after it, which is why their order doesn't matter.
     invariant if is_counted_to_fit { is_enough(space.free, unpinned_orders(wishes, widths, at)) }
@@ -94,6 +100,7 @@ pub fn Encoding.of(reserved: [Pattern], wishes: [Wish], widths: [Width]) -> Enco
 
   prove assignments.is_assignment(taken, space.assigned)
     and assignments.has_orders(space.assigned, orders)
+  proof pins.off_limits_is_reserved_or_pinned(reserved, wishes)
   opcodes = layouts.map(layout => layout.opcode)
   Encoding { space: space.redivided(reserved, opcodes), layouts, owners: owner_table(opcodes) }
 }

@@ -127,7 +127,9 @@ pub fn fit(design: Design) -> Fit {
     }
   }
 
+  proof pins.narrowest_need_in_two_parts(design.wishes)
   chosen = widening.widen(design, pins.room_for(design.wishes, space.free), search_effort)
+  proof pins.chosen_need_in_two_parts(design.wishes, chosen.widths, 0)
   encoding = Encoding.of(design.reserved, design.wishes, chosen.widths)
     else panic("the widths were counted to fit")
   Fit { encoding, widening: chosen }

@@ -1,10 +1,15 @@
 // Pins: the layouts that the designer has wired, and that nothing may move.
+part proofs/pins
+
 import json { Json }
-import ./assignments { is_assignment }
+import ./assignments { can_fit, has_orders, is_assignment }
 import ./layouts { register_letters }
-import ./patterns { Block, Pattern, word_bits, word_count }
-import ./room { Room }
-import ./wishes { Mistake, Name, Wish }
+import ./patterns { Block, Pattern, Width, word_bits, word_count }
+import ./room { Room, need, order_count }
+import ./space { holders, is_reserved, supply }
+import ./wishes {
+  Mistake, Name, Wish, minimum_orders, narrowest_orders, orders_of, unpinned_orders,
+}
 
 pub data PinRecord { name: Name, layout: Text }
 
@@ -27,17 +32,24 @@ pub fn off_limits(reserved: [Pattern], wishes: [Wish]) -> List<Pattern> {
 // The room for the whole list, given the blocks that are free around the pins. Each pin adds a
 // block that its own instruction fills exactly, so a search needn't know which instructions are
 // pinned.
-pub fn room_for(wishes: [Wish], free: [Block]) -> Room { Room.of(free + opcodes(wishes)) }
+pub fn room_for(wishes: [Wish], free: [Block]) -> Room {
+  claim every least in 0..order_count {
+    result.patterns[least] == supply(free, least) + supply(opcodes(wishes), least)
+  }
 
-// `pinned` is `written`, with the pin of each record on the wish that it names, and no other pins.
+  Room.of(free + opcodes(wishes))
+}
+
+// `pinned` is `written`, but with a pin on each wish that a record names.
 pub spec fn are_attached(records: [PinRecord], written: [Wish], pinned: [Wish]) -> Bool {
   pinned.size == written.size
-    and (every at, wish in pinned {
+    and every at, wish in pinned {
       Wish { ..wish, pin: none } == Wish { ..written[at], pin: none }
-    })
-    and (every record in records {
+        and (wish.pin == written[at].pin or any record in records { record.name == wish.name })
+    }
+    and every record in records {
       any wish in pinned { wish.name == record.name and wish.pin is not none }
-    })
+    }
 }
 
 pub fn attach(records: [PinRecord], written: [Wish]) -> List<Wish> {
@@ -47,9 +59,21 @@ pub fn attach(records: [PinRecord], written: [Wish]) -> List<Wish> {
   if records.is_empty() { return pinned }
 
   for at, wish in written { positions[wish.name] = at }
-  for PinRecord { name, layout } in records {
+  prove every name, at in positions { at < written.size and written[at].name == name }
+  for done, PinRecord { name, layout } in records {
+    invariant pinned.size == written.size and every at, wish in pinned {
+      Wish { ..wish, pin: none } == Wish { ..written[at], pin: none }
+        and (wish.pin == written[at].pin or any record in records { record.name == wish.name })
+    }
+
+    invariant every record in records[..done] {
+      positions.get(record.name) is some(at) and pinned[at].pin is not none
+    }
+
     at = positions.get(name) else fail mistake(name, "no instruction has that name")
     if pinned[at].pin is not none { fail mistake(name, "that instruction is already pinned") }
+
+    // allow(slow-guard): Wish's rule adds up at most three registers.
     pinned[at].pin = opcode_in(layout, written[at])
   }
 
@@ -87,14 +111,29 @@ pub fn check_apart(reserved: [Pattern], wishes: [Wish]) {
 
   var owners: List<Size?> = List.filled(word_count, none)
   for at, wish in wishes {
+    invariant owners.size == word_count and every word: u16 {
+      holders(opcodes(wishes[..at]), word) == Int(owners[word] is not none)
+    }
+
+    invariant is_assignment(reserved, opcodes(wishes[..at]))
+
     opcode = wish.pin else continue
+    prove opcodes(wishes[..at + 1]) == opcodes(wishes[..at]) + [opcode]
+    prove every word: u16 {
+      holders(opcodes(wishes), word) >= holders(opcodes(wishes[..at]), word) + Int(opcode.has(word))
+    } by {
+      prove opcodes(wishes) == opcodes(wishes[..at + 1]) + opcodes(wishes[at + 1..])
+    }
+
     if reserved.find_where(pattern => not pattern.misses(opcode)) is some(position) {
       fail mistake(wish.name, "it shares a word with reserved[{position}]")
     }
 
     first = Int(opcode.first())
     edit words = owners[first..first + opcode.size()]
-    if words.first_where(owner => owner is not none) is some(some(other)) {
+    if words.find_where(owner => owner is not none) is some(offset) {
+      prove opcode.has(u16(first + offset)) and holders(opcodes(wishes), u16(first + offset)) >= 2
+      other = words[offset] else panic("it was just found")
       fail mistake(wish.name, "it shares a word with pin \"{wishes[other].name}\"")
     }
 
