@@ -68,6 +68,13 @@ pub fn fit(design: Design) -> Fit {
     )
   }
 
+  // That is, no prefixes for the whole list keep the pins and stay clear of each other.
+  claim every blocks: List<Block> {
+    if fails and pins.keep_the_pins(blocks, design.wishes) {
+      not assignments.is_assignment(design.reserved, blocks)
+    }
+  }
+
   // It's over by the least that it could lose, of its unpinned instructions, and then fit.
   claim if fails Overfull(problem) {
     spec taken = off_limits(design.reserved, design.wishes)
@@ -115,6 +122,16 @@ pub fn fit(design: Design) -> Fit {
   unpinned = pins.unpinned(design.wishes)
   (over, crowding) = excess(space, unpinned)
   if over > 0 {
+    prove every blocks: List<Block> {
+      if pins.keep_the_pins(blocks, design.wishes) {
+        not assignments.is_assignment(design.reserved, blocks)
+      }
+    } by {
+      if assignments.is_assignment(design.reserved, blocks) {
+        pins.unpinned_wishes_fit_around_the_pins(design.reserved, design.wishes, blocks)
+      }
+    }
+
     fail Overfull {
       over,
       too_large: unpinned.filter(wish => wish.min_order() > word_bits),

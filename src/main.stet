@@ -43,6 +43,18 @@ fn examine(design: Design, options: Options) -> Outcome {
   // Firmware may never halt.
   claim if options.replaces_report() { trials.run_samples never called }
 
+  // An image has the words of the sample that was named, in the encoding that the report would
+  // show.
+  claim before report.hex_words(words) {
+    any fitting.fit(_) returned fitted {
+      any trials.assemble_samples(_, used) returned images {
+        identical(used, fitted.encoding) and any at, sample in design.samples {
+          sample.name == options.image?.text() and images.get(at)?.words == words
+        }
+      }
+    }
+  }
+
   wanted = options.image.map(name => samples.position_of(name.text(), design.samples))
   Fit { encoding, widening } = fitting.fit(design) catch Overfull(problem) {
     return Outcome { status: :overfull, report: report.overfull(design.wishes, problem) }

@@ -35,6 +35,13 @@ pub fn run_samples(design: Design, encoding: Encoding, max_steps: Size) -> List<
     }
   }
 
+  // Those are the images that `--image` prints from.
+  claim if succeeds {
+    any assemble_samples(_, used) returned images {
+      identical(used, encoding) and every at, trial in result { trial.image == images.get(at) }
+    }
+  }
+
   // And what's run is that image, in this encoding.
   claim if succeeds {
     every at, trial in result {
