@@ -28,6 +28,13 @@ nops = [{"name": f"nop{n}", "operation": "nop"} for n in range(65536)]
 check({"instructions": nops}, 0, "1111 1111 1111 1111", "assigned   65,536  100.0%")
 check({"instructions": nops + [HALT]}, 1, "over by 1 bit pattern.")
 
+# A pin for every word, the other way round, and then one more instruction.
+pins = [{"name": f"nop{65535 - word}", "layout": f"{word:016b}"} for word in range(65536)]
+printed = json.loads(check({"instructions": nops, "pins": pins}, 0, options=["--pins"]))
+assert [{**pin, "layout": pin["layout"].replace(" ", "")} for pin in printed] == pins[::-1]
+check({"instructions": nops, "pins": printed}, 0, "assigned   65,536  100.0%")
+check({"instructions": nops + [HALT], "pins": pins}, 1, "Without the pins, the list is over by 1 bit pattern.")
+
 # Too many fields for the search to settle. The margin has to reach down to the best widths' count.
 instructions = [with_constant(f"out{n}", "out", [], "unsigned") for n in range(1000)]
 samples = []
@@ -50,6 +57,10 @@ program += [{"label": "at59596"}, {"label": "at59597", "op": "halt"}]
 jump = with_constant("j", "jump", [], "relative", max_bits=8)
 design = {"instructions": [jump, HALT], "samples": [{"name": "full", "program": program}]}
 check(design, 0, "65,536       5,939  29,799   29,799  halted")
+
+# Only three bits help the jumps, so they take the first eight words, and halt has the next.
+image = check(design, 0, options=["--image", "full"]).splitlines()
+assert len(image) == 65536 and image[0] == "0002" and image[-1] == "0008", (image[0], image[-1])
 
 # Two nested loops of 131 million steps.
 instructions = [
