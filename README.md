@@ -5,9 +5,9 @@ Fits a wish list of instructions into sixteen bits. It assigns the opcode prefix
     stet build -o tmp/opcode-room
     tmp/opcode-room examples/risc.json
 
-It reads standard input if no file is named. `--max-steps N` stops a sample after N instructions, which is ten million by default.
+It reads standard input if no file is named. `--max-steps N` stops a sample after N instructions, which is ten million by default. `--pins` and `--image NAME` print the layouts to keep, or a sample's words, in place of the report.
 
-The exit code is 0 if all is well, 1 if the list doesn't fit, 2 if the input can't be used, 3 if a sample fails, and 4 if the report couldn't be written.
+The exit code is 0 if all is well, 1 if the list doesn't fit, 2 if the input can't be used, 3 if a sample fails, and 4 if the output couldn't be written.
 
 ## A design
 
@@ -89,6 +89,42 @@ Output
 
 **`samples`** are the programs. A line has an `op` with its `args`, or `words` of data, and may have a `label`. A label can stand for any constant, if its address or distance is in that kind's range. If a sample gives its `output`, the run has to match it. Its `weight`, from 0 to 65,535 and 1 by default, is how many times its size counts.
 
+## From a design to a ROM
+
+Until you pin them, any change to a design can move every layout.
+
+1. Change the design until you like its report.
+2. Print its pins, by `tmp/opcode-room --pins examples/countdown.json`:
+
+```json
+[
+  {"name": "li", "layout": "10kk kkkk kkkk aaaa"},
+  {"name": "addi", "layout": "0000 kkkk bbbb aaaa"},
+  {"name": "bnz", "layout": "0001 kkkk kkkk aaaa"},
+  {"name": "out", "layout": "0010 0000 0000 aaaa"},
+  {"name": "halt", "layout": "0010 0000 0001 0000"}
+]
+```
+
+3. Paste that into the design as `"pins": [...]`, in place of any pins that it had, and wire your decoder. You can leave out the instructions that you haven't wired.
+4. Add instructions and samples as you like. A pinned instruction keeps its layout, so a sample that uses only pinned instructions keeps its words.
+5. Print a sample's words for your ROM, by `tmp/opcode-room --image countdown examples/countdown.json`. They're in hex, from address 0:
+
+```text
+b841
+2001
+0811
+fed4
+1fd1
+2010
+```
+
+**`pins`** can be in any order. A layout is written as the report prints it, ignoring spaces and underscores: the prefix, any `k`s, and then exactly that instruction's register fields. The design is refused if a pin names no instruction or one that's already pinned, isn't such a layout, has a number of `k`s that the instruction doesn't allow, or shares a word with a reserved pattern or another pin.
+
+The other instructions get the best widths that the pins allow, and prefixes from the space that's left. The report gets a `pinned` column, and counts pinned patterns as assigned.
+
+Neither option runs a sample, so firmware that never halts is fine. They can't be given together, and `--image` needs a name that exactly one sample has. If the list doesn't fit, its report goes to standard error, and nothing to standard output.
+
 ## A list that doesn't fit
 
 "Over by N" means that the instructions you drop to make the list fit have at least N bit patterns, and that some choice of them has exactly N.
@@ -106,6 +142,8 @@ The rest of the list fits.
 ```
 
 An instruction needs every word under its prefix, so reserved patterns can break up the space and keep it out although enough patterns are left. The report says so when that adds to N.
+
+Pins are never dropped. With pins, the report is of the unpinned instructions alone, as if the pinned patterns were reserved. A last line above the table says whether rewiring would help: `Without the pins, the list fits.`, or by how much it would still be over.
 
 ## The menu
 
@@ -126,33 +164,39 @@ An instruction needs every word under its prefix, so reserved patterns can break
 
 ## What's proved, and what isn't
 
-The proofs begin once the JSON has been read into records, and end before the report is printed. They're about runs that finish: nothing proves that the program never panics, or that its searches end.
+The proofs begin once the JSON has been read into records and the pins' layouts into prefixes, and end before anything is printed. They're about runs that finish: nothing proves that the program never panics, or that its searches end.
 
 Proved, of every encoding that the program can make:
 - No word matches the prefixes of two instructions.
 - No reserved word matches a prefix, or decodes as an instruction.
 - Each instruction's layout has its own register widths, in order, and its own kind of constant. The constant's width is from `min_bits` to `max_bits`, even if the search is cut short.
+- A pinned instruction has exactly its pin's prefix, and so its pin's width of constant, whatever else the design has.
 - An instruction that's encoded decodes as itself with the same operands, for any registers that fit their fields and any constant in its kind's range. It takes an extension word exactly when its constant is outside the field's "in one word" range.
 - The remaining blocks hold each word that's neither reserved nor an instruction exactly once, and no other word.
 
 Proved, of every list:
-- It's reported as over only if no assignment of prefixes at all could fit its minimum fields. Otherwise the widths that are chosen fit, and every instruction gets a prefix.
-- If it's over by N, then however you cut it down to fit, the instructions that go have at least N patterns. Some way of cutting it loses exactly N.
-- The counts of what it needs and what the space has are right, and leave out the instructions that are too large for a word. Those add just their own patterns to N.
+- Its pins are refused for sharing a word exactly when some word is in two of them, or is both pinned and reserved.
+- It's reported as over only if no assignment of prefixes at all could keep its pins and fit the others' minimum fields. Otherwise the widths that are chosen fit, and every instruction gets a prefix.
+- If it's over by N, then however you cut its unpinned instructions down to fit, those that go have at least N patterns. Some way of cutting them loses exactly N. The same goes for the whole list and its N without the pins.
+- The counts of what it needs and what the space has are right, and leave out the instructions that are pinned or too large for a word. Those that are too large add just their own patterns to N.
 
 Proved, of every sample:
 - Its words are its lines, end to end. Data is as you gave it, and each instruction decodes as the one that you named, with your registers and your constant. A label stands for the address where its line really is, or for the distance to it if the constant is relative.
+- `--image` takes those words from the sample that you named, and the report's run starts from those words too. Neither option runs a sample.
 - Once its names are looked up, it's refused only if it's larger than memory or a constant, such as a label's, is outside its kind's range. That's with the widths that were chosen, and others might have let it through.
 - Its run has the output, the ending and the counts that come of decoding each instruction from memory, extension word included, and doing what the menu says. The menu is written out for that proof in src/semantics.stet. That it matches the table above is only tested, by a separate plain interpreter and cases worked by hand.
 
 Only tested:
-- The widths are the best, or within the margin that the report gives, and its counts of extension words by weight are right. On thousands of small designs, with registers, data and labels, they're compared with every choice of widths, also when they're searched in the quicker way that long lists are. Lists of up to 3,000 fields, with no labels or reserved patterns, are compared with a plain knapsack.
-- No field is widened by a bit that helps no sample, even if the search is cut short.
+- The widths are the best that keep the pins, or within the margin that the report gives, and its counts of extension words by weight are right. On thousands of small designs, with registers, data, labels and pins, they're compared with every choice of widths, also when they're searched in the quicker way that long lists are. Lists of up to 3,000 fields, with no labels, pins or reserved patterns, are compared with a plain knapsack.
+- No unpinned field is widened by a bit that helps no sample, even if the search is cut short.
 - Labels are placed with as few extension words as they allow.
-- Which instructions are named as too large, and when the counts lead the report to blame the reserved patterns.
-- Reading the JSON and the reserved patterns' text, and that a well-formed design isn't refused there or when its names are looked up.
-- Printing the report, comparing a run with its expected output, and the exit code. Words that are put together from the printed layouts are decoded, and the printed blocks are compared with the reserved patterns as they were written.
+- Which instructions are named as too large, and when the counts lead the report to blame the pinned or reserved patterns.
+- What `--pins` prints is accepted when it's pasted in, and gives the same layouts and images. A sample that uses only pinned instructions keeps its image when more is added to the design. Both are tried on drawn designs.
+- Reading the JSON and the text of reserved patterns and pins, refusing a pin for its name or its layout, and that a well-formed design isn't refused there or when its names are looked up.
+- Printing the report, the pins and an image, comparing a run with its expected output, and the exit code. Words that are put together from the printed layouts are decoded, and the printed blocks are compared with the reserved patterns as they were written.
 
 The search for widths has a fixed allowance of work, which takes a few seconds. Where a few dozen constant fields compete for the space, fewer than a hundred uses of labels can be too much to settle, and so can many hundreds of fields with no labels. The report then gives the best widths that it found, and the most that any others could save. Some of the remaining space might then still help a field.
 
 Placing a sample's labels is never cut short. If each extension word pushes one more label out of reach, that can take half a minute for a sample that fills memory.
+
+Tens of thousands of pins that are scattered over the space take several seconds, as that many reserved patterns do.

@@ -693,3 +693,11 @@ test "an image is the words that the report's run starts from" {
       == trial.image.words.map(word => some(Int(word)))
   }
 }
+
+test "README.md shows the small example's pins and image" with scenarios {
+  with_tool(() => {
+    for option in ["--pins", "--image countdown"] {
+      expect readme.contains("\n{printed_by(option, countdown.utf8_lossy())}```")
+    }
+  })
+}
