@@ -7,6 +7,7 @@ import io
 import system
 import ./design { Design }
 import ./fitting { Fit, Overfull }
+import ./machine { Machine }
 import ./pins
 import ./report
 import ./samples
@@ -41,7 +42,7 @@ fn examine(design: Design, options: Options) -> Outcome {
   proved require design.is_sound()
 
   // Firmware may never halt.
-  claim if options.replaces_report() { trials.run_samples never called }
+  claim if options.prints_pins or options.image is not none { Machine.run never called }
 
   // An image has the words of the sample that was named, in the encoding that the report would
   // show.

@@ -122,6 +122,7 @@ pub fn Space.assign(edit self, order: Width) -> Block? {
   spec taken = @free[at].order
   prove every least in order..=taken { supply(@free, least) == supply(@free, order) }
   prove every least in taken + 1..=word_bits { supply(@free, least) < supply(@free, order) } by {
+    // The block that's taken counts at `order`, and not at any size above its own.
     supply_drops(@free, at, order, least)
   }
 
