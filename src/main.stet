@@ -20,7 +20,7 @@ data Options {
   max_steps: Size = 10_000_000,  // stop a sample after this many instructions
   prints_pins: Bool = false,     // print every instruction's pin, in place of the report
   image: cli.AnyText? = none,    // print that sample's words in hex, in place of the report
-} where not prints_pins or image is none, "--pins and --image can't be given together"
+}
 
 Options is cli.Cli {
   design as "DESIGN", prints_pins as "--pins", image as "--image NAME"
@@ -92,6 +92,13 @@ fn give_up(status: Status, message: Str) -> u8 {
 
 fn main() -> u8 {
   options = cli.read<Options>("opcode-room") catch e { return cli.report(e) }
+
+  // As a `where` on Options, this would widen what `stet needs` lists from DESIGN to every
+  // argument.
+  if options.prints_pins and options.image is not none {
+    return give_up(:bad_input, "--pins and --image can't be given together")
+  }
+
   source = io.reader_or_stdin(options.design?.path()).read_all() catch e {
     return give_up(:bad_input, "{e}")
   }

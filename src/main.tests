@@ -603,10 +603,8 @@ test "--image names exactly one sample, without --pins, even if the list is over
         == refusal(`sample "S": no sample has that name`)
       expect run_command("--image s", input: input.replace(`"t"`, `"s"`))
         == refusal(`sample "s": 2 samples have that name`)
-
-      both = run_command("--pins --image s", input: input)
-      expect both.exit_code == 2 and both.stdout.is_empty()
-      expect both.stderr.contains("--pins and --image can't be given together")
+      expect run_command("--pins --image s", input: input)
+        == refusal("--pins and --image can't be given together")
     }
   })
 }
