@@ -1,7 +1,7 @@
 # Notes
 
 ## Open questions
-None.
+- What should happen to a constant that fits its field only because of its own extension word? In four signed bits, `"end-9"` on the line before `end` is -8 without that word, which doesn't fit, and -7 with it, which would. For now it keeps the word, which holds -7, since the operand then leads to the right place. In the same way, an unsigned constant that would be -1 without its extension word is accepted, as 0 with it.
 
 ## Rules that must always hold
 1. No word ever decodes as two of my instructions.
@@ -16,6 +16,8 @@ None.
 10. A pinned instruction keeps its layout, whatever else I change. So a sample that uses only pinned instructions keeps its image.
 11. If I paste what `--pins` prints into that design, it's accepted, and every layout and image is the same.
 12. An image is exactly the words that the report's run of that sample starts from.
+13. An operand with an offset leads exactly that many words from where its label really is.
+14. A design that was accepted before there were offsets gets the same answer as it did.
 
 ## Other rules
 - Instructions that are too large for a word are named in the list's order. Any others are then reported as "the rest of the list", just as they would be by themselves, and the table has every unpinned instruction.
@@ -28,10 +30,13 @@ None.
 - A sample is loaded at address 0 of 65,536 words, and starts there. Its registers and the rest of memory start at 0, and r0 is an ordinary register.
 - Code and data share memory, so a sample can change its own code. It fails if it runs a word that's no instruction, or one beyond those that it was loaded with. That's about an instruction's first word.
 - An extension word past a sample's end is read from memory, as hardware would read it: from the next address, whatever is there. Address 0 follows 65,535.
-- Labels don't wrap around. A relative jump to a label 40,002 words ahead is refused, although the number -25,534 gets there, and so is a signed constant for a label above 32,767.
+- Labels and offsets don't wrap around. A relative jump to a label 40,002 words ahead is refused, although the number -25,534 gets there, and so is a signed constant for a label above 32,767.
+- An offset may have leading zeros. One above 65,535 makes the whole text an unknown label.
+- A constant is judged by its final value. An offset may put it outside its field, or its kind's range, until other lines' extension words have moved its label.
+- If such constants depend on each other's extension words, there's a choice of which take one. The choice has the fewest extension words for constants that end up fitting their fields, then the fewest constants outside their kind's range, and then the fewest words. Where more than eight in a sample are in doubt, those furthest from fitting take one first, until eight are left, which may miss the best choice.
 - A shift by 16 or more shifts every bit out.
 - Data and expected output may be written from -32,768 to 65,535. Output is printed unsigned. Of a sample that never halts, only the first 16 values are printed.
-- A design is refused if, with the widths that were chosen, a sample is larger than memory or a label is outside its constant's range.
+- A design is refused if, with the widths that were chosen, a sample is larger than memory or a label, with any offset, is outside its constant's range.
 - A field that the design's format doesn't have is refused, so that a misspelling isn't ignored.
 - An empty list of pins is the same as none. For a list with no instructions, `--pins` prints `[]`.
 - `added` and "with the minimum fields" go by `min_bits`, even for a pinned instruction.
