@@ -122,7 +122,7 @@ pub fn Encoding.constant_widths(self) -> List<Width> {
   @layouts.map(layout => layout.constant_width)
 }
 
-pub fn Encoding.encode(self, instruction: Instruction) -> Words {
+pub fn Encoding.encode(self, instruction: Instruction, must_extend: Bool = false) -> Words {
   require instruction.wish < @layouts.size
   require @layouts[instruction.wish].accepts(instruction.operands)
 
@@ -133,7 +133,7 @@ pub fn Encoding.encode(self, instruction: Instruction) -> Words {
     @decode(result.first, result.extension else next) == instruction
   }
 
-  words = @layouts[instruction.wish].encode(instruction.operands)
+  words = @layouts[instruction.wish].encode(instruction.operands, must_extend)
   proof no_word_is_two_instructions(self, words.first)
   words
 }

@@ -96,7 +96,8 @@ pub proof fn operands_in_range_are_accepted(layout: Layout, operands: Operands) 
   claim layout.accepts(operands)
 }
 
-pub fn Layout.encode(self, operands: Operands) -> Words {
+// With `must_extend`, a constant goes in an extension word even if its field could hold it.
+pub fn Layout.encode(self, operands: Operands, must_extend: Bool = false) -> Words {
   require @accepts(operands)
   claim @opcode.has(result.first)
   claim @is_extended(result.first) == (result.extension is not none)
@@ -106,12 +107,14 @@ pub fn Layout.encode(self, operands: Operands) -> Words {
     @decode(result.first, result.extension else next) == operands
   }
 
-  // Only an oversized constant takes an extension word.
+  // Unless it's asked for, only an oversized constant takes an extension word.
   claim (result.extension is not none)
-    == (@kind is some(kind) and kind.width_needed(operands.constant) > @constant_width)
+    == (@kind is some(kind)
+      and (must_extend or kind.width_needed(operands.constant) > @constant_width))
 
   var field = low_bits(operands.constant, @constant_width), extension: u16? = none
-  if @kind is some(kind) and kind.width_needed(operands.constant) > @constant_width {
+  if @kind is some(kind)
+      and (must_extend or kind.width_needed(operands.constant) > @constant_width) {
     field = kind.escape(@constant_width)
     extension = u16.wrap(operands.constant)
   }

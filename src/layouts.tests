@@ -25,6 +25,14 @@ test "unsigned constants, worked by hand" {
   expect encoded(:unsigned, 31) == Words { first: 0b10110_11111_110_001, extension: 31 }
 }
 
+test "a constant that fits its field can still be put in an extension word" {
+  layout = two_registers_and(:signed)
+  operands = Operands { registers: [1, 6, 0], constant: -15 }
+  expect layout.encode(operands, must_extend: true)
+    == Words { first: 0b10110_10000_110_001, extension: 0xfff1 }
+  expect layout.decode(0b10110_10000_110_001, 0xfff1) == operands
+}
+
 test "every constant of every kind survives every width" {
   kind = each(Kind.all)
   lowest = if kind.is_signed { -32768 } else { 0 }
