@@ -1,5 +1,5 @@
 // Turns a sample into words.
-part proofs/assembler
+part offsets, proofs/assembler
 
 import ./encoding { Encoding, Instruction }
 import ./layouts { Operands, Words, max_registers }
@@ -17,9 +17,9 @@ pub data Image { words: List<u16>, extension_words: Int }
 pub spec fn meaning(constant: Constant, line: Int, addresses: [Int]) -> Int {
   match constant.source {
     :number(number) => number
-    :label(target) => {
+    :label(target, offset) => {
       there = addresses.get(target) else return 0
-      if constant.kind == :relative { there - (addresses.get(line) else 0) } else { there }
+      there + offset - if constant.kind == :relative { addresses.get(line) else 0 } else { 0 }
     }
   }
 }
@@ -32,32 +32,45 @@ pub spec fn is_oversized(line: Line, at: Int, addresses: [Int], widths: [Width])
   not (least <= meaning(constant, at, addresses) <= greatest)
 }
 
-// The lines are end to end from address 0, and just the oversized constants have a second word.
+// The lines are end to end from address 0, and each oversized constant has a second word. No other
+// line has one, unless its constant has an offset.
 pub spec fn is_settled(lines: [Line], addresses: [Int], widths: [Width]) -> Bool {
   addresses.size == lines.size + 1 and addresses[0] == 0 and every at, line in lines {
     addresses[at + 1] - addresses[at]
-      == shortest_size(line) + Int(is_oversized(line, at, addresses, widths))
+        == shortest_size(line) + Int(is_oversized(line, at, addresses, widths))
+      or (has_offset(line) and addresses[at + 1] - addresses[at] == 2)
   }
 }
 
 // Places the lines, given the width of each wish's constant field.
-//
-// An extension word moves the labels after it, which can make other constants oversized in turn.
-// So this begins with none, and adds them until nothing moves. Distances only grow on the way, so
-// it ends with as few as possible, and a wider field never makes any line longer.
 pub fn place(sample: Sample, widths: [Width]) -> Placement {
   claim is_settled(sample.lines, result.addresses, widths)
 
-  var addresses = List.filled(sample.lines.size + 1, 0), passes = 0
-  var sizes = sample.lines.map(line => shortest_size(line))
+  var extended = List<Size>(), passes = 0
   loop {
-    invariant sizes.size == sample.lines.size
-      and addresses.size == sizes.size + 1
-      and addresses[0] == 0
+    near = stretch(sample.lines, widths, extended)
+    passes += near.passes
+    short = falling_short(sample.lines, near.addresses, widths)
+    if short.is_empty() { return Placement { addresses: near.addresses, passes } }
+    extended.append(short)
+  }
+}
+
+// Gives an extension word to the lines in `extended`, and to each that's oversized for good.
+//
+// An extension word moves the labels after it, which can make other constants oversized in turn.
+// So this adds them until nothing moves. Distances only grow on the way, so it ends with as few as
+// possible, and a wider field never makes any line longer. It leaves out those that fall short.
+fn stretch(lines: [Line], widths: [Width], extended: [Size]) -> Placement {
+  var addresses = List.filled(lines.size + 1, 0), passes = 0
+  var sizes = lines.map(line => shortest_size(line))
+  for at in extended { sizes[at] = 2 }
+  loop {
+    invariant sizes.size == lines.size and addresses.size == sizes.size + 1 and addresses[0] == 0
     invariant every at, size in sizes { 0 <= addresses[at + 1] - addresses[at] <= size }
-    invariant every at, line in sample.lines {
+    invariant every at, line in lines {
       sizes[at] == shortest_size(line)
-        or (sizes[at] == 2 and is_oversized(line, at, addresses, widths))
+        or (sizes[at] == 2 and (has_offset(line) or is_oversized(line, at, addresses, widths)))
     }
 
     passes += 1
@@ -65,26 +78,28 @@ pub fn place(sample: Sample, widths: [Width]) -> Placement {
     for at, size in sizes { addresses[at + 1] = addresses[at] + size }
     prove addresses[0] == 0
       and every at, size in sizes { addresses[at + 1] == addresses[at] + size }
-    proof oversized_stays_so(sample.lines, earlier, addresses, widths)
+    proof oversized_stays_so(lines, earlier, addresses, widths)
 
     var has_grown = false
     spec before = sizes
-    for at, line in sample.lines {
+    for at, line in lines {
       invariant sizes.size == before.size
         and every each in at..sizes.size { sizes[each] == before[each] }
       invariant every each in 0..at {
         sizes[each]
-          == if before[each] == 1 and is_oversized(sample.lines[each], each, addresses, widths) {
-            2
-          } else {
-            before[each]
-          }
+          == if before[each] == 1
+              and is_oversized(lines[each], each, addresses, widths)
+              and not is_approaching(lines[each], each, addresses) {
+                2
+              } else {
+                before[each]
+              }
       }
 
       invariant has_grown or sizes == before
 
       (wish, width) = need_of(line, at, addresses) else continue
-      if width > widths[wish] and sizes[at] == 1 {
+      if width > widths[wish] and sizes[at] == 1 and not is_approaching(line, at, addresses) {
         sizes[at] = 2
         has_grown = true
       }
@@ -93,6 +108,8 @@ pub fn place(sample: Sample, widths: [Width]) -> Placement {
     if not has_grown { return Placement { addresses, passes } }
   }
 }
+
+inline fn size_at(line: Size, addresses: [Int]) -> Int { addresses[line + 1] - addresses[line] }
 
 fn shortest_size(line: Line) -> Int {
   match line {
@@ -119,8 +136,9 @@ pub inline fn need_of(line: Line, at: Size, addresses: [Int]) -> (Size, Int)? {
 fn value_of(constant: Constant, line: Size, addresses: [Int]) -> Int {
   match constant.source {
     :number(number) => number
-    :label(target) if constant.kind == :relative => addresses[target] - addresses[line]
-    :label(target) => addresses[target]
+    :label(target, offset) if constant.kind == :relative =>
+      addresses[target] + offset - addresses[line]
+    :label(target, offset) => addresses[target] + offset
   }
 }
 
@@ -186,7 +204,8 @@ pub fn assemble(sample: Sample, encoding: Encoding) -> Image {
   // A sample is refused only for being too large, or for a label that no extension word reaches.
   claim succeeds == is_in_reach(sample.lines, place(sample, encoding.constant_widths()).addresses)
 
-  // The image decodes as the sample's lines, and each label stands for where its line really is.
+  // The image decodes as the sample's lines, and each label stands for where its line really is,
+  // plus any offset.
   claim if succeeds {
     any addresses: List<Int> { spells(result.words, sample.lines, addresses, encoding) }
   }
@@ -220,7 +239,8 @@ pub fn assemble(sample: Sample, encoding: Encoding) -> Image {
         }
 
         operands = Operands { registers: use.registers, constant: value }
-        image.add(encoding.encode(Instruction { wish: use.wish, operands }))
+        must_extend = size_at(at, addresses) == 2
+        image.add(encoding.encode(Instruction { wish: use.wish, operands }, must_extend))
       }
     }
 

@@ -34,7 +34,10 @@ pub data Use { wish: Size, registers: [u8; max_registers], constant: Constant? }
 
 pub data Constant { kind: Kind, source: Source }
 
-pub type Source = number(Int) | label(line: Size)
+pub type Source = number(Int) | label(line: Size, offset: Offset)
+
+// How many words past a label a constant leads.
+pub type Offset = Int where -65535 <= it <= 65535
 
 // The line uses an instruction of the list, with operands that it takes, and labels that exist.
 pub spec fn Line.suits(self, wishes: [Wish], line_count: Int) -> Bool {
@@ -44,7 +47,7 @@ pub spec fn Line.suits(self, wishes: [Wish], line_count: Int) -> Bool {
     and (every at in 0..max_registers {
       Int(use.registers[at]) < 1 << (wish.register_bits.get(at) else 0)
     })
-    and if use.constant?.source is some(:label(line)) { line < line_count }
+    and if use.constant?.source is some(:label(line, _)) { line < line_count }
 }
 
 pub spec fn Sample.suits(self, wishes: [Wish]) -> Bool {
@@ -78,8 +81,10 @@ pub spec fn Argument.is_register(self, register: u8) -> Bool {
 pub spec fn Argument.is_source(self, source: Source, program: [LineRecord]) -> Bool {
   match source {
     :number(number) => self == :number(number)
-    :label(line) =>
-      self is :name(name) and program.get(line) is some(target) and target.label == name
+    :label(line, offset) => offset == 0
+      and self is :name(name)
+      and program.get(line) is some(target)
+      and target.label == name
   }
 }
 
@@ -222,7 +227,7 @@ fn resolve_constant(argument: Argument, kind: Kind, labels: Map<Text, Size>) -> 
     }
     :name(name) => {
       line = labels.get(name) else fail BadLine { problem: "no label is named \"{name}\"" }
-      Constant { kind, source: :label(line) }
+      Constant { kind, source: :label(line, 0) }
     }
   }
 }

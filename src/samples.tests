@@ -20,7 +20,7 @@ test "names become positions" {
     `{"op": "addi", "args": ["r7", "r3", "table"]}, {"label": "alone"},`
       + `{"label": "table", "words": [-1, 65535, 7]}`
   )
-  constant = Constant { kind: :signed, source: :label(2) }
+  constant = Constant { kind: :signed, source: :label(2, 0) }
   expect lines[0] == :code(Use { wish: 1, registers: [7, 3, 0], constant })
   expect lines[1] == :words([])
   expect lines[2] == :words([0xffff, 0xffff, 7])

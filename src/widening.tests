@@ -31,7 +31,7 @@ fn random_sample(list: [Wish], edit rng: random.Rng) -> Sample {
     source: Source = if rng.below(3) == 0 {
       :number(rng.below(40))
     } else {
-      :label(rng.below(size))
+      :label(rng.below(size), 0)
     }
 
     Line.code(Use { wish, registers: [0; 3], constant: Constant { kind, source } })
@@ -131,7 +131,7 @@ fn mixed_sample(list: [Wish], scale: Int, edit rng: random.Rng) -> Sample {
     constant = list[wish].constant.map(field => {
       magnitude = rng.below(scale << rng.below(6))
       number = if field.kind.is_signed and rng.below(2) == 0 { -magnitude } else { magnitude }
-      source: Source = if rng.below(3) == 0 { :number(number) } else { :label(rng.below(size)) }
+      source: Source = if rng.below(3) == 0 { :number(number) } else { :label(rng.below(size), 0) }
       Constant { kind: field.kind, source }
     })
 
@@ -150,7 +150,7 @@ fn plain_extension_words(lines: [Line], widths: [Width]) -> Int {
     if lines[at] is :code(Use { wish, constant: some(constant), .. }) and sizes[at] == 1 {
       value = match constant.source {
         :number(number) => number
-        :label(target) => sizes[..target].sum()
+        :label(target, _) => sizes[..target].sum()
           - if constant.kind == :relative { sizes[..at].sum() } else { 0 }
       }
 
@@ -307,7 +307,7 @@ test "a search that's cut short doesn't widen a field for a label that stays out
 
   // Four bits would reach the label, but only if there were room to hold 999 in one word.
   lines: List<Line> = [
-    jump(:relative, :label(3)),
+    jump(:relative, :label(3, 0)),
     jump(:signed, :number(999)),
     :words([0, 0, 0, 0, 0]),
     jump(:unsigned, :number(2)),

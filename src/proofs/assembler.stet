@@ -1,4 +1,4 @@
-// Why a constant that's oversized in one pass of `place` is still so in the next.
+// Why a constant with no offset that's oversized in one pass of `stretch` is still so in the next.
 part of assembler
 
 // No line is shorter in `later` than it is in `earlier`.
@@ -19,13 +19,19 @@ proof fn distances_grow(earlier: [Int], later: [Int], from: Int, to: Int) {
 proof fn oversized_stays_so(lines: [Line], earlier: [Int], later: [Int], widths: [Width]) {
   require is_stretched(earlier, later), later.size == lines.size + 1, earlier[0] == 0, later[0] == 0
   claim every at, line in lines {
-    if is_oversized(line, at, earlier, widths) { is_oversized(line, at, later, widths) }
+    if not has_offset(line) and is_oversized(line, at, earlier, widths) {
+      is_oversized(line, at, later, widths)
+    }
   }
 
   prove every at, line in lines {
-    if is_oversized(line, at, earlier, widths) { is_oversized(line, at, later, widths) }
+    if not has_offset(line) and is_oversized(line, at, earlier, widths) {
+      is_oversized(line, at, later, widths)
+    }
   } by {
-    if line is :code(use) and use.constant?.source is some(:label(target)) and target < later.size {
+    if line is :code(use)
+        and use.constant?.source is some(:label(target, _))
+        and target < later.size {
       distances_grow(earlier, later, min(at, target), max(at, target))
     }
   }
