@@ -2,7 +2,7 @@
 part offsets, proofs/assembler
 
 import ./encoding { Encoding, Instruction }
-import ./layouts { Operands, Words, max_registers }
+import ./layouts { Kind, Operands, Words, max_registers }
 import ./patterns { Width, word_bits, word_count }
 import ./samples { Constant, Line, Sample, Use }
 import ./wishes { Mistake }
@@ -48,11 +48,14 @@ pub fn place(sample: Sample, widths: [Width]) -> Placement {
 
   var extended = List<Size>(), passes = 0
   loop {
-    near = stretch(sample.lines, widths, extended)
-    passes += near.passes
-    short = falling_short(sample.lines, near.addresses, widths)
-    if short.is_empty() { return Placement { addresses: near.addresses, passes } }
-    extended.append(short)
+    bounds = Bounds.of(sample.lines, widths, widths, edit extended, edit passes)
+    if bounds.doubtful.is_empty() { return Placement { addresses: bounds.nearest, passes } }
+
+    if bounds.doubtful.size > max_doubts_tried {
+      extended.push(bounds.furthest_from_fitting(sample.lines, widths))
+    } else {
+      extended = best_choice(sample.lines, widths, extended, bounds.doubtful, edit passes)
+    }
   }
 }
 
@@ -128,9 +131,11 @@ pub inline fn need_of(line: Line, at: Size, addresses: [Int]) -> (Size, Int)? {
 
   :code(use) = line else return none
   constant = try use.constant
-  value = value_of(constant, at, addresses)
-  width = if constant.kind.holds(value) { constant.kind.width_needed(value) } else { word_bits + 1 }
-  (use.wish, width)
+  (use.wish, width_for(constant.kind, value_of(constant, at, addresses)))
+}
+
+inline fn width_for(kind: Kind, value: Int) -> Int {
+  if kind.holds(value) { kind.width_needed(value) } else { word_bits + 1 }
 }
 
 fn value_of(constant: Constant, line: Size, addresses: [Int]) -> Int {

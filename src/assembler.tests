@@ -1,3 +1,4 @@
+import random
 import ./layouts { Kind }
 import ./samples { Source, Use }
 import ./wishes { ConstantField, Wish }
@@ -162,4 +163,110 @@ fn read_back(take lines: List<Line>, width: Width) -> (List<Int>, List<Int>) {
   }
 
   (starts, destinations)
+}
+
+fn extended_lines(take lines: List<Line>, width: Width = 4) -> List<Int> {
+  addresses = place(sample_of(lines), [width; 3]).addresses
+  var found = List<Int>()
+  for at, line in lines {
+    if line is :code(_) and addresses[at + 1] - addresses[at] == 2 { found.push(at) }
+  }
+
+  found
+}
+
+test "of constants that fall short together, the one that needs an extension word gets it" {
+  // These are -8, -9 and -8, until the second one's extension word makes them -7, -8 and -7.
+  lines = [-11, -12, -11].map(offset => jump(:signed, :label(3, offset)))
+  expect extended_lines(lines + [padding(0)]) == [1]
+}
+
+test "a constant that can never fit brings another into its field" {
+  lines = [jump(:signed, :label(2, -10)), jump(:signed, :label(2, -900)), padding(0)]
+  expect extended_lines(lines) == [1]
+}
+
+test "with more doubts than can be tried, those furthest from fitting go first" {
+  // Forty are -8 and three are -11, until those three have extension words.
+  lines = List.filled_by(43, at => jump(:signed, :label(43, if at % 20 == 1 { -54 } else { -51 })))
+  expect extended_lines(lines + [padding(0)]) == [1, 21, 41]
+
+  // Any one of these can bring in all the others.
+  expect extended_lines(List.filled(40, jump(:signed, :label(40, -48))) + [padding(0)]).size == 1
+}
+
+// From `sizes` on, the plain version tries every order of giving an extension word to a constant
+// that its field can't hold. It gives up on an order if such a constant ever comes to fit.
+fn best_outcome(
+  lines: [Line],
+  sizes: [Int],
+  width: Width,
+  edit seen: Set<List<Int>>,
+) -> (Int, Int, Int)? {
+  if seen.has(sizes) or outcome_of(lines, sizes, width).0 > 0 { return none }
+  seen.add(copy sizes)
+
+  var outcomes = List<(Int, Int, Int)>(), is_finished = true
+  for at in 0..lines.size {
+    if sizes[at] == 1 and not plainly_fits(lines, at, sizes, width) {
+      is_finished = false
+      var longer = copy sizes
+      longer[at] = 2
+      if best_outcome(lines, longer, width, edit seen) is some(outcome) { outcomes.push(outcome) }
+    }
+  }
+
+  if is_finished { outcome_of(lines, sizes, width) } else { outcomes.min() }
+}
+
+// Counts the constants that have an extension word but fit, those out of reach, and the words.
+fn outcome_of(lines: [Line], sizes: [Int], width: Width) -> (Int, Int, Int) {
+  var needless = 0, negative = 0
+  for at in 0..lines.size {
+    (kind, value) = plain_constant(lines, at, sizes)
+    needless += Int(sizes[at] == 2 and plainly_fits(lines, at, sizes, width))
+    negative += Int(kind == :unsigned and value < 0)
+  }
+
+  (needless, negative, sizes.sum())
+}
+
+fn plain_constant(lines: [Line], at: Int, sizes: [Int]) -> (Kind, Int) {
+  :code(Use { constant: some(Constant { kind, source: :label(target, offset) }), .. }) =
+    lines[at] else panic("each line is a jump to a label")
+  (kind, sizes[..target].sum() + offset - if kind == :relative { sizes[..at].sum() } else { 0 })
+}
+
+fn plainly_fits(lines: [Line], at: Int, sizes: [Int], width: Width) -> Bool {
+  (kind, value) = plain_constant(lines, at, sizes)
+  if kind == :unsigned { 0 <= value < (1 << width) - 1 } else { value.abs() < (1 << width) / 2 }
+}
+
+test "offsets get no needless extension word, and the fewest, if any order of adding them allows it" {
+  set_time_limit(120s)
+  var rng = random.new(17), needless_rounds = 0, rescued_rounds = 0
+  for _ in 0..20_000 {
+    (size, width) = (1 + rng.below(8), Width(rng.below(5)))
+    lines = List.filled_by(size, at => {
+      // Each constant starts out near one end of its field's range.
+      (kind, target) = (Kind.all[rng.below(3)], rng.below(size))
+      (least, greatest) = kind.short_range(width)
+      value = rng.below(7) - 3 + if rng.below(3) == 0 { greatest } else { least }
+      jump(kind, :label(target, value - target + if kind == :relative { at } else { 0 }))
+    })
+
+    addresses = place(sample_of(lines), [width; 3]).addresses
+    sizes = List.filled_by(size, at => addresses[at + 1] - addresses[at])
+    (shortest, found) = (List.filled(size, 1), outcome_of(lines, sizes, width))
+    var seen = Set<List<Int>>()
+    if best_outcome(lines, shortest, width, edit seen) is some(best) { expect found <= best }
+
+    needless_rounds += Int(found.0 > 0)
+    for at in 0..size {
+      expect sizes[at] == 2 or plainly_fits(lines, at, sizes, width)
+      rescued_rounds += Int(sizes[at] == 1 and not plainly_fits(lines, at, shortest, width))
+    }
+  }
+
+  expect needless_rounds > 500 and rescued_rounds > 5000
 }

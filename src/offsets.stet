@@ -32,3 +32,109 @@ fn falling_short(lines: [Line], addresses: [Int], widths: [Width]) -> List<Size>
 
   found
 }
+
+// However a sample is placed, no two of its lines are closer than at the `nearest` addresses, or
+// further apart than at the `furthest`. The `doubtful` lines fall short at the nearest, but others'
+// extension words might bring them in. If there are none, the furthest aren't worked out.
+data Bounds { nearest: List<Int>, furthest: List<Int> = [], doubtful: List<Size> = [] }
+
+// The bounds for any widths from `narrowest` to `widest`, if the lines in `extended` have extension
+// words. It adds to those the lines that nothing can bring in.
+fn Bounds.of(
+  lines: [Line],
+  narrowest: [Width],
+  widest: [Width],
+  edit extended: List<Size>,
+  edit passes: Int,
+) -> Bounds {
+  loop {
+    near = stretch(lines, widest, extended)
+    passes += near.passes
+    doubtful = falling_short(lines, near.addresses, narrowest)
+    if doubtful.is_empty() { return Bounds { nearest: near.addresses } }
+
+    far = stretch(lines, narrowest, copy extended + doubtful)
+    passes += far.passes
+    bounds = Bounds { nearest: near.addresses, furthest: far.addresses, doubtful }
+    hopeless = bounds.doubtful.filter(at => {
+      bounds.need_at_best(lines[at], at) is some((wish, width)) and width > widest[wish]
+    })
+
+    if hopeless.is_empty() { return bounds }
+    extended.append(hopeless)
+  }
+}
+
+// A doubtful line's wish, and the narrowest field that might hold its constant. Its own extension
+// word can't help with that.
+fn Bounds.need_at_best(self, line: Line, at: Size) -> (Size, Int)? {
+  :code(use) = line else return none
+  constant = try use.constant
+  near = value_of(constant, at, @nearest)
+  far = value_of(constant, at, @furthest) - Int(moves_own_label(constant, at))
+  (use.wish, width_for(constant.kind, least_between(near, far)))
+}
+
+fn moves_own_label(constant: Constant, at: Size) -> Bool {
+  constant.source is :label(target, _) and target > at
+}
+
+// The value from one to the other that's nearest to 0.
+fn least_between(one: Int, other: Int) -> Int { Int(0).clamp(min(one, other), max(one, other)) }
+
+// The doubtful line that's likeliest to need an extension word in the end, if it's given one.
+fn Bounds.furthest_from_fitting(self, lines: [Line], widths: [Width]) -> Size {
+  @doubtful.max_by(at => {
+    :code(Use { wish, constant: some(constant), .. }) = lines[at] else panic("it has an offset")
+    value = value_of(constant, at, @nearest) + Int(moves_own_label(constant, at))
+    (least, greatest) = constant.kind.short_range(widths[wish])
+    max(least - value, value - greatest)
+  }) else panic("some line is in doubt")
+}
+
+// No quick way finds the best choice in general, and each doubtful line doubles the choices.
+const max_doubts_tried = 8
+
+// Returns `extended`, with those of the doubtful lines that are best given an extension word.
+fn best_choice(
+  lines: [Line],
+  widths: [Width],
+  extended: [Size],
+  doubtful: [Size],
+  edit passes: Int,
+) -> List<Size> {
+  var choices = List<(Waste, List<Size>)>()
+  for mask in 0..1 << doubtful.size {
+    var chosen = copy extended
+    for bit, at in doubtful {
+      if (mask >> bit) & 1 == 1 { chosen.push(at) }
+    }
+
+    trial = stretch(lines, widths, chosen)
+    passes += trial.passes
+    if falling_short(lines, trial.addresses, widths).is_empty() {
+      choices.push((Waste.of(lines, trial.addresses, widths), chosen))
+    }
+  }
+
+  choices.min_by(choice => choice.0)?.1 else panic("they can all have one")
+}
+
+// What counts against a placement, most serious first. An extension word is `needless` if its
+// constant ends up fitting its field.
+data Waste is Ordered { needless: Int = 0, out_of_reach: Int = 0, words: Int }
+
+fn Waste.of(lines: [Line], addresses: [Int], widths: [Width]) -> Waste {
+  var waste = Waste { words: addresses[lines.size] }
+  for at, line in lines {
+    :code(Use { wish, constant: some(constant), .. }) = line else continue
+    value = value_of(constant, at, addresses)
+    if not constant.kind.holds(value) {
+      waste.out_of_reach += 1
+    } else if constant.kind.width_needed(value) <= widths[wish] and size_at(at, addresses) == 2 {
+      waste.needless += 1
+    }
+  }
+
+  waste
+}
