@@ -123,7 +123,7 @@ fn shortest_size(line: Line) -> Int {
 
 // If the line has a constant, returns its wish and the narrowest field that holds it, which is 17
 // if none does.
-pub inline fn need_of(line: Line, at: Size, addresses: [Int]) -> (Size, Int)? {
+inline fn need_of(line: Line, at: Size, addresses: [Int]) -> (Size, Int)? {
   claim every widths: List<Width> {
     is_oversized(line, at, addresses, widths)
       == (result is some((wish, width)) and width > (widths.get(wish) else 0))

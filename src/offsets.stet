@@ -138,3 +138,55 @@ fn Waste.of(lines: [Line], addresses: [Int], widths: [Width]) -> Waste {
 
   waste
 }
+
+// What's known of a sample when each width may be anywhere in a range. If its constants are in
+// doubt, `undecided` has the wish of each line whose size might depend on the width that's chosen.
+pub type Outlook { bounds: Bounds, pub readonly undecided: List<Size>, pub readonly passes: Int }
+
+pub fn Outlook.of(sample: Sample, narrowest: [Width], widest: [Width]) -> Outlook {
+  var extended = List<Size>(), passes = 0
+  bounds = Bounds.of(sample.lines, narrowest, widest, edit extended, edit passes)
+  if bounds.doubtful.is_empty() { return Outlook { bounds, undecided: [], passes } }
+
+  undecided = bounds.undecided_wishes(sample.lines, narrowest, widest)
+  if not undecided.is_empty() { return Outlook { bounds, undecided, passes } }
+
+  // All these widths place the sample alike.
+  placed = place(sample, widest)
+  Outlook {
+    bounds: Bounds { nearest: placed.addresses },
+    undecided,
+    passes: passes + placed.passes,
+  }
+}
+
+// If the line has a constant, returns its wish and the narrowest field that might spare it an
+// extension word, which is 17 if none in the range can. For a single choice of widths, it's exact.
+pub inline fn Outlook.least_need(self, line: Line, at: Size) -> (Size, Int)? {
+  (wish, width) = try need_of(line, at, @bounds.nearest)
+  if size_at(at, @bounds.nearest) == 2 { return (wish, word_bits + 1) }
+  if @bounds.doubtful.is_empty() or not is_approaching(line, at, @bounds.nearest) {
+    return (wish, width)
+  }
+
+  @bounds.need_at_best(line, at)
+}
+
+fn Bounds.undecided_wishes(self, lines: [Line], narrowest: [Width], widest: [Width]) -> List<Size> {
+  var found = List<Size>()
+  for at, line in lines {
+    :code(Use { wish, constant: some(constant), .. }) = line else continue
+    (near, far) = (value_of(constant, at, @nearest), value_of(constant, at, @furthest))
+    least = width_for(constant.kind, least_between(near, far))
+    most = max(width_for(constant.kind, near), width_for(constant.kind, far))
+    if max(least, narrowest[wish] + 1) <= min(most, widest[wish]) { found.push(wish) }
+  }
+
+  found
+}
+
+// Whether a constant falls short with some widths in this range. If none does, then narrowing a
+// field as far as its constants allow leaves the sample as it is.
+pub fn may_fall_short(sample: Sample, narrowest: [Width], widest: [Width]) -> Bool {
+  not falling_short(sample.lines, stretch(sample.lines, widest, []).addresses, narrowest).is_empty()
+}

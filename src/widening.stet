@@ -3,8 +3,10 @@
 // If every constant were a number, that would be one knapsack. But a label's value depends on the
 // extension words before it, and so on every other field's width. So this is a branch and bound
 // over ranges of widths. Labels are at their nearest when each field is at the top of its range,
-// and a knapsack over those distances gives a floor for the whole range.
-import ./assembler
+// and a knapsack over those distances gives a floor for the whole range. An offset can make
+// a label's nearest place a bad one, so such a constant counts with the best value that it might
+// have.
+import ./assembler { Outlook }
 import ./design { Design }
 import ./knapsack { Choice, Cost, Effort }
 import ./patterns { Width, word_bits }
@@ -58,7 +60,7 @@ pub fn widen(design: Design, room: Room, allowance: Effort) -> Widening {
     }
 
     is_first = false
-    tallies = tally_constants(design, ranges.widest, edit effort)
+    tallies = tally_constants(design, ranges.narrowest, ranges.widest, edit effort)
     items = List.filled_by(tallies.size, at => {
       choices(design.wishes[at], tallies[at], ranges.narrowest[at], ranges.widest[at])
     })
@@ -86,8 +88,13 @@ pub fn widen(design: Design, room: Room, allowance: Effort) -> Widening {
     true_cost(design, minimums, edit effort)
   }
 
+  if floor < best_cost {
+    best = without_spare_bits(design, best, edit effort)
+    best_cost = true_cost(design, best, edit effort)
+  }
+
   Widening {
-    widths: without_spare_bits(design, best, edit effort),
+    widths: best,
     words: best_cost.words,
     words_before: cost_before.words,
     floor: min(floor, best_cost).words,
@@ -96,33 +103,74 @@ pub fn widen(design: Design, room: Room, allowance: Effort) -> Widening {
 
 // A search that stops short may have widened a field for a label that ended up nearer than
 // expected, or out of its reach. Narrowing each field to the constants that it really holds adds no
-// extension word that counts, and so moves no label in those samples.
+// extension word that counts, and so moves no label in those samples. But where an offset may fall
+// short, there's no telling what a bit is worth without trying.
 fn without_spare_bits(design: Design, widths: [Width], edit effort: Effort) -> List<Width> {
   claim result.size == widths.size and every at, width in result { width <= widths[at] }
   claim if are_allowed(design.wishes, widths) { are_allowed(design.wishes, result) }
 
-  tallies = tally_constants(design, widths, edit effort)
-  List.filled_by(widths.size, at => {
-    tallies[at].width_in_use(design.wishes[at].narrowest(), widths[at])
-  })
+  narrowest = design.wishes.map(wish => wish.narrowest())
+  var to_try = Set<Size>()
+  for sample in design.samples {
+    if not assembler.may_fall_short(sample, narrowest, widths) { continue }
+    for line in sample.lines {
+      if line is :code(use) { to_try.add(use.wish) }
+    }
+  }
+
+  var trimmed = copy widths
+  loop {
+    tallies = tally_constants(design, trimmed, trimmed, edit effort)
+    for at in 0..widths.size {
+      if not to_try.has(at) {
+        trimmed[at] = tallies[at].width_in_use(narrowest[at], trimmed[at])
+      }
+    }
+
+    var words = true_cost(design, trimmed, edit effort).words, has_narrowed = false
+    for at in to_try {
+      while trimmed[at] > narrowest[at] {
+        var narrower = copy trimmed
+        narrower[at] -= 1
+        cost = true_cost(design, narrower, edit effort)
+        if cost.words > words { break }
+        (trimmed, words, has_narrowed) = (narrower, cost.words, true)
+      }
+    }
+
+    if not has_narrowed { return trimmed }
+  }
 }
 
 fn is_lower(one: Ranges, other: Ranges) -> Bool { one.floor < other.floor }
 
-// `widths` cost more than the tallies promised, because they add extension words that move labels.
-// This splits the range of the field that adds the most, so that the narrower part allows for them.
+// `widths` cost more than the tallies promised. This splits one field's range, so that the tallies
+// of each part are nearer the truth.
 fn Ranges.split(self, widths: [Width], tallies: [Tally], floor: Cost) -> [Ranges; 2] {
+  (field, width) = @where_to_split(widths, tallies)
+  var narrower = Ranges { ..self, floor: max(floor, @floor) }
+  var wider = copy narrower
+  narrower.widest[field] = width
+  wider.narrowest[field] = width + 1
+  [narrower, wider]
+}
+
+// Returns a field, and the top of the narrower part of its range.
+fn Ranges.where_to_split(self, widths: [Width], tallies: [Tally]) -> (Size, Width) {
+  // Usually `widths` add extension words that move labels. The narrower part then allows for those
+  // of the field that adds the most.
   added = List.filled_by(widths.size, at => {
     tallies[at].words(widths[at]) - tallies[at].words(@widest[at])
   })
 
-  field = added.find_max_by(words => words) else panic("some field added extension words")
+  if added.find_max_by(words => words) is some(field) and added[field] > 0 {
+    return (field, widths[field])
+  }
 
-  var narrower = Ranges { ..self, floor: max(floor, @floor) }
-  var wider = copy narrower
-  narrower.widest[field] = widths[field]
-  wider.narrowest[field] = widths[field] + 1
-  [narrower, wider]
+  // Otherwise an offset was counted as fitting, thanks to extension words that these widths don't
+  // give. So the narrower widths that might give them go in a part of their own, if there are any.
+  field = tallies.find_max_by(tally => tally.undecided) else panic("some constant is in doubt")
+  (field, max(widths[field] - 1, @narrowest[field]))
 }
 
 // A width is only worth its space if it saves something over the one before.
@@ -139,8 +187,9 @@ fn choices(wish: Wish, tally: Tally, narrowest: Width, widest: Width) -> List<Ch
   worthwhile
 }
 
-// One wish's constants, counted by the narrowest field that holds each.
-data Tally { by_width: [Int; word_bits + 2] = [0; word_bits + 2] }
+// One wish's constants, counted by the narrowest field that holds each. `undecided` counts those
+// that might settle a doubt about an offset, depending on the field's width.
+data Tally { by_width: [Int; word_bits + 2] = [0; word_bits + 2], undecided: Int = 0 }
 
 fn Tally.words(self, width: Width) -> Int { @by_width[width + 1..].sum() }
 
@@ -153,19 +202,26 @@ fn Tally.width_in_use(self, narrowest: Width, widest: Width) -> Width {
   width
 }
 
-// Tallies each wish's constants, with the labels where these widths put them.
-fn tally_constants(design: Design, widths: [Width], edit effort: Effort) -> List<Tally> {
-  claim result.size == widths.size
+// Tallies each wish's constants, each at the best that any widths in this range could do for it.
+fn tally_constants(
+  design: Design,
+  narrowest: [Width],
+  widest: [Width],
+  edit effort: Effort,
+) -> List<Tally> {
+  claim result.size == widest.size
 
-  var tallies = List.filled(widths.size, Tally {})
-  effort.spend(widths.size * word_bits)
+  var tallies = List.filled(widest.size, Tally {})
+  effort.spend(widest.size * word_bits)
   for sample in design.samples {
-    placement = assembler.place(sample, widths)
-    effort.spend((sample.lines.size + 1) * (placement.passes + 1))
+    outlook = Outlook.of(sample, narrowest, widest)
+    effort.spend((sample.lines.size + 1) * (outlook.passes + 1))
     for at, line in sample.lines {
-      (wish, width) = assembler.need_of(line, at, placement.addresses) else continue
+      (wish, width) = outlook.least_need(line, at) else continue
       tallies[wish].by_width[width] += sample.weight
     }
+
+    for wish in outlook.undecided { tallies[wish].undecided += sample.weight }
   }
 
   tallies
@@ -173,7 +229,7 @@ fn tally_constants(design: Design, widths: [Width], edit effort: Effort) -> List
 
 fn true_cost(design: Design, widths: [Width], edit effort: Effort) -> Cost {
   var cost = Cost {}
-  for at, each in tally_constants(design, widths, edit effort) {
+  for at, each in tally_constants(design, widths, widths, edit effort) {
     cost.words += each.words(widths[at])
     cost.patterns += 1 << design.wishes[at].order(widths[at])
   }

@@ -143,6 +143,7 @@ fn mixed_sample(list: [Wish], scale: Int, edit rng: random.Rng) -> Sample {
 }
 
 // Follows README.md and not the assembler: it lengthens one line at a time, until all are in range.
+// That's only the best way for a sample with no offsets.
 fn plain_extension_words(lines: [Line], widths: [Width]) -> Int {
   var sizes = lines.map(line => if line is :words(words) { Int(words.size) } else { 1 })
   var count = 0, at = 0
@@ -181,13 +182,21 @@ fn plain_words_by_weight(design: Design, widths: [Width]) -> Int {
 
 // The fields that could give back a bit, and leave the samples as small as they are.
 fn fields_with_a_spare_bit(design: Design, widths: [Width]) -> List<Text> {
-  words = plain_words_by_weight(design, widths)
+  spare_bits_by(design, widths, plain_words_by_weight)
+}
+
+fn spare_bits_by(
+  design: Design,
+  widths: [Width],
+  count_words: fn(Design, [Width]) -> Int,
+) -> List<Text> {
+  words = count_words(design, widths)
   var names = List<Text>()
   for at, wish in design.wishes {
     if widths[at] == wish.min_width() or wish.pin is not none { continue }
     var narrower = copy widths
     narrower[at] -= 1
-    if plain_words_by_weight(design, narrower) <= words { names.push(wish.name) }
+    if count_words(design, narrower) <= words { names.push(wish.name) }
   }
 
   names
@@ -196,14 +205,28 @@ fn fields_with_a_spare_bit(design: Design, widths: [Width]) -> List<Text> {
 // Tries every width for each wish after those in `widths`, on the real allocator. Any pinned
 // patterns are reserved in `space`.
 fn cheapest_from(design: Design, widths: [Width], space: Space) -> Cost? {
+  cheapest_by(design, widths, space, plain_words_by_weight)
+}
+
+fn cheapest_by(
+  design: Design,
+  widths: [Width],
+  space: Space,
+  count_words: fn(Design, [Width]) -> Int,
+) -> Cost? {
   wish = design.wishes.get(widths.size) else return Cost {
-    words: plain_words_by_weight(design, widths),
+    words: count_words(design, widths),
     patterns: space.assigned.sum(block => block.size())
       + design.wishes.sum(each => each.pin?.size() else 0),
   }
 
   if wish.pin is some(opcode) {
-    return cheapest_from(design, widths + [Width(opcode.order - wish.register_bits.sum())], space)
+    return cheapest_by(
+      design,
+      widths + [Width(opcode.order - wish.register_bits.sum())],
+      space,
+      count_words,
+    )
   }
 
   var costs = List<Cost>()
@@ -211,7 +234,7 @@ fn cheapest_from(design: Design, widths: [Width], space: Space) -> Cost? {
     var rest = copy space
     order = Width.of(wish.register_bits.sum() + width) else break
     if rest.assign(order) is none { break }
-    if cheapest_from(design, widths + [width], rest) is some(cost) { costs.push(cost) }
+    if cheapest_by(design, widths + [width], rest, count_words) is some(cost) { costs.push(cost) }
   }
 
   costs.min()
@@ -412,4 +435,131 @@ test "the margin reaches the best widths when labels and reserved patterns meet 
   }
 
   expect misses > 100
+}
+
+// Gives about half of the labels an offset that starts the constant out near one end of some
+// field's range, on either side of 0.
+fn add_offsets(edit design: Design, edit rng: random.Rng) {
+  for edit sample in design.samples {
+    var addresses: List<Int> = [0]
+    for at, line in sample.lines {
+      addresses.push(addresses[at] + if line is :words(words) { words.size } else { 1 })
+    }
+
+    for at in 0..sample.lines.size {
+      :code(use) = copy sample.lines[at] else continue
+      some(Constant { kind, source: :label(target, _) }) = use.constant else continue
+      if rng.below(2) == 0 { continue }
+
+      (least, greatest) = kind.short_range(design.wishes[use.wish].min_width() + rng.below(3))
+      value = rng.below(9) - 4 + if rng.below(3) == 0 { greatest } else { least }
+      offset = value - addresses[target] + if kind == :relative { addresses[at] } else { 0 }
+      constant = Constant { kind, source: :label(target, offset) }
+      sample.lines[at] = :code(Use { ..use, constant })
+    }
+  }
+}
+
+// This doesn't assemble the samples, since widths are chosen even for one that will be refused.
+fn placed_words_by_weight(design: Design, widths: [Width]) -> Int {
+  design.samples.sum(each => {
+    shortest = each.lines.sum(line => if line is :words(words) { Int(words.size) } else { 1 })
+    (assembler.place(each, widths).addresses[each.lines.size] - shortest) * each.weight
+  })
+}
+
+// Returns whether one more bit would make the samples larger, and whether a search that was cut
+// short missed the best widths.
+fn check_design_with_offsets(edit rng: random.Rng) -> (Bool, Bool) {
+  var design = if rng.below(2) == 0 { random_design(edit rng) } else { mixed_design(edit rng) }
+  add_offsets(edit design, edit rng)
+  space = Space(if rng.below(3) == 0 { pin_some(edit design, edit rng) } else { design.reserved })
+  best = cheapest_by(design, [], space, placed_words_by_weight) else return (false, false)
+
+  room = pins.room_for(design.wishes, space.free)
+  found = widen(design, room, Effort { steps_left: 1_000_000_000 })
+  expect placed_words_by_weight(design, found.widths) == best.words
+  expect List
+      .filled_by(design.wishes.size, at => 1 << design.wishes[at].order(found.widths[at]))
+      .sum()
+    == best.patterns
+  expect found.words == best.words and found.floor == best.words
+  expect found.words_before
+    == placed_words_by_weight(design, design.wishes.map(wish => wish.min_width()))
+
+  var has_missed = false
+  for effort in [
+    Effort { steps_left: rng.below(3000) },
+    Effort { steps_left: 1_000_000_000, max_tradeoffs: 0 },
+  ] {
+    hasty = widen(design, room, effort)
+    expect placed_words_by_weight(design, hasty.widths) == hasty.words
+    expect hasty.floor <= best.words <= hasty.words
+    expect spare_bits_by(design, hasty.widths, placed_words_by_weight) == []
+    if hasty.words > best.words { has_missed = true }
+  }
+
+  var is_wider_worse = false
+  for at in 0..found.widths.size {
+    var wider = copy found.widths
+    wider[at] = min(wider[at] + 1, word_bits)
+    if placed_words_by_weight(design, wider) > best.words { is_wider_worse = true }
+  }
+
+  (is_wider_worse, has_missed)
+}
+
+test "with offsets it finds the best widths, even where a wider field makes a sample larger" {
+  set_time_limit(120s)
+  var rng = random.new(18), narrower_wins = 0, misses = 0
+  for _ in 0..6000 {
+    (is_narrower_better, has_missed) = check_design_with_offsets(edit rng)
+    narrower_wins += Int(is_narrower_better)
+    misses += Int(has_missed)
+  }
+
+  expect narrower_wins > 10 and misses > 200
+}
+
+test "it finds the best widths for a drawn design with offsets" (seed: u32) {
+  var rng = random.new(seed)
+  _ = check_design_with_offsets(edit rng)
+}
+
+// Each of the signed constants is -8 until a line before `end` takes an extension word.
+fn design_with_doubts(take first: Line) -> Design {
+  list = Kind.all.map(kind => {
+    max_bits = if kind == :signed { 4 } else { 16 }
+    Wish {
+      name: kind.name,
+      operation: :jump,
+      constant: ConstantField { kind, min_bits: 0, max_bits },
+    }
+  })
+
+  lines: List<Line> = [first] + List.filled(2, jump(:signed, :label(3, -11))) + [Line.words([])]
+  Design {
+    reserved: [],
+    wishes: list,
+    samples: [Sample { name: "s", weight: 1, lines, expected_output: none }],
+  }
+}
+
+test "a field stays narrow if its extension word does as much for the offsets" {
+  design = design_with_doubts(jump(:unsigned, :number(100)))
+  found = widen(design, Room(Space([])), Effort { steps_left: 1_000_000 })
+  expect found == Widening { widths: [0, 4, 0], words: 1, words_before: 3, floor: 1 }
+}
+
+test "a doubt that no width can settle doesn't keep the search from finishing" {
+  var design = design_of_bids(List.filled(30, Bid { width: 6, weight: 1 }))
+  field = ConstantField { kind: :signed, min_bits: 4, max_bits: 4 }
+  constant = Constant { kind: :signed, source: :label(2, -10) }
+  line = Line.code(Use { wish: design.wishes.size, registers: [0; 3], constant })
+  design.wishes.push(Wish { name: "j", operation: :jump, constant: field })
+  lines: List<Line> = [line, line, :words([])]
+  design.samples.push(Sample { name: "doubt", weight: 1000, lines, expected_output: none })
+
+  found = widen(design, Room(Space([])), Effort { steps_left: 1_000_000 })
+  expect found.words == 1000 and found.floor == 1000
 }
