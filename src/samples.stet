@@ -81,11 +81,28 @@ pub spec fn Argument.is_register(self, register: u8) -> Bool {
 pub spec fn Argument.is_source(self, source: Source, program: [LineRecord]) -> Bool {
   match source {
     :number(number) => self == :number(number)
-    :label(line, offset) => offset == 0
-      and self is :name(name)
-      and program.get(line) is some(target)
-      and target.label == name
+    :label(line, offset) => self is :name(text)
+      and program.get(line)?.label is some(label)
+      and if is_label(text, program) {
+        text == label and offset == 0
+      } else {
+        has_offset(text, label, offset)
+      }
   }
+}
+
+spec fn is_label(text: Str, program: [LineRecord]) -> Bool {
+  any line in program { line.label == text }
+}
+
+// The text is the label, a sign and the offset's digits.
+spec fn has_offset(text: Str, label: Str, offset: Int) -> Bool {
+  text.size > label.size
+    and text.bytes[..label.size] == label.bytes
+    and text.bytes[label.size + 1..].parse_digits(10) is some(number)
+    and number <= 65535
+    and ((text.bytes[label.size] == '+' and offset == number)
+      or (text.bytes[label.size] == '-' and offset == -number))
 }
 
 pub spec fn Sample.says(self, record: SampleRecord, wishes: [Wish]) -> Bool {
@@ -99,7 +116,10 @@ spec fn are_positions(positions: Map<Text, Size>, wishes: [Wish]) -> Bool {
 }
 
 spec fn are_labels(labels: Map<Text, Size>, program: [LineRecord]) -> Bool {
-  every name, at in labels { at < program.size and program[at].label == name }
+  (every name, at in labels { at < program.size and program[at].label == name })
+    and every line in program {
+      if line.label is some(name) { labels.has(name) }
+    }
 }
 
 // What's wrong with a line, before it's known which line that is.
@@ -226,10 +246,21 @@ fn resolve_constant(argument: Argument, kind: Kind, labels: Map<Text, Size>) -> 
       Constant { kind, source: :number(number) }
     }
     :name(name) => {
-      line = labels.get(name) else fail BadLine { problem: "no label is named \"{name}\"" }
-      Constant { kind, source: :label(line, 0) }
+      source = resolve_label(name, labels)
+        else fail BadLine { problem: "no label is named \"{name}\"" }
+      Constant { kind, source }
     }
   }
+}
+
+// A label may have a sign in it, so the whole text is tried first.
+fn resolve_label(text: Str, labels: Map<Text, Size>) -> Source? {
+  if labels.get(text) is some(line) { return :label(line, 0) }
+
+  sign = try text.bytes.find_last_where(c => c is '+' | '-')
+  line = try labels.get(text[..sign])
+  words = try Offset.of(try text.bytes[sign + 1..].parse_digits(10))
+  :label(line, if text[sign] == '-' { -words } else { words })
 }
 
 pub fn out_of_range(kind: Kind, constant: Int) -> Text {
