@@ -25,7 +25,7 @@
 - Widths are chosen by the samples' weighted size alone: the fewest extension words, with each sample counted `weight` times, however often a line runs. That's so even if other widths would let a refused sample through.
 - Space that helps no sample stays free, and is listed as remaining.
 - The search's allowance of work is fixed, and no option changes it.
-- Of the widths that need equally few extension words, those that take the least opcode space are chosen. A search that runs out of work may miss them, but even then no unpinned field has an added bit that it could lose for nothing.
+- Of the widths that need equally few extension words, those that take the least opcode space are chosen. A search that runs out of work may miss them, but even then no unpinned field has an added bit that it could lose for nothing. The exception is a field in a sample whose offsets may fit only thanks to extension words. Its bits are tried one at a time, within a second fixed allowance.
 - Prefixes are assigned in the list's order, each from the lowest of the smallest free blocks that will do, as if the pinned patterns were reserved. The same design always gets the same report.
 - A sample is loaded at address 0 of 65,536 words, and starts there. Its registers and the rest of memory start at 0, and r0 is an ordinary register.
 - Code and data share memory, so a sample can change its own code. It fails if it runs a word that's no instruction, or one beyond those that it was loaded with. That's about an instruction's first word.

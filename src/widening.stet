@@ -89,6 +89,7 @@ pub fn widen(design: Design, room: Room, allowance: Effort) -> Widening {
   }
 
   if floor < best_cost {
+    effort.steps_left = effort.steps_to_trim
     best = without_spare_bits(design, best, edit effort)
     best_cost = true_cost(design, best, edit effort)
   }
@@ -104,7 +105,8 @@ pub fn widen(design: Design, room: Room, allowance: Effort) -> Widening {
 // A search that stops short may have widened a field for a label that ended up nearer than
 // expected, or out of its reach. Narrowing each field to the constants that it really holds adds no
 // extension word that counts, and so moves no label in those samples. But where an offset may fall
-// short, there's no telling what a bit is worth without trying.
+// short, there's no telling what a bit is worth without trying, and that's done only while the
+// effort lasts.
 fn without_spare_bits(design: Design, widths: [Width], edit effort: Effort) -> List<Width> {
   claim result.size == widths.size and every at, width in result { width <= widths[at] }
   claim if are_allowed(design.wishes, widths) { are_allowed(design.wishes, result) }
@@ -129,7 +131,7 @@ fn without_spare_bits(design: Design, widths: [Width], edit effort: Effort) -> L
 
     var words = true_cost(design, trimmed, edit effort).words, has_narrowed = false
     for at in to_try {
-      while trimmed[at] > narrowest[at] {
+      while trimmed[at] > narrowest[at] and not effort.is_spent() {
         var narrower = copy trimmed
         narrower[at] -= 1
         cost = true_cost(design, narrower, edit effort)

@@ -490,12 +490,16 @@ fn check_design_with_offsets(edit rng: random.Rng) -> (Bool, Bool) {
   var has_missed = false
   for effort in [
     Effort { steps_left: rng.below(3000) },
+    Effort { steps_left: 0, steps_to_trim: rng.below(1000) },
     Effort { steps_left: 1_000_000_000, max_tradeoffs: 0 },
   ] {
     hasty = widen(design, room, effort)
     expect placed_words_by_weight(design, hasty.widths) == hasty.words
     expect hasty.floor <= best.words <= hasty.words
-    expect spare_bits_by(design, hasty.widths, placed_words_by_weight) == []
+    if effort.steps_to_trim >= 1000 {
+      expect spare_bits_by(design, hasty.widths, placed_words_by_weight) == []
+    }
+
     if hasty.words > best.words { has_missed = true }
   }
 
