@@ -32,6 +32,10 @@ pub spec fn is_oversized(line: Line, at: Int, addresses: [Int], widths: [Width])
   not (least <= meaning(constant, at, addresses) <= greatest)
 }
 
+pub spec fn has_offset(line: Line) -> Bool {
+  line is :code(use) and use.constant?.source is some(:label(_, offset)) and offset != 0
+}
+
 // The lines are end to end from address 0, and each oversized constant has a second word. No other
 // line has one, unless its constant has an offset.
 pub spec fn is_settled(lines: [Line], addresses: [Int], widths: [Width]) -> Bool {
@@ -48,6 +52,8 @@ pub fn place(sample: Sample, widths: [Width]) -> Placement {
 
   var extended = List<Size>(), passes = 0
   loop {
+    invariant have_offsets(sample.lines, extended)
+
     bounds = Bounds.of(sample.lines, widths, widths, edit extended, edit passes)
     if bounds.doubtful.is_empty() { return Placement { addresses: bounds.nearest, passes } }
 
@@ -65,6 +71,9 @@ pub fn place(sample: Sample, widths: [Width]) -> Placement {
 // So this adds them until nothing moves. Distances only grow on the way, so it ends with as few as
 // possible, and a wider field never makes any line longer. It leaves out those that fall short.
 fn stretch(lines: [Line], widths: [Width], extended: [Size]) -> Placement {
+  proved require have_offsets(lines, extended)
+  claim is_nearly_settled(lines, result.addresses, widths)
+
   var addresses = List.filled(lines.size + 1, 0), passes = 0
   var sizes = lines.map(line => shortest_size(line))
   for at in extended { sizes[at] = 2 }
@@ -90,13 +99,11 @@ fn stretch(lines: [Line], widths: [Width], extended: [Size]) -> Placement {
         and every each in at..sizes.size { sizes[each] == before[each] }
       invariant every each in 0..at {
         sizes[each]
-          == if before[each] == 1
-              and is_oversized(lines[each], each, addresses, widths)
-              and not is_approaching(lines[each], each, addresses) {
-                2
-              } else {
-                before[each]
-              }
+          == if before[each] == 1 and is_outgrown(lines[each], each, addresses, widths) {
+            2
+          } else {
+            before[each]
+          }
       }
 
       invariant has_grown or sizes == before
@@ -213,6 +220,14 @@ pub fn assemble(sample: Sample, encoding: Encoding) -> Image {
   // plus any offset.
   claim if succeeds {
     any addresses: List<Int> { spells(result.words, sample.lines, addresses, encoding) }
+  }
+
+  // Only an offset can leave a constant with an extension word that it doesn't need.
+  claim if succeeds {
+    any addresses: List<Int> {
+      spells(result.words, sample.lines, addresses, encoding)
+        and is_settled(sample.lines, addresses, encoding.constant_widths())
+    }
   }
 
   claim if succeeds {

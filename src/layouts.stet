@@ -119,10 +119,18 @@ pub fn Layout.encode(self, operands: Operands, must_extend: Bool = false) -> Wor
     extension = u16.wrap(operands.constant)
   }
 
+  prove if extension is none and @kind is some(kind) {
+    field != kind.escape(@constant_width)
+      and kind.value(field, @constant_width) == operands.constant
+  } by {
+    cases @constant_width
+  }
+
   var word = append_field(@opcode.prefix, field, @constant_width)
   word = append_field(word, operands.registers[2], @register_widths[2])
   word = append_field(word, operands.registers[1], @register_widths[1])
   word = append_field(word, operands.registers[0], @register_widths[0])
+  prove @constant_field(word) == field
   Words { first: word, extension }
 }
 

@@ -5,12 +5,10 @@
 // it *falls short*: more extension words would bring it toward its field's range, and perhaps in.
 part of assembler
 
-inline fn has_offset(line: Line) -> Bool {
-  line is :code(use) and use.constant?.source is some(:label(_, offset)) and offset != 0
-}
-
 // Whether moving the line's label further away would bring its constant nearer to 0.
 inline fn is_approaching(line: Line, at: Size, addresses: [Int]) -> Bool {
+  claim result == approaches(line, at, addresses)
+
   :code(use) = line else return false
   constant = use.constant else return false
   :label(target, offset) = constant.source else return false
@@ -22,6 +20,11 @@ inline fn is_approaching(line: Line, at: Size, addresses: [Int]) -> Bool {
 
 // The lines that fall short, and have no extension word yet.
 fn falling_short(lines: [Line], addresses: [Int], widths: [Width]) -> List<Size> {
+  claim have_offsets(lines, result)
+  claim if result.is_empty() {
+    every at, line in lines { not falls_short(line, at, addresses, widths) }
+  }
+
   var found = List<Size>()
   for at, line in lines {
     if not is_approaching(line, at, addresses) or size_at(at, addresses) != 1 { continue }
@@ -47,7 +50,15 @@ fn Bounds.of(
   edit extended: List<Size>,
   edit passes: Int,
 ) -> Bounds {
+  proved require have_offsets(lines, extended)
+  claim have_offsets(lines, extended) and have_offsets(lines, result.doubtful)
+  claim if narrowest == widest and result.doubtful.is_empty() {
+    is_settled(lines, result.nearest, widest)
+  }
+
   loop {
+    invariant have_offsets(lines, extended)
+
     near = stretch(lines, widest, extended)
     passes += near.passes
     doubtful = falling_short(lines, near.addresses, narrowest)
@@ -84,6 +95,8 @@ fn least_between(one: Int, other: Int) -> Int { Int(0).clamp(min(one, other), ma
 
 // The doubtful line that's likeliest to need an extension word in the end, if it's given one.
 fn Bounds.furthest_from_fitting(self, lines: [Line], widths: [Width]) -> Size {
+  claim @doubtful.has(result)
+
   @doubtful.max_by(at => {
     :code(Use { wish, constant: some(constant), .. }) = lines[at] else panic("it has an offset")
     value = value_of(constant, at, @nearest) + Int(moves_own_label(constant, at))
@@ -103,8 +116,13 @@ fn best_choice(
   doubtful: [Size],
   edit passes: Int,
 ) -> List<Size> {
+  proved require have_offsets(lines, extended) and have_offsets(lines, doubtful)
+  claim have_offsets(lines, result)
+
   var choices = List<(Waste, List<Size>)>()
   for mask in 0..1 << doubtful.size {
+    invariant every choice in choices { have_offsets(lines, choice.1) }
+
     var chosen = copy extended
     for bit, at in doubtful {
       if (mask >> bit) & 1 == 1 { chosen.push(at) }

@@ -86,7 +86,7 @@ pub spec fn Argument.is_source(self, source: Source, program: [LineRecord]) -> B
       and if is_label(text, program) {
         text == label and offset == 0
       } else {
-        has_offset(text, label, offset)
+        is_label_and_offset(text, label, offset)
       }
   }
 }
@@ -96,7 +96,7 @@ spec fn is_label(text: Str, program: [LineRecord]) -> Bool {
 }
 
 // The text is the label, a sign and the offset's digits.
-spec fn has_offset(text: Str, label: Str, offset: Int) -> Bool {
+spec fn is_label_and_offset(text: Str, label: Str, offset: Int) -> Bool {
   text.size > label.size
     and text.bytes[..label.size] == label.bytes
     and text.bytes[label.size + 1..].parse_digits(10) is some(number)

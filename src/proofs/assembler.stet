@@ -1,4 +1,5 @@
-// Why a constant with no offset that's oversized in one pass of `stretch` is still so in the next.
+// Why a constant with no offset that's oversized in one pass of `stretch` is still so in the next,
+// and the terms for what `stretch` leaves to `place`.
 part of assembler
 
 // No line is shorter in `later` than it is in `earlier`.
@@ -34,5 +35,37 @@ proof fn oversized_stays_so(lines: [Line], earlier: [Int], later: [Int], widths:
         and target < later.size {
       distances_grow(earlier, later, min(at, target), max(at, target))
     }
+  }
+}
+
+spec fn have_offsets(lines: [Line], positions: [Size]) -> Bool {
+  every at in positions { at < lines.size and has_offset(lines[at]) }
+}
+
+spec fn approaches(line: Line, at: Int, addresses: [Int]) -> Bool {
+  :code(use) = line else return false
+  constant = use.constant else return false
+  :label(target, offset) = constant.source else return false
+  value = meaning(constant, at, addresses)
+  offset != 0 and if constant.kind == :relative and target <= at { value > 0 } else { value < 0 }
+}
+
+// More extension words would only take the constant further from its field's range.
+spec fn is_outgrown(line: Line, at: Int, addresses: [Int], widths: [Width]) -> Bool {
+  is_oversized(line, at, addresses, widths) and not approaches(line, at, addresses)
+}
+
+spec fn falls_short(line: Line, at: Size, addresses: [Int], widths: [Width]) -> Bool {
+  addresses.get(at + 1) == (addresses.get(at) else 0) + 1
+    and is_oversized(line, at, addresses, widths)
+    and approaches(line, at, addresses)
+}
+
+// It's settled but for the lines that fall short.
+spec fn is_nearly_settled(lines: [Line], addresses: [Int], widths: [Width]) -> Bool {
+  addresses.size == lines.size + 1 and addresses[0] == 0 and every at, line in lines {
+    addresses[at + 1] - addresses[at]
+        == shortest_size(line) + Int(is_outgrown(line, at, addresses, widths))
+      or (has_offset(line) and addresses[at + 1] - addresses[at] == 2)
   }
 }
