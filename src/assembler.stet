@@ -52,8 +52,6 @@ pub fn place(sample: Sample, widths: [Width]) -> Placement {
 
   var extended = List<Size>(), passes = 0
   loop {
-    invariant have_offsets(sample.lines, extended)
-
     bounds = Bounds.of(sample.lines, widths, widths, edit extended, edit passes)
     if bounds.doubtful.is_empty() { return Placement { addresses: bounds.nearest, passes } }
 

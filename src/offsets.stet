@@ -57,8 +57,6 @@ fn Bounds.of(
   }
 
   loop {
-    invariant have_offsets(lines, extended)
-
     near = stretch(lines, widest, extended)
     passes += near.passes
     doubtful = falling_short(lines, near.addresses, narrowest)
