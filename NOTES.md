@@ -33,7 +33,7 @@
 - Labels and offsets don't wrap around. A relative jump to a label 40,002 words ahead is refused, although the number -25,534 gets there, and so is a signed constant for a label above 32,767.
 - An offset may have leading zeros. One above 65,535 makes the whole text an unknown label.
 - A constant is judged by its final value. An offset may put it outside its field, or its kind's range, until other lines' extension words have moved its label.
-- If such constants depend on each other's extension words, there's a choice of which take one. Of those choices, the one that's taken has the fewest extension words for constants that end up fitting their fields, then the fewest constants outside their kind's range, and then the fewest words. Where more than eight in a sample are in doubt, those furthest from fitting take one first, until eight are left, which may miss the best choice.
+- If such constants depend on each other's extension words, there's a choice of which take one. Of those choices, the one that's taken has the fewest extension words for constants that end up fitting their fields, then the fewest constants outside their kind's range, and then the fewest words. Only eight lines of a sample are tried both ways. If more are in doubt, those furthest from fitting take one first, which may miss the best choice.
 - A shift by 16 or more shifts every bit out.
 - Data and expected output may be written from -32,768 to 65,535. Output is printed unsigned. Of a sample that never halts, only the first 16 values are printed.
 - A design is refused if, with the widths that were chosen, a sample is larger than memory or a label, with any offset, is outside its constant's range.

@@ -55,11 +55,19 @@ pub fn place(sample: Sample, widths: [Width]) -> Placement {
     bounds = Bounds.of(sample.lines, widths, widths, edit extended, edit passes)
     if bounds.doubtful.is_empty() { return Placement { addresses: bounds.nearest, passes } }
 
-    if bounds.doubtful.size > max_doubts_tried {
-      extended.push(bounds.furthest_from_fitting(sample.lines, widths))
-    } else {
-      extended = best_choice(sample.lines, widths, extended, bounds.doubtful, edit passes)
+    if bounds.doubtful.size <= max_lines_tried {
+      addresses = best_choice(
+        sample.lines,
+        widths,
+        extended,
+        bounds.lines_to_try(sample.lines, widths),
+        edit passes,
+      )
+      return Placement { addresses, passes }
     }
+
+    worst = bounds.doubtful.max_by(at => overrun(sample.lines[at], at, bounds.nearest, widths))
+    extended.push(worst else panic("some line is in doubt"))
   }
 }
 
@@ -69,8 +77,8 @@ pub fn place(sample: Sample, widths: [Width]) -> Placement {
 // So this adds them until nothing moves. Distances only grow on the way, so it ends with as few as
 // possible, and a wider field never makes any line longer. It leaves out those that fall short.
 fn stretch(lines: [Line], widths: [Width], extended: [Size]) -> Placement {
-  proved require have_offsets(lines, extended)
-  claim is_nearly_settled(lines, result.addresses, widths)
+  claim result.addresses.size == lines.size + 1 and result.addresses[0] == 0
+  claim if have_offsets(lines, extended) { is_nearly_settled(lines, result.addresses, widths) }
 
   var addresses = List.filled(lines.size + 1, 0), passes = 0
   var sizes = lines.map(line => shortest_size(line))
@@ -78,9 +86,11 @@ fn stretch(lines: [Line], widths: [Width], extended: [Size]) -> Placement {
   loop {
     invariant sizes.size == lines.size and addresses.size == sizes.size + 1 and addresses[0] == 0
     invariant every at, size in sizes { 0 <= addresses[at + 1] - addresses[at] <= size }
-    invariant every at, line in lines {
-      sizes[at] == shortest_size(line)
-        or (sizes[at] == 2 and (has_offset(line) or is_oversized(line, at, addresses, widths)))
+    invariant if have_offsets(lines, extended) {
+      every at, line in lines {
+        sizes[at] == shortest_size(line)
+          or (sizes[at] == 2 and (has_offset(line) or is_oversized(line, at, addresses, widths)))
+      }
     }
 
     passes += 1

@@ -186,6 +186,12 @@ test "a constant that can never fit brings another into its field" {
   expect extended_lines(lines) == [1]
 }
 
+test "a jump that's oversized by its own extension word can bring a constant into reach" {
+  // With no extension words, the jump of 7 fits, but the unsigned constant is -1.
+  lines = [jump(:relative, :label(2, 0)), padding(6), jump(:unsigned, :label(2, -8))]
+  expect extended_lines(lines) == [0]
+}
+
 test "with more doubts than can be tried, those furthest from fitting go first" {
   // Forty are -8 and three are -11, until those three have extension words.
   lines = List.filled_by(43, at => jump(:signed, :label(43, if at % 20 == 1 { -54 } else { -51 })))
@@ -195,28 +201,21 @@ test "with more doubts than can be tried, those furthest from fitting go first" 
   expect extended_lines(List.filled(40, jump(:signed, :label(40, -48))) + [padding(0)]).size == 1
 }
 
-// From `sizes` on, the plain version tries every order of giving an extension word to a constant
-// that its field can't hold. It gives up on an order if such a constant ever comes to fit.
-fn best_outcome(
-  lines: [Line],
-  sizes: [Int],
-  width: Width,
-  edit seen: Set<List<Int>>,
-) -> (Int, Int, Int)? {
-  if seen.has(sizes) or outcome_of(lines, sizes, width).0 > 0 { return none }
-  seen.add(copy sizes)
-
-  var outcomes = List<(Int, Int, Int)>(), is_finished = true
-  for at in 0..lines.size {
-    if sizes[at] == 1 and not plainly_fits(lines, at, sizes, width) {
-      is_finished = false
-      var longer = copy sizes
-      longer[at] = 2
-      if best_outcome(lines, longer, width, edit seen) is some(outcome) { outcomes.push(outcome) }
+// The plain version tries every choice of sizes, and returns the best outcome of those in which
+// just the constants that their fields can't hold have an extension word.
+fn best_outcome(lines: [Line], width: Width) -> (Int, Int, Int)? {
+  var outcomes = List<(Int, Int, Int)>()
+  for mask in 0..1 << lines.size {
+    sizes = List.filled_by(lines.size, at => 1 + ((mask >> at) & 1))
+    var right = 0
+    while right < lines.size and (sizes[right] == 1) == plainly_fits(lines, right, sizes, width) {
+      right += 1
     }
+
+    if right == lines.size { outcomes.push(outcome_of(lines, sizes, width)) }
   }
 
-  if is_finished { outcome_of(lines, sizes, width) } else { outcomes.min() }
+  outcomes.min()
 }
 
 // Counts the constants that have an extension word but fit, those out of reach, and the words.
@@ -242,7 +241,7 @@ fn plainly_fits(lines: [Line], at: Int, sizes: [Int], width: Width) -> Bool {
   if kind == :unsigned { 0 <= value < (1 << width) - 1 } else { value.abs() < (1 << width) / 2 }
 }
 
-test "offsets get no needless extension word, and the fewest, if any order of adding them allows it" {
+test "offsets get no needless extension word, and the fewest, if any placement allows that" {
   set_time_limit(120s)
   var rng = random.new(17), needless_rounds = 0, rescued_rounds = 0
   for _ in 0..20_000 {
@@ -258,8 +257,7 @@ test "offsets get no needless extension word, and the fewest, if any order of ad
     addresses = place(sample_of(lines), [width; 3]).addresses
     sizes = List.filled_by(size, at => addresses[at + 1] - addresses[at])
     (shortest, found) = (List.filled(size, 1), outcome_of(lines, sizes, width))
-    var seen = Set<List<Int>>()
-    if best_outcome(lines, shortest, width, edit seen) is some(best) { expect found <= best }
+    expect best_outcome(lines, width) == if found.0 == 0 { some(found) } else { none }
 
     needless_rounds += Int(found.0 > 0)
     for at in 0..size {

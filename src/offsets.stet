@@ -18,6 +18,12 @@ inline fn is_approaching(line: Line, at: Size, addresses: [Int]) -> Bool {
   if constant.kind == :relative and target <= at { value > 0 } else { value < 0 }
 }
 
+// Whether the line's field can hold its constant, if it has one.
+inline fn fits(line: Line, at: Size, addresses: [Int], widths: [Width]) -> Bool {
+  (wish, width) = need_of(line, at, addresses) else return true
+  width <= widths[wish]
+}
+
 // The lines that fall short, and have no extension word yet.
 fn falling_short(lines: [Line], addresses: [Int], widths: [Width]) -> List<Size> {
   claim have_offsets(lines, result)
@@ -27,8 +33,9 @@ fn falling_short(lines: [Line], addresses: [Int], widths: [Width]) -> List<Size>
 
   var found = List<Size>()
   for at, line in lines {
-    if not is_approaching(line, at, addresses) or size_at(at, addresses) != 1 { continue }
-    if need_of(line, at, addresses) is some((wish, width)) and width > widths[wish] {
+    if is_approaching(line, at, addresses)
+        and size_at(at, addresses) == 1
+        and not fits(line, at, addresses, widths) {
       found.push(at)
     }
   }
@@ -62,15 +69,45 @@ fn Bounds.of(
     doubtful = falling_short(lines, near.addresses, narrowest)
     if doubtful.is_empty() { return Bounds { nearest: near.addresses } }
 
-    far = stretch(lines, narrowest, copy extended + doubtful)
-    passes += far.passes
-    bounds = Bounds { nearest: near.addresses, furthest: far.addresses, doubtful }
+    furthest = furthest_addresses(lines, near.addresses, narrowest, edit passes)
+    bounds = Bounds { nearest: near.addresses, furthest, doubtful }
     hopeless = bounds.doubtful.filter(at => {
       bounds.need_at_best(lines[at], at) is some((wish, width)) and width > widest[wish]
     })
 
     if hopeless.is_empty() { return bounds }
     extended.append(hopeless)
+  }
+}
+
+// Gives every constant an extension word, and then takes back those that can't be needed, as their
+// constants fit both at the `nearest` addresses and with all the words that are left.
+fn furthest_addresses(
+  lines: [Line],
+  nearest: [Int],
+  widths: [Width],
+  edit passes: Int,
+) -> List<Int> {
+  var addresses = List.filled(lines.size + 1, 0)
+  var sizes = List.filled_by(lines.size, at => {
+    if need_of(lines[at], at, nearest) is none { size_at(at, nearest) } else { 2 }
+  })
+
+  loop {
+    passes += 1
+    for at, size in sizes { addresses[at + 1] = addresses[at] + size }
+
+    var has_shrunk = false
+    for at, line in lines {
+      if sizes[at] > size_at(at, nearest)
+          and fits(line, at, addresses, widths)
+          and fits(line, at, nearest, widths) {
+        sizes[at] = 1
+        has_shrunk = true
+      }
+    }
+
+    if not has_shrunk { return addresses }
   }
 }
 
@@ -91,49 +128,80 @@ fn moves_own_label(constant: Constant, at: Size) -> Bool {
 // The value from one to the other that's nearest to 0.
 fn least_between(one: Int, other: Int) -> Int { Int(0).clamp(min(one, other), max(one, other)) }
 
-// The doubtful line that's likeliest to need an extension word in the end, if it's given one.
-fn Bounds.furthest_from_fitting(self, lines: [Line], widths: [Width]) -> Size {
-  claim @doubtful.has(result)
-
-  @doubtful.max_by(at => {
-    :code(Use { wish, constant: some(constant), .. }) = lines[at] else panic("it has an offset")
-    value = value_of(constant, at, @nearest) + Int(moves_own_label(constant, at))
-    (least, greatest) = constant.kind.short_range(widths[wish])
-    max(least - value, value - greatest)
-  }) else panic("some line is in doubt")
+// How far outside its field's range a one-word line's constant would be with an extension word. The
+// further, the likelier that word is to be needed in the end.
+fn overrun(line: Line, at: Size, addresses: [Int], widths: [Width]) -> Int {
+  :code(Use { wish, constant: some(constant), .. }) = line else panic("it has a constant")
+  value = value_of(constant, at, addresses) + Int(moves_own_label(constant, at))
+  (least, greatest) = constant.kind.short_range(widths[wish])
+  max(least - value, value - greatest)
 }
 
-// No quick way finds the best choice in general, and each doubtful line doubles the choices.
-const max_doubts_tried = 8
+// No quick way finds the best choice in general, and each line that's tried doubles the choices.
+const max_lines_tried = 8
 
-// Returns `extended`, with those of the doubtful lines that are best given an extension word.
+// The doubtful lines, and then those that fit so far but may not in the end. One of those can be
+// oversized by its own extension word, and that word can bring a doubtful line in.
+fn Bounds.lines_to_try(self, lines: [Line], widths: [Width]) -> List<Size> {
+  var others = List<Size>()
+  for at, line in lines {
+    if size_at(at, @furthest) > size_at(at, @nearest) and fits(line, at, @nearest, widths) {
+      others.push(at)
+    }
+  }
+
+  others.sort_by(at => -overrun(lines[at], at, @nearest, widths))
+  @doubtful + others.first_items(max_lines_tried - @doubtful.size)
+}
+
+// Tries each of the `optional` lines with an extension word and without, and returns the best
+// addresses.
 fn best_choice(
   lines: [Line],
   widths: [Width],
   extended: [Size],
-  doubtful: [Size],
+  optional: [Size],
   edit passes: Int,
-) -> List<Size> {
-  proved require have_offsets(lines, extended) and have_offsets(lines, doubtful)
-  claim have_offsets(lines, result)
+) -> List<Int> {
+  claim is_settled(lines, result, widths)
 
-  var choices = List<(Waste, List<Size>)>()
-  for mask in 0..1 << doubtful.size {
-    invariant every choice in choices { have_offsets(lines, choice.1) }
-
+  var best: (Waste, List<Int>)? = none
+  for mask in 0..1 << optional.size {
     var chosen = copy extended
-    for bit, at in doubtful {
+    for bit, at in optional {
       if (mask >> bit) & 1 == 1 { chosen.push(at) }
     }
 
     trial = stretch(lines, widths, chosen)
     passes += trial.passes
-    if falling_short(lines, trial.addresses, widths).is_empty() {
-      choices.push((Waste.of(lines, trial.addresses, widths), chosen))
-    }
+    if not has_right_sizes(lines, trial.addresses, widths) { continue }
+
+    waste = Waste.of(lines, trial.addresses, widths)
+    if best is some((least, _)) and least <= waste { continue }
+    best = (waste, trial.addresses)
   }
 
-  choices.min_by(choice => choice.0)?.1 else panic("they can all have one")
+  best?.1 else panic("it's enough to give every doubtful line an extension word")
+}
+
+fn has_right_sizes(lines: [Line], addresses: [Int], widths: [Width]) -> Bool {
+  claim if result and addresses.size == lines.size + 1 and addresses[0] == 0 {
+    is_settled(lines, addresses, widths)
+  }
+
+  for at, line in lines {
+    size = size_at(at, addresses)
+    if size == 2
+        and line is :code(use)
+        and use.constant?.source is some(:label(_, offset))
+        and offset != 0 {
+      continue
+    }
+
+    if size != shortest_size(line) + Int(not fits(line, at, addresses, widths)) { return false }
+  }
+
+  true
 }
 
 // What counts against a placement, most serious first. An extension word is `needless` if its
