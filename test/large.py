@@ -62,6 +62,16 @@ check(design, 0, "65,536       5,939  29,799   29,799  halted")
 image = check(design, 0, options=["--image", "full"]).splitlines()
 assert len(image) == 65536 and image[0] == "0002" and image[-1] == "0008", (image[0], image[-1])
 
+# A sample that fills memory, in which each line outputs its own address by an offset from the end.
+# Until the others have their extension words, nearly all of those constants are below 0.
+count = 32775
+addresses = [n if n < 15 else 2 * n - 15 for n in range(count)]
+program = [{"op": "out", "args": [f"end-{65535 - address}"]} for address in addresses]
+program += [{"label": "end", "op": "halt"}]
+out = with_constant("out", "out", [], "unsigned", max_bits=4)
+design = {"instructions": [out, HALT], "samples": [{"name": "back", "output": addresses, "program": program}]}
+check(design, 0, "65,536      32,760  32,776   65,536  halted, with the expected output")
+
 # Two nested loops of 131 million steps.
 instructions = [
     with_constant("addi", "add", [2], "signed"),
