@@ -89,6 +89,20 @@ Output
 
 **`samples`** are the programs. A line has an `op` with its `args`, or `words` of data, and may have a `label`. A label can stand for any constant, if its address or distance is in that kind's range. If a sample gives its `output`, the run has to match it. Its `weight`, from 0 to 65,535 and 1 by default, is how many times its size counts.
 
+A label can take an **offset**: `+` or `-`, and then a decimal number of words from 0 to 65,535, with no spaces. These lines read the third word of a table, which is 30, and its last, which is 40:
+
+```json
+{"op": "ld", "args": ["r1", "table+2"]},
+{"op": "ld", "args": ["r2", "end-1"]},
+{"op": "halt"},
+{"label": "table", "words": [10, 20, 30, 40]},
+{"label": "end"}
+```
+
+- An offset counts words and not lines, so `"show+1"` is the extension word of the instruction at `show`, if it has one. The place needn't be inside the sample, but the address or distance has to be in the kind's range.
+- If the whole text is a label of the sample, it means that label. Otherwise the offset begins at the last sign.
+- A constant with an offset may fit its field only because of its own extension word. It then keeps that word.
+
 ## From a design to a ROM
 
 Until you pin them, any change to a design can move every layout.
@@ -171,7 +185,7 @@ Proved, of every encoding that the program can make:
 - No reserved word matches a prefix, or decodes as an instruction.
 - Each instruction's layout has its own register widths, in order, and its own kind of constant. The constant's width is from `min_bits` to `max_bits`, even if the search is cut short.
 - A pinned instruction has exactly its pin's prefix, and so its pin's width of constant, whatever else the design has.
-- An instruction that's encoded decodes as itself with the same operands, for any registers that fit their fields and any constant in its kind's range. It takes an extension word exactly when its constant is outside the field's "in one word" range.
+- An instruction that's encoded decodes as itself with the same operands, for any registers that fit their fields and any constant in its kind's range. It takes an extension word exactly when its constant is outside the field's "in one word" range, unless the assembler asks for one.
 - The remaining blocks hold each word that's neither reserved nor an instruction exactly once, and no other word.
 
 Proved, of every list:
@@ -181,15 +195,18 @@ Proved, of every list:
 - The counts of what it needs and what the space has are right, and leave out the instructions that are pinned or too large for a word. Those that are too large add just their own patterns to N.
 
 Proved, of every sample:
-- Its words are its lines, end to end. Data is as you gave it, and each instruction decodes as the one that you named, with your registers and your constant. A label stands for the address where its line really is, or for the distance to it if the constant is relative.
+- Its words are its lines, end to end. Data is as you gave it, and each instruction decodes as the one that you named, with your registers and your constant. A label stands for the address where its line really is, or for the distance to it if the constant is relative. An offset leads exactly that many words from there.
+- A constant's text means the label that has that whole name, if there is one. Otherwise it's read as a label, a sign and the digits of a number up to 65,535.
+- A constant that's outside its field's "in one word" range has an extension word, and one that's inside has none unless it has an offset. Where offsets leave a choice of extension words, that's so because it's checked of each choice.
 - `--image` takes those words from the sample that you named, and the report's run starts from those words too. Neither option runs a sample.
-- Once its names are looked up, it's refused only if it's larger than memory or a constant, such as a label's, is outside its kind's range. That's with the widths that were chosen, and others might have let it through.
+- Once its names are looked up, it's refused only if it's larger than memory or a constant, such as a label's, is outside its kind's range. That's with the widths and the extension words that were chosen, and others might have let it through.
 - Its run has the output, the ending and the counts that come of decoding each instruction from memory, extension word included, and doing what the menu says. The menu is written out for that proof in src/semantics.stet. That it matches the table above is only tested, by a separate plain interpreter and cases worked by hand.
 
 Only tested:
-- The widths are the best that keep the pins, or within the margin that the report gives, and its counts of extension words by weight are right. On thousands of small designs, with registers, data, labels and pins, they're compared with every choice of widths, also when they're searched in the quicker way that long lists are. Lists of up to 3,000 fields, with no labels, pins or reserved patterns, are compared with a plain knapsack.
-- No unpinned field is widened by a bit that helps no sample, even if the search is cut short.
-- Labels are placed with as few extension words as they allow.
+- The widths are the best that keep the pins, or within the margin that the report gives, and its counts of extension words by weight are right. On thousands of small designs, with registers, data, labels and pins, they're compared with every choice of widths, also when they're searched in the quicker way that long lists are. So are thousands with offsets, whose sizes come from the program's own placing. Lists of up to 3,000 fields, with no labels, pins or reserved patterns, are compared with a plain knapsack.
+- No unpinned field is widened by a bit that helps no sample, even if the search is cut short, but for the limit below on offsets.
+- Labels are placed with as few extension words as they allow. If a sample with offsets can be placed so that only its oversized constants have one, it is. Drawn samples of up to eight lines are compared with every placement.
+- A design with no offsets gets the answer that it did before there were any.
 - Which instructions are named as too large, and when the counts lead the report to blame the pinned or reserved patterns.
 - What `--pins` prints is accepted when it's pasted in, and gives the same layouts and images. A sample that uses only pinned instructions keeps its image when more is added to the design. Both are tried on drawn designs.
 - Reading the JSON and the text of reserved patterns and pins, refusing a pin for its name or its layout, and that a well-formed design isn't refused there or when its names are looked up.
@@ -198,5 +215,7 @@ Only tested:
 The search for widths has a fixed allowance of work, which takes a few seconds. Where a few dozen constant fields compete for the space, fewer than a hundred uses of labels can be too much to settle, and so can many hundreds of fields with no labels. The report then gives the best widths that it found, and the most that any others could save. Some of the remaining space might then still help a field.
 
 Placing a sample's labels is never cut short. If each extension word pushes one more label out of reach, that can take half a minute for a sample that fills memory.
+
+An offset can leave a constant outside its field until other lines' extension words move its label. Where such lines depend on each other, eight in a sample are tried both ways. With more than that, the sample may get extension words that some other placement would avoid, or be refused where another would be in range, and tens of thousands of them can take minutes. If the search for widths is cut short too, that sample's fields may keep a bit that doesn't help.
 
 Tens of thousands of pins that are scattered over the space take several seconds, as that many reserved patterns do.
