@@ -253,6 +253,8 @@ pub fn assemble(sample: Sample, encoding: Encoding) -> Image {
   var image = Image { words: [], extension_words: 0 }
   for at, line in sample.lines {
     invariant image.words.size == addresses[at]
+
+    // Adding a line's words leaves the lines before it as they were.
     invariant every done in 0..at {
       has_line(image.words, sample.lines[done], done, addresses, encoding)
     }
