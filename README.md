@@ -178,34 +178,34 @@ Pins are never dropped. With pins, the report is of the unpinned instructions al
 
 ## What's proved, and what isn't
 
-The proofs begin once the JSON has been read into records and the pins' layouts into prefixes, and end before anything is printed. They're about runs that finish: nothing proves that the program never panics, or that its searches end.
+The proofs begin once the JSON has been read into records and the pins' layouts into prefixes, and end before anything is printed. "Decodes" means by the program's own decoder: that it reads the bits as the printed layouts show them is only tested. The proofs are about runs that finish: nothing proves that the program never panics, or that its searches end.
 
 Proved, of every encoding that the program can make:
 - No word matches the prefixes of two instructions.
 - No reserved word matches a prefix, or decodes as an instruction.
 - Each instruction's layout has its own register widths, in order, and its own kind of constant. The constant's width is from `min_bits` to `max_bits`, even if the search is cut short.
 - A pinned instruction has exactly its pin's prefix, and so its pin's width of constant, whatever else the design has.
-- An instruction that's encoded decodes as itself with the same operands, for any registers that fit their fields and any constant in its kind's range. It takes an extension word exactly when its constant is outside the field's "in one word" range, unless the assembler asks for one.
+- An instruction that's encoded decodes as itself with the same operands, for any registers that fit their fields and any constant in its kind's range. That holds with an extension word or without.
 - The remaining blocks hold each word that's neither reserved nor an instruction exactly once, and no other word.
 
 Proved, of every list:
 - Its pins are refused for sharing a word exactly when some word is in two of them, or is both pinned and reserved.
 - It's reported as over only if no assignment of prefixes at all could keep its pins and fit the others' minimum fields. Otherwise the widths that are chosen fit, and every instruction gets a prefix.
-- If it's over by N, then however you cut its unpinned instructions down to fit, those that go have at least N patterns. Some way of cutting them loses exactly N. The same goes for the whole list and its N without the pins.
-- The counts of what it needs and what the space has are right, and leave out the instructions that are pinned or too large for a word. Those that are too large add just their own patterns to N.
+- If it's over by N, then however you cut its unpinned instructions down to fit, those that go have at least N patterns. Some way of cutting them loses exactly N. The number after "Without the pins" means the same, with any instruction allowed to go.
+- If it's over, the counts of the patterns that it needs and that are free are right. What it needs leaves out the instructions that are pinned or too large for a word. Those that are too large add just their own patterns to N.
 
 Proved, of every sample:
 - Its words are its lines, end to end. Data is as you gave it, and each instruction decodes as the one that you named, with your registers and your constant. A label stands for the address where its line really is, or for the distance to it if the constant is relative. An offset leads exactly that many words from there.
 - A constant's text means the label that has that whole name, if there is one. Otherwise it's read as a label, a sign and the digits of a number up to 65,535.
-- A constant that's outside its field's "in one word" range has an extension word, and one that's inside has none unless it has an offset. Where offsets leave a choice of extension words, that's so because it's checked of each choice.
-- `--image` takes those words from the sample that you named, and the report's run starts from those words too. Neither option runs a sample.
-- Once its names are looked up, it's refused only if it's larger than memory or a constant, such as a label's, is outside its kind's range. That's with the widths and the extension words that were chosen, and others might have let it through.
-- Its run has the output, the ending and the counts that come of decoding each instruction from memory, extension word included, and doing what the menu says. The menu is written out for that proof in src/semantics.stet. That it matches the table above is only tested, by a separate plain interpreter and cases worked by hand.
+- A constant that's outside its field's "in one word" range has an extension word. One that's inside has none, unless it has an offset, when it may have one anyway. Where offsets allow several placements, this rule is checked on each one that's tried.
+- `--image` takes those words from the sample that you named, and the report's run starts from them too. Neither `--image` nor `--pins` runs a sample.
+- Once its names are looked up, it's refused only if it's larger than memory or a constant, such as a label's, is outside its kind's range. That's judged with the widths and the extension words that the program chose, so a sample can be refused although other choices would work.
+- Its run decodes each instruction from memory, with any extension word, and does what the menu says. Its output, its ending and its counts of steps and fetches are that run's. The menu is written out for that proof in src/semantics.stet. That it matches the table above is only tested, by a separate plain interpreter and cases worked by hand.
 
 Only tested:
 - The widths are the best that keep the pins, or within the margin that the report gives, and its counts of extension words by weight are right. On thousands of small designs, with registers, data, labels and pins, they're compared with every choice of widths, also when they're searched in the quicker way that long lists are. So are thousands with offsets, whose sizes come from the program's own placing. Lists of up to 3,000 fields, with no labels, pins or reserved patterns, are compared with a plain knapsack.
-- No unpinned field is widened by a bit that helps no sample, even if the search is cut short, but for the limit below on offsets.
-- Labels are placed with as few extension words as they allow. If a sample with offsets can be placed so that only its oversized constants have one, it is. Drawn samples of up to eight lines are compared with every placement.
+- No unpinned field is widened by a bit that helps no sample, even if the search is cut short. The exception, for offsets, is below.
+- A sample with no offsets gets as few extension words as its labels allow. One with offsets is placed, if it can be, so that only its oversized constants have one, even if that takes more words. Drawn samples of up to eight lines are compared with every placement. With nine lines, the program can already miss such a placement.
 - A design with no offsets gets the answer that it did before there were any.
 - Which instructions are named as too large, and when the counts lead the report to blame the pinned or reserved patterns.
 - What `--pins` prints is accepted when it's pasted in, and gives the same layouts and images. A sample that uses only pinned instructions keeps its image when more is added to the design. Both are tried on drawn designs.
@@ -216,6 +216,6 @@ The search for widths has a fixed allowance of work, which takes a few seconds. 
 
 Placing a sample's labels is never cut short. If each extension word pushes one more label out of reach, that can take half a minute for a sample that fills memory.
 
-An offset can leave a constant outside its field until other lines' extension words move its label. Where such lines depend on each other, eight in a sample are tried both ways. With more than that, the sample may get extension words that some other placement would avoid, or be refused where another would be in range, and tens of thousands of them can take minutes. If the search for widths is cut short too, that sample's fields may keep a bit that doesn't help.
+An offset can leave a constant outside its field until other lines' extension words move its label. Where lines depend on each other like that, eight in a sample are tried with an extension word and without, counting those with plain labels. With more than that, the sample may get extension words that some other placement would avoid, or be refused where another would be in range, and tens of thousands of them can take minutes. If the search for widths is cut short too, that sample's fields may keep a bit that doesn't help.
 
 Tens of thousands of pins that are scattered over the space take several seconds, as that many reserved patterns do.
