@@ -34,3 +34,21 @@ README.md or NOTES.md allows each of these, but they could hurt. Unless it says 
 3. **Is eight lines enough?** In three bits, four of `out "end-14"` and then five of `out "end-7"` are refused, for a constant of -1. With extension words on just the last five, `end` is 14 and every constant is in range. With three of `"end-14"`, one `"end-13"` and five of `"end-7"`, it takes six extension words where five would do, and says that no other widths need fewer. Of the samples of 8 to 14 lines that I built to sit at their fields' edges, about one in five was refused or got a needless word. None of eight lines did.
 4. **Should the search choose widths that get a design refused?** `out 900`, `out 900`, `out "end-5"` runs with `min_bits` and `max_bits` 4. Without `max_bits` the field is widened, `end` moves down, and the design is refused for a constant of -1. The message doesn't say that narrower widths would work. With offsets, this no longer takes a sample near the size of memory.
 5. **Should offsets be able to use up the search on a single field?** 4,000 lines of a signed `out "end-6000"` with `min_bits` 4 get ten bits and 1,489 extension words, with 98% of the space free. Twelve bits need none. The report does say that it was cut short, and its margin is right.
+
+## 2027-01-08, second review, at 4eaa8b5
+I found no new bug. The code is as it was for the review above, so its bug and its questions stand. I didn't retry them.
+
+### What I tried
+- 360 drawn lists of 8 to 26 fields, with pins, weights and reserved patterns that break up the space. The extension words and the space used matched an exact model. Another 301 were too large for that model.
+- Over 200 drawn designs of 8 to 32 fields and up to 12,000 lines with plain labels, of which 38 were cut short. A separate model agreed with the counts. No field had a spare bit, and no small change to one width beat the margin.
+- examples/risc.json's instructions with listings of up to 25,000 lines in which every branch is `"start+N"` or `"end-N"`, as a disassembler might write them. The slowest took 10 s. In 110 of them, adding, removing or moving one bit never beat the margin. Where the search finished, pasted pins kept the image.
+- Up to 3,000 fields among up to 1,000 reserved words (4 s at most), 32,768 instructions in one-word gaps (5 s), 100,000 samples (1 s), and chains of plain labels that push each other out of reach (21 s).
+- Numbers as fractions, exponents and more than 64 bits, nulls, wrong types, a byte order mark, UTF-16 and deep nesting. Odd values for each option, samples named like options, closed input and output, and the program piped into itself.
+
+### For the owner to decide
+README.md or NOTES.md allows the first three. The numbers go on from the list above.
+
+6. **Should a search that's cut short spend the space that it has left?** One drawn design of 32 fields and two samples of 101 lines got 454 extension words, with 2% of the space free. One more bit in one field fits there, and gives 452. The report says that it was cut short, but `--pins` prints the same layouts for wiring with no warning.
+7. **Should code that a sample copies into RAM be able to run?** Load the word of a `halt`, store it at `"end+10"`, and jump there. The run ends with `FAILED: left the program`, although the image would work in hardware. An offset makes such a place easy to name, and a boot ROM does just this.
+8. **Is a margin of everything enough for a very long list?** 500 unsigned fields with 12,000 drawn numbers got 123,807 extension words by weight, and "might need up to 123,807 fewer". That's true, but says nothing. The same kind of list with 250 fields was settled exactly.
+9. **Should a run keep output that's never printed?** A two-line loop of `out` and `jump` takes 956 MB with `--max-steps 1000000000`, and the report shows 16 values and a count. A hundred such samples take 1 GB at the default limit. Raising the limit much further, to see whether a sample ever halts, could use up the machine's memory. I didn't go that far.
