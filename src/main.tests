@@ -609,6 +609,15 @@ test "--image names exactly one sample, without --pins, even if the list is over
   })
 }
 
+test "a second --image is refused, even if the list is over" with scenarios {
+  with_tool(() => {
+    for instruction in [halt, mv] {
+      expect run_command("--image s --image t", input: design_with_samples([instruction], ""))
+        == refusal("--image can't be given more than once")
+    }
+  })
+}
+
 // The records of some instructions, and of a sample that uses only those. Its labels and numbers
 // compete for the widths.
 data Part { instructions: List<Text>, sample: Text }
