@@ -618,6 +618,22 @@ test "a second --image is refused, even if the list is over" with scenarios {
   })
 }
 
+const requests = ["", "--pins", "--image s", "--image t", "--image=t"]
+
+test "whatever options are put together, all that they ask for is printed, or they're refused"
+    with scenarios {
+  input = design_with_samples([halt], `{"words": [43981]}`)
+  options = [each(requests), each(requests), each(requests)].filter(option => option != "")
+  with_tool(() => {
+    result = run_command("--max-steps 9 {options.join(" ")}".trim(), input: input)
+    if result.exit_code == 2 {
+      expect options.size > 1 and result.stdout == "" and result.stderr.contains("--image")
+    } else {
+      for option in options { expect result.stdout.contains(printed_by(option, input)) }
+    }
+  })
+}
+
 // The records of some instructions, and of a sample that uses only those. Its labels and numbers
 // compete for the widths.
 data Part { instructions: List<Text>, sample: Text }
