@@ -41,4 +41,4 @@
 - An empty list of pins is the same as none. For a list with no instructions, `--pins` prints `[]`.
 - `added` and "with the minimum fields" go by `min_bits`, even for a pinned instruction.
 - `--pins` and `--image` refuse a design if any of its samples can't be assembled, even one that isn't asked for.
-- A bad pin, a name for `--image` that isn't exactly one sample's, and both options at once are refused even if the list is over. Samples may share a name otherwise.
+- A bad pin, a name for `--image` that isn't exactly one sample's, a second `--image`, and both options at once are refused even if the list is over. Samples may share a name otherwise.

@@ -137,7 +137,7 @@ fed4
 
 The other instructions get the best widths that the pins allow, and prefixes from the space that's left. The report gets a `pinned` column, and counts pinned patterns as assigned.
 
-Neither option runs a sample, so firmware that never halts is fine. They can't be given together, and `--image` needs a name that exactly one sample has. If the list doesn't fit, its report goes to standard error, and nothing to standard output.
+Neither option runs a sample, so firmware that never halts is fine. They can't be given together. `--image` can be given only once, and needs a name that exactly one sample has. If the list doesn't fit, its report goes to standard error, and nothing to standard output.
 
 ## A list that doesn't fit
 

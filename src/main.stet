@@ -16,17 +16,17 @@ import ./wishes { Mistake }
 
 // Fits a wish list of instructions into sixteen bits, and runs sample programs in that encoding.
 data Options {
-  design: cli.File?,             // the design, as JSON
-  max_steps: Size = 10_000_000,  // stop a sample after this many instructions
-  prints_pins: Bool = false,     // print every instruction's pin, in place of the report
-  image: cli.AnyText? = none,    // print that sample's words in hex, in place of the report
+  design: cli.File?,               // the design, as JSON
+  max_steps: Size = 10_000_000,    // stop a sample after this many instructions
+  prints_pins: Bool = false,       // print every instruction's pin, in place of the report
+  images: List<cli.AnyText> = [],  // print that sample's words in hex, in place of the report
 }
 
 Options is cli.Cli {
-  design as "DESIGN", prints_pins as "--pins", image as "--image NAME"
+  design as "DESIGN", prints_pins as "--pins", images as "--image NAME"
 }
 
-fn Options.replaces_report(self) -> Bool { @prints_pins or @image is not none }
+fn Options.replaces_report(self) -> Bool { @prints_pins or not @images.is_empty() }
 
 table Status    | exit_code: u8 {
   fits          | 0
@@ -39,10 +39,10 @@ table Status    | exit_code: u8 {
 data Outcome { status: Status, report: Text }
 
 fn examine(design: Design, options: Options) -> Outcome {
-  proved require design.is_sound()
+  proved require design.is_sound() and options.images.size <= 1
 
   // Firmware may never halt.
-  claim if options.prints_pins or options.image is not none { Machine.run never called }
+  claim if options.prints_pins or not options.images.is_empty() { Machine.run never called }
 
   // An image has the words of the sample that was named, in the encoding that the report would
   // show.
@@ -50,13 +50,13 @@ fn examine(design: Design, options: Options) -> Outcome {
     any fitting.fit(_) returned fitted {
       any trials.assemble_samples(_, used) returned images {
         identical(used, fitted.encoding) and any at, sample in design.samples {
-          sample.name == options.image?.text() and images.get(at)?.words == words
+          sample.name == options.images.first()?.text() and images.get(at)?.words == words
         }
       }
     }
   }
 
-  wanted = options.image.map(name => samples.position_of(name.text(), design.samples))
+  wanted = options.images.first().map(name => samples.position_of(name.text(), design.samples))
   Fit { encoding, widening } = fitting.fit(design) catch Overfull(problem) {
     return Outcome { status: :overfull, report: report.overfull(design.wishes, problem) }
   }
@@ -91,12 +91,22 @@ fn give_up(status: Status, message: Str) -> u8 {
 }
 
 fn main() -> u8 {
-  options = cli.read<Options>("opcode-room") catch e { return cli.report(e) }
+  options = cli.read<Options>("opcode-room", prints_help: false) catch e {
+    if e.reason is not :help { return cli.report(e) }
 
-  // As a `where` on Options, this would widen what `stet needs` lists from DESIGN to every
+    // `images` is a List only so that a second one is noticed.
+    for line in e.help { Console.print("{line}".trim_suffix(" (can be repeated)")) }
+    return 0
+  }
+
+  // As a `where` on Options, these would widen what `stet needs` lists from DESIGN to every
   // argument.
-  if options.prints_pins and options.image is not none {
+  if options.prints_pins and not options.images.is_empty() {
     return give_up(:bad_input, "--pins and --image can't be given together")
+  }
+
+  if options.images.size > 1 {
+    return give_up(:bad_input, "--image can't be given more than once")
   }
 
   source = io.reader_or_stdin(options.design?.path()).read_all() catch e {

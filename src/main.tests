@@ -618,6 +618,14 @@ test "a second --image is refused, even if the list is over" with scenarios {
   })
 }
 
+test "the help doesn't offer to repeat --image, and the last --max-steps counts" with scenarios {
+  with_tool(() => {
+    expect printed_by("--help", "").contains("in hex, in place of the report\n")
+    expect run_command("--max-steps 5 --max-steps 7", input: design_with_samples([halt], "")).stdout
+      .contains("7        7  FAILED: still running")
+  })
+}
+
 const requests = ["", "--pins", "--image s", "--image t", "--image=t"]
 
 test "whatever options are put together, all that they ask for is printed, or they're refused"
@@ -711,7 +719,7 @@ test "an image is the words that the report's run starts from" {
   example = Design.read(risc)
   results = trials.run_samples(example, fitting.fit(example).encoding, 10_000_000)
   for trial in results {
-    options = Options { design: none, image: cli.AnyText(trial.sample.name) }
+    options = Options { design: none, images: [cli.AnyText(trial.sample.name)] }
     expect examine(example, options).report.lines().map(line => line.parse_digits(16))
       == trial.image.words.map(word => some(Int(word)))
   }
