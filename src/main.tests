@@ -883,3 +883,28 @@ test "an offset that's out of reach or malformed is refused" with scenarios {
     }
   })
 }
+
+const remedy = "; it assembles with the minimum fields, so try max_bits"
+
+test "a refusal that the minimum fields would avoid says to try max_bits" with scenarios {
+  lines = [
+    `{"op": "out", "args": [900]}, {"op": "out", "args": [900]}`,
+    `{"op": "out", "args": ["end-5"]}, {"label": "end", "op": "halt"}`,
+  ]
+  widened =
+    design_with_program([with_constant("out", "out", "", "unsigned", `"min_bits": 4`)], lines)
+  narrow = design_with_program([with_constant("out", "out", "", "unsigned")], lines)
+  message = `sample "s", program[2]: the label is out of reach,`
+    + " as the unsigned constant -1 doesn't fit in sixteen bits"
+  with_tool(() => {
+    for option in ["", "--pins", "--image s"] {
+      expect run_command(option, input: widened) == refusal(message + remedy)
+    }
+
+    expect printed_by("", narrow).ends_with("s: 900 900 0\n")
+
+    // max_bits can't narrow a pin.
+    expect run_command("", input: with_pins(widened, [pin("out", "0000 00kk kkkk kkkk")]))
+      == refusal(message)
+  })
+}
