@@ -908,3 +908,71 @@ test "a refusal that the minimum fields would avoid says to try max_bits" with s
       == refusal(message)
   })
 }
+
+test "a sample that outgrows memory only with wider fields gets that remedy too" with scenarios {
+  // Until `li` takes an extension word, each `out` takes one. The other sample widens `li`.
+  list = [
+    with_constant("li", "move", "0", "unsigned", `"min_bits": 4`),
+    with_constant("out", "out", "", "signed"),
+  ]
+  li_900 = `{"op": "li", "args": ["r0", 900]}`
+  outs = `{"op": "out", "args": ["next-9"]}, `.repeat(2)
+  message = `sample "full", program[4]: it ends past the 65,536 words of memory`
+  with_tool(() => {
+    for data_words in [65532, 65533] {
+      program =
+        "{li_900}, \{\"label\": \"next\"}, {outs}\{\"words\": [{"0, ".repeat(data_words - 1)}0]}"
+      full = "\{\"name\": \"full\", \"weight\": 0, \"program\": [{program}]}, "
+      input = design_with_program(list, [li_900]).replace(`"samples": [`, `"samples": [` + full)
+      expect run_command("--pins", input: input)
+        == refusal(if data_words == 65532 { message + remedy } else { message })
+    }
+  })
+}
+
+// Numbers that widen the fields `a` and `b`, and offsets that need some of their extension words.
+fn program_near_zero(edit rng: random.Rng) -> Text {
+  size = 2 + rng.below(5)
+  lines = List.filled_by(size, _ => {
+    constant = if rng.below(3) == 0 { "\"end-{size + rng.below(4)}\"" } else { "{rng.below(900)}" }
+    "\{\"op\": \"{["a", "b"][rng.below(2)]}\", \"args\": [{constant}]}, "
+  })
+
+  "[{lines.join("")}\{\"label\": \"end\"}]"
+}
+
+// Each sample is a name and a program. With a pin, `b` has eight bits.
+fn design_near_zero(programs: [(Text, Text)], limits: Str, has_pin: Bool) -> Text {
+  list = [
+    with_constant("a", "out", "", "unsigned", limits),
+    with_constant("b", "out", "", "unsigned", if has_pin { `"min_bits": 4` } else { limits }),
+  ]
+  records = programs.map(((name, program)) => "\{\"name\": \"{name}\", \"program\": {program}}")
+  source = "\{\"instructions\": [{list.join(", ")}], \"samples\": [{records.join(", ")}]}"
+  if has_pin { with_pins(source, [pin("b", "1111 1111 kkkk kkkk")]) } else { source }
+}
+
+test "a refusal says to try max_bits exactly when that gets the refused sample through"
+    with scenarios {
+  set_time_limit(120s)
+  var rng = random.new(26), remedies = 0, others = 0
+  with_tool(() => {
+    for _ in 0..300 {
+      programs = List.filled_by(2, at => ("s{at}", program_near_zero(edit rng)))
+      has_pin = rng.below(3) == 0
+      result = run_command("--pins", input: design_near_zero(programs, `"min_bits": 4`, has_pin))
+      if result.exit_code == 0 { continue }
+
+      refused = programs.filter(((name, _)) => result.stderr.contains("sample \"{name}\""))
+      helps =
+        run_command("--pins", input: design_near_zero(refused, four_bits, has_pin)).exit_code == 0
+      expect refused.size == 1
+      expect result.stderr.ends_with(
+        if helps { "sixteen bits{remedy}\n" } else { "sixteen bits\n" }
+      )
+      if helps { remedies += 1 } else { others += 1 }
+    }
+  })
+
+  expect remedies > 30 and others > 30
+}
