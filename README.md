@@ -102,6 +102,7 @@ A label can take an **offset**: `+` or `-`, and then a decimal number of words f
 - An offset counts words and not lines, so `"show+1"` is the extension word of the instruction at `show`, if it has one. The place needn't be inside the sample, but the address or distance has to be in the kind's range.
 - If the whole text is a label of the sample, it means that label. Otherwise the offset begins at the last sign.
 - A constant with an offset may fit its field only because of its own extension word. It then keeps that word.
+- Wider fields mean fewer extension words, which can leave an offset out of range. If a refused sample would assemble with each unpinned field at its `min_bits`, the message ends with `; it assembles with the minimum fields, so try max_bits`.
 
 ## From a design to a ROM
 
@@ -207,6 +208,7 @@ Only tested:
 - No unpinned field is widened by a bit that helps no sample, even if the search is cut short. The exception, for offsets, is below.
 - A sample with no offsets gets as few extension words as its labels allow. One with offsets is placed, if it can be, so that only its oversized constants have one, even if that takes more words. Drawn samples of up to eight lines are compared with every placement. With nine lines, the program can already miss such a placement.
 - A design with no offsets gets the answer that it did before there were any.
+- A refusal says to try `max_bits` exactly when the refused sample assembles with the minimum fields.
 - Which instructions are named as too large, and when the counts lead the report to blame the pinned or reserved patterns.
 - What `--pins` prints is accepted when it's pasted in, and gives the same layouts and images. A sample that uses only pinned instructions keeps its image when more is added to the design. Both are tried on drawn designs.
 - Reading the JSON and the text of reserved patterns and pins, refusing a pin for its name or its layout, and that a well-formed design isn't refused there or when its names are looked up.

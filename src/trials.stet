@@ -5,6 +5,7 @@ import ./encoding { Encoding }
 import ./machine { Machine, Run }
 import ./samples { Sample }
 import ./semantics { state_after }
+import ./wishes { Mistake }
 
 pub data Trial { sample: read Sample, image: Image, run: Run }
 
@@ -20,7 +21,25 @@ pub fn assemble_samples(design: Design, encoding: Encoding) -> List<Image> {
     }
   }
 
-  design.samples.map(sample => assembler.assemble(sample, encoding))
+  design.samples.map(sample => {
+    assembler.assemble(sample, encoding) catch Mistake { place, problem } {
+      if not would_narrowing_help(design, sample, encoding) { fail Mistake { place, problem } }
+      remedy = "it assembles with the minimum fields, so try max_bits"
+      fail Mistake { place, problem: "{problem}; {remedy}" }
+    }
+  })
+}
+
+// Widths are chosen by size alone, and so can take away extension words that an offset relied on.
+fn would_narrowing_help(design: Design, refused: Sample, encoding: Encoding) -> Bool {
+  proved require design.is_sound() and refused.suits(design.wishes)
+
+  narrowest = design.wishes.map(wish => wish.narrowest())
+  if narrowest == encoding.constant_widths() { return false }
+
+  minimal = Encoding.of(design.reserved, design.wishes, narrowest) else panic("wider fields fit")
+  _ = assembler.assemble(refused, minimal) catch _ { return false }
+  true
 }
 
 pub fn run_samples(design: Design, encoding: Encoding, max_steps: Size) -> List<Trial> {
