@@ -65,6 +65,12 @@ test "each way that a run can end" {
   expect bench.machine.run(nop + [0], 9).ending == :not_an_instruction(1, 0)
 }
 
+test "a run that never ends keeps only the values that the report shows" {
+  bench = Bench()
+  program = bench.words("out 1 unsigned", constant: 1) + bench.words("jump 1 unsigned")
+  expect bench.machine.run(program, 1000).output == List.filled(16, u16(1))
+}
+
 test "a program can change its own extension word" {
   bench = Bench()
   program = bench.words("move 2 signed", [1, 0, 0], 3)

@@ -976,3 +976,30 @@ test "a refusal says to try max_bits exactly when that gets the refused sample t
 
   expect remedies > 30 and others > 30
 }
+
+test "an endless sample shows 16 values and a count, and one that ends shows them all"
+    with scenarios {
+  list = [
+    with_constant("li", "move", "2", "unsigned", `"min_bits": 5, "max_bits": 5`),
+    with_constant("dec", "add", "2", "signed"),
+    with_constant("bnz", "bne", "2", "relative"),
+    `{"name": "out", "operation": "out", "register_bits": [2]}`,
+  ]
+  out = `{"label": "top", "op": "out", "args": ["r1"]}`
+  again = `{"op": "bnz", "args": ["r1", "top"]}`
+  endless = design_with_program(list, [`{"op": "li", "args": ["r1", 1]}`, out, again])
+  twenty = design_with_program(list, [
+    `{"op": "li", "args": ["r1", 20]}`,
+    out,
+    `{"op": "dec", "args": ["r1", -1]}`,
+    again,
+    `{"op": "halt"}`,
+  ])
+  with_tool(() => {
+    result = run_command("--max-steps 1000000", input: endless)
+    expect result.exit_code == 3
+    expect result.stdout.ends_with("s: {"1 ".repeat(16)}and 499,984 more\n")
+    expect printed_by("--max-steps 1000000", twenty)
+      .ends_with("s: 20 19 18 17 16 15 14 13 12 11 10 9 8 7 6 5 4 3 2 1\n")
+  })
+}
