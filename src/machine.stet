@@ -2,6 +2,7 @@
 // own code. To make that quick, all 65,536 words are decoded once, into a table.
 part proofs/machine
 
+import cost
 import ./encoding { Encoding }
 import ./menu { Operation }
 import ./patterns { word_bits, word_count }
@@ -90,6 +91,10 @@ pub fn Machine.run(self, program: [u16], max_steps: Size) -> Run {
 
   // The run is what comes of decoding each instruction from memory, and doing what the menu says.
   claim result.is_ended_in(state_after(max_steps, program, @wishes, @encoding))
+
+  // However long a sample that never halts is run, it takes at most 1 MB, and keeps 16 values.
+  claim if result.ending == :out_of_steps { cost.memory() <= 1_000_000 }
+  claim if result.ending == :out_of_steps { result.output.size <= 16 }
 
   var memory = List.filled(word_count, u16(0)), registers = [u16(0); zero_slot + 1]
   memory[..program.size].copy_from(program)
