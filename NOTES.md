@@ -35,7 +35,7 @@
 - A constant is judged by its final value. An offset may put it outside its field, or its kind's range, until other lines' extension words have moved its label.
 - If such constants depend on each other's extension words, there's a choice of which take one. Of those choices, the one that's taken has the fewest extension words for constants that end up fitting their fields, then the fewest constants outside their kind's range, and then the fewest words. Only eight lines of a sample are tried both ways. If more are in doubt, those furthest from fitting take one first, which may miss the best choice.
 - A shift by 16 or more shifts every bit out.
-- Data and expected output may be written from -32,768 to 65,535. Output is printed unsigned. Of a sample that never halts, only the first 16 values are printed.
+- Data and expected output may be written from -32,768 to 65,535. Output is printed unsigned. Of a sample that never halts, only the first 16 values are printed, with a count of the rest, and its memory doesn't grow with the steps.
 - A design is refused if, with the widths that were chosen, a sample is larger than memory or a label, with any offset, is outside its constant's range. Either refusal says to try `max_bits` if that sample would assemble with the minimum fields and the pins, whatever they'd do to the other samples.
 - A field that the design's format doesn't have is refused, so that a misspelling isn't ignored.
 - An empty list of pins is the same as none. For a list with no instructions, `--pins` prints `[]`.

@@ -201,7 +201,8 @@ Proved, of every sample:
 - A constant that's outside its field's "in one word" range has an extension word. One that's inside has none, unless it has an offset, when it may have one anyway. Where offsets allow several placements, this rule is checked on each one that's tried.
 - `--image` takes those words from the sample that you named, and the report's run starts from them too. Neither `--image` nor `--pins` runs a sample.
 - Once its names are looked up, it's refused only if it's larger than memory or a constant, such as a label's, is outside its kind's range. That's judged with the widths and the extension words that the program chose, so a sample can be refused although other choices would work.
-- Its run decodes each instruction from memory, with any extension word, and does what the menu says. Its output, its ending and its counts of steps and fetches are that run's. The menu is written out for that proof in src/semantics.stet. That it matches the table above is only tested, by a separate plain interpreter and cases worked by hand.
+- Its run decodes each instruction from memory, with any extension word, and does what the menu says. Its ending and its counts of steps and fetches are that run's. So is its output: all of it if the run ends, and otherwise the first 16 values and a count of the rest. The menu is written out for that proof in src/semantics.stet. That it matches the table above is only tested, by a separate plain interpreter and cases worked by hand.
+- A run that's stopped by `--max-steps` allocates at most 1 MB, however many steps it takes. That's by Stet's model of memory.
 
 Only tested:
 - The widths are the best that keep the pins, or within the margin that the report gives, and its counts of extension words by weight are right. On thousands of small designs, with registers, data, labels and pins, they're compared with every choice of widths, also when they're searched in the quicker way that long lists are. So are thousands with offsets, whose sizes come from the program's own placing. Lists of up to 3,000 fields, with no labels, pins or reserved patterns, are compared with a plain knapsack.
@@ -221,3 +222,5 @@ Placing a sample's labels is never cut short. If each extension word pushes one 
 An offset can leave a constant outside its field until other lines' extension words move its label. Where lines depend on each other like that, eight in a sample are tried with an extension word and without, counting those with plain labels. With more than that, the sample may get extension words that some other placement would avoid, or be refused where another would be in range, and tens of thousands of them can take minutes. If the search for widths is cut short too, that sample's fields may keep a bit that doesn't help.
 
 Tens of thousands of pins that are scattered over the space take several seconds, as that many reserved patterns do.
+
+A sample that ends after more than 65,536 values of output is run twice, so that one that never ends needn't keep them.

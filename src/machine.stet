@@ -15,11 +15,34 @@ pub type Ending =
   | left_program(address: u16)
   | not_an_instruction(address: u16, word: u16)
 
-pub data Run { ending: Ending, output: List<u16>, steps: Int, extension_fetches: Int }
+// `output` has the first values that were output, and `values_left_out` counts the rest.
+pub data Run {
+  ending: Ending,
+  output: List<u16>,
+  values_left_out: Int = 0,
+  steps: Int,
+  extension_fetches: Int,
+}
 
+// An endless loop can output millions of values, which would bury the report.
+const runaway_values_kept = 16
+
+// There's no telling whether a run will end, so one that does, with more output than this, is run
+// again to get it all.
+const values_kept_at_first = 65_536
+
+// A run that ends has all its output, and one that doesn't has up to 16 values.
 pub spec fn Run.is_ended_in(self, state: State) -> Bool {
+  @agrees_with(state)
+    and @output.size
+      == if @ending == :out_of_steps { min(state.output.size, 16) } else { state.output.size }
+}
+
+spec fn Run.agrees_with(self, state: State) -> Bool {
   @ending == (state.ending else :out_of_steps)
-    and @output == state.output
+    and @values_left_out >= 0
+    and @output.size + @values_left_out == state.output.size
+    and @output == state.output[..@output.size]
     and @steps == state.steps
     and @extension_fetches == state.extension_fetches
 }
@@ -96,14 +119,34 @@ pub fn Machine.run(self, program: [u16], max_steps: Size) -> Run {
   claim if result.ending == :out_of_steps { cost.memory() <= 1_000_000 }
   claim if result.ending == :out_of_steps { result.output.size <= 16 }
 
+  run = @run_keeping(values_kept_at_first, program, max_steps)
+  if run.ending == :out_of_steps {
+    kept = run.output.first_items(runaway_values_kept)
+    values_left_out = run.values_left_out + run.output.size - kept.size
+    return Run { ..run, output: copy kept, values_left_out }
+  }
+
+  if run.values_left_out == 0 { return run }
+  @run_keeping(run.output.size + run.values_left_out, program, max_steps)
+}
+
+fn Machine.run_keeping(self, max_values: Size, program: [u16], max_steps: Size) -> Run {
+  require program.size <= word_count
+  claim result.agrees_with(state_after(max_steps, program, @wishes, @encoding))
+  claim result.output.size == min(result.output.size + result.values_left_out, max_values)
+  claim cost.memory() <= 300_000 + 8 * max_values
+
   var memory = List.filled(word_count, u16(0)), registers = [u16(0); zero_slot + 1]
   memory[..program.size].copy_from(program)
 
-  var output = List<u16>(), next = u16(0), steps = 0, extension_fetches = 0
-  var ending = Ending.out_of_steps
+  var kept = List.filled(max_values, u16(0)), value_count = 0
+  var next = u16(0), steps = 0, extension_fetches = 0, ending = Ending.out_of_steps
+  spec var output = List<u16>()
   while steps < max_steps {
     invariant state_after(steps, program, @wishes, @encoding)
       == State { memory, registers: registers[..zero_slot], next, output, steps, extension_fetches }
+    invariant value_count == output.size and kept.size == max_values
+    invariant every at in 0..min(value_count, max_values) { kept[at] == output[at] }
 
     spec before = state_after(steps, program, @wishes, @encoding)
     spec after = state_after(steps + 1, program, @wishes, @encoding)
@@ -163,7 +206,11 @@ pub fn Machine.run(self, program: [u16], max_steps: Size) -> Run {
       :branch_unless_below => if first >= middle { next = last }
       :jump => next = last
       :call => first = replace(edit next, last)
-      :output => output.push(last)
+      :output => {
+        if value_count < max_values { kept[value_count] = last }
+        value_count += 1
+        spec output = output + [last]
+      }
       :no_operation => {}
       :halt => {
         ending = :halted
@@ -175,5 +222,12 @@ pub fn Machine.run(self, program: [u16], max_steps: Size) -> Run {
       == State { memory, registers: registers[..zero_slot], next, output, steps, extension_fetches }
   }
 
-  Run { ending, output, steps, extension_fetches }
+  kept.truncate(value_count)
+  Run {
+    ending,
+    output: copy kept,
+    values_left_out: value_count - kept.size,
+    steps,
+    extension_fetches,
+  }
 }

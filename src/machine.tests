@@ -71,6 +71,26 @@ test "a run that never ends keeps only the values that the report shows" {
   expect bench.machine.run(program, 1000).output == List.filled(16, u16(1))
 }
 
+test "a run that ends keeps all its output, however much there is and however it ends" {
+  bench = Bench()
+
+  // It counts r1 down from 0 and around to 0 again, and then outputs that as often as it's told to.
+  out = bench.words("out 1", [1, 0, 0])
+  counting =
+    out + bench.words("add 2 signed", [1, 0, 0], -1) + bench.words("bne 2 unsigned", [1, 0, 0])
+  for extra in 0..3 {
+    program = counting + List.filled(extra, out[0])
+    expected = List.filled_by(65536, at => u16.wrap(-at)) + List.filled(extra, u16(0))
+    for last_words in [bench.words("halt 0"), [0], []] {
+      run = bench.machine.run(program + last_words, 200_000)
+      expect run.output == expected and run.values_left_out == 0
+    }
+
+    stopped = bench.machine.run(program, 3 * 65536 + extra)
+    expect stopped.output == expected[..16] and stopped.values_left_out == expected.size - 16
+  }
+}
+
 test "a program can change its own extension word" {
   bench = Bench()
   program = bench.words("move 2 signed", [1, 0, 0], 3)
@@ -178,6 +198,11 @@ test "random programs run as they do on the plain version" {
       program.append(bench.words("out 1", [u8(word % 4), 0, 0]))
     }
 
-    expect bench.machine.run(program, 80) == bench.run_plainly(program, 80)
+    var expected = bench.run_plainly(program, 80)
+    if expected.ending == :out_of_steps and expected.output.size > 16 {
+      expected.values_left_out = expected.output.split_off(16).size
+    }
+
+    expect bench.machine.run(program, 80) == expected
   }
 }

@@ -173,19 +173,10 @@ fn comparison(output: [u16], expected: [u16]) -> Text {
   "FAILED: it output {output.size.with_noun("value")}, not {expected.size}"
 }
 
-// An endless loop can output millions of values, which would bury the report.
-const runaway_values_shown = 16
-
 fn shown_output(run: Run) -> Text {
-  shown = if run.ending == :out_of_steps {
-    run.output.first_items(runaway_values_shown)
-  } else {
-    run.output[..]
-  }
-
-  text = shown.map(value => "{value}").join(" ")
-  if shown.size == run.output.size { return text }
-  "{text} and {(run.output.size - shown.size).with_commas()} more"
+  text = run.output.map(value => "{value}").join(" ")
+  if run.values_left_out == 0 { return text }
+  "{text} and {run.values_left_out.with_commas()} more"
 }
 
 fn gain(widening: Widening, has_pins: Bool) -> Text {
