@@ -1,13 +1,15 @@
 // Turns a sample into words.
 part offsets, proofs/assembler
 
+import ./cascade { Trigger }
 import ./encoding { Encoding, Instruction }
 import ./layouts { Kind, Operands, Words, max_registers }
 import ./patterns { Width, word_bits, word_count }
 import ./samples { Constant, Line, Sample, Use }
 import ./wishes { Mistake }
 
-// `addresses` has each line's address, and then the sample's size. `passes` is what it took.
+// `addresses` has each line's address, and then the sample's size. `passes` is what it took,
+// with each round of a cascade counted as one.
 pub data Placement { addresses: List<Int>, passes: Int }
 
 // A sample as it's loaded into memory, from address 0.
@@ -59,7 +61,7 @@ pub fn place(sample: Sample, widths: [Width]) -> Placement {
       addresses = best_choice(
         sample.lines,
         widths,
-        extended,
+        bounds.nearest,
         bounds.lines_to_try(sample.lines, widths),
         edit passes,
       )
@@ -99,6 +101,9 @@ fn stretch(lines: [Line], widths: [Width], extended: [Size]) -> Placement {
     prove addresses[0] == 0
       and every at, size in sizes { addresses[at + 1] == addresses[at] + size }
     proof oversized_stays_so(lines, earlier, addresses, widths)
+    if passes == passes_before_cascade {
+      passes += stretch_by_cascade(lines, widths, edit sizes, edit addresses)
+    }
 
     var has_grown = false
     spec before = sizes
@@ -125,6 +130,52 @@ fn stretch(lines: [Line], widths: [Width], extended: [Size]) -> Placement {
 
     if not has_grown { return Placement { addresses, passes } }
   }
+}
+
+// Plain passes are quicker for the few that most samples need.
+const passes_before_cascade = 16
+
+// Does what the rest of `stretch`'s passes would, and returns how many of them it spared.
+fn stretch_by_cascade(
+  lines: [Line],
+  widths: [Width],
+  edit sizes: List<Int>,
+  edit addresses: List<Int>,
+) -> Int {
+  triggers: List<Trigger?> = List.filled_by(lines.size, at => {
+    if sizes[at] != 1 { return none }
+    Reach { start, end, excess } = try reach_of(lines[at], at, addresses, widths)
+    Trigger { start, end, count: 1 - excess }
+  })
+
+  grown = cascade.follow(triggers)
+  for at in 0..lines.size {
+    sizes[at] += grown.before[at + 1] - grown.before[at]
+    addresses[at + 1] += grown.before[at + 1]
+  }
+
+  grown.rounds
+}
+
+// Each extension word on the lines from `start` up to `end` moves a constant by one. `excess` is
+// how far it is past its field's range, in the direction that they move it.
+data Reach { start: Size, end: Size, excess: Int }
+
+// Returns none unless the line's constant has a label.
+fn reach_of(line: Line, at: Size, addresses: [Int], widths: [Width]) -> Reach? {
+  :code(Use { wish, constant: some(constant), .. }) = line else return none
+  :label(target, _) = constant.source else return none
+  value = value_of(constant, at, addresses)
+  (least, greatest) = constant.kind.short_range(widths[wish])
+  if constant.kind != :relative {
+    return Reach { start: 0, end: target, excess: value - greatest }
+  }
+
+  if target > at {
+    return Reach { start: at, end: target, excess: value - greatest }
+  }
+
+  Reach { start: target, end: at, excess: least - value }
 }
 
 inline fn size_at(line: Size, addresses: [Int]) -> Int { addresses[line + 1] - addresses[line] }

@@ -268,3 +268,46 @@ test "offsets get no needless extension word, and the fewest, if any placement a
 
   expect needless_rounds > 500 and rescued_rounds > 5000
 }
+
+// Jumps that are each pushed out of nine bits by about as many extension words as there are lines
+// ahead of it in a drawn order, between itself and its label.
+fn chain_of_jumps(size: Size, edit rng: random.Rng) -> List<Line> {
+  ranks = List.filled_by(size, _ => rng.below(size))
+  List.filled_by(size, at => {
+    (kind, target) = (Kind.all[rng.below(3)], rng.below(size))
+    from = if kind == :relative { at } else { 0 }
+    ahead = ranks[min(from, target)..max(from, target)].count(rank => rank < ranks[at])
+    magnitude = kind.short_range(9).1 + 1 - ahead + rng.below(2)
+    value = if kind == :relative and target <= at { -magnitude } else { magnitude }
+    jump(kind, :label(target, value - target + from))
+  })
+}
+
+test "a long chain gets the extension words that adding them one at a time gives" {
+  var rng = random.new(27), long_chains = 0
+  for _ in 0..100 {
+    lines = chain_of_jumps(1 + rng.below(150), edit rng)
+    var sizes = List.filled(lines.size, 1)
+    while List
+          .filled_by(lines.size, at => at)
+          .find_where(at => sizes[at] == 1 and not plainly_fits(lines, at, sizes, 9))
+        is some(at) {
+      sizes[at] = 2
+    }
+
+    placed = place(sample_of(lines), [9; 3])
+    expect placed.addresses == List.filled_by(lines.size + 1, at => sizes[..at].sum())
+    long_chains += Int(placed.passes > passes_before_cascade)
+  }
+
+  expect long_chains > 20
+}
+
+test "a long chain of words that can't be needed is taken back as far as it goes" {
+  // With a word on every line, the first is 510 and just fits, and each is one more than the last.
+  // A gap of one stops that at line 40.
+  lines = List.filled_by(60, at => jump(:unsigned, :label(60, 390 + at + Int(at >= 40))))
+  var passes = 0
+  furthest = furthest_addresses(lines, List.filled_by(61, at => at), [9; 3], edit passes)
+  expect furthest == List.filled_by(61, at => at + max(at - 40, 0))
+}

@@ -93,9 +93,27 @@ fn furthest_addresses(
     if need_of(lines[at], at, nearest) is none { size_at(at, nearest) } else { 2 }
   })
 
+  first_pass = passes
   loop {
     passes += 1
     for at, size in sizes { addresses[at + 1] = addresses[at] + size }
+    if passes == first_pass + passes_before_cascade {
+      shrunk = cascade.follow(List.filled_by(lines.size, at => {
+        if sizes[at] == size_at(at, nearest) or not fits(lines[at], at, nearest, widths) {
+          return none
+        }
+
+        Reach { start, end, excess } = try reach_of(lines[at], at, addresses, widths)
+        Trigger { start, end, count: excess }
+      }))
+
+      for at in 0..lines.size {
+        sizes[at] -= shrunk.before[at + 1] - shrunk.before[at]
+        addresses[at + 1] -= shrunk.before[at + 1]
+      }
+
+      passes += shrunk.rounds
+    }
 
     var has_shrunk = false
     for at, line in lines {
@@ -154,26 +172,33 @@ fn Bounds.lines_to_try(self, lines: [Line], widths: [Width]) -> List<Size> {
   @doubtful + others.first_items(max_lines_tried - @doubtful.size)
 }
 
-// Tries each of the `optional` lines with an extension word and without, and returns the best
-// addresses.
+// Tries each of the `optional` lines with an extension word and without, on top of those that the
+// `nearest` addresses have, and returns the best addresses.
 fn best_choice(
   lines: [Line],
   widths: [Width],
-  extended: [Size],
+  nearest: [Int],
   optional: [Size],
   edit passes: Int,
 ) -> List<Int> {
   claim is_settled(lines, result, widths)
 
   var best: (Waste, List<Int>)? = none
+
+  // A choice goes on from where it got without its lowest bit, which is the latest choice with one
+  // bit fewer. `latest[n]` has the lines that took two words in the latest with n bits.
+  var latest = List.filled(optional.size + 1, two_word_lines(nearest))
   for mask in 0..1 << optional.size {
-    var chosen = copy extended
-    for bit, at in optional {
-      if (mask >> bit) & 1 == 1 { chosen.push(at) }
+    bits = mask.count_ones()
+    chosen = if mask == 0 {
+      copy latest[0]
+    } else {
+      latest[bits - 1] + [optional[mask.trailing_zeros()]]
     }
 
     trial = stretch(lines, widths, chosen)
     passes += trial.passes
+    latest[bits] = two_word_lines(trial.addresses)
     if not has_right_sizes(lines, trial.addresses, widths) { continue }
 
     waste = Waste.of(lines, trial.addresses, widths)
@@ -182,6 +207,15 @@ fn best_choice(
   }
 
   best?.1 else panic("it's enough to give every doubtful line an extension word")
+}
+
+fn two_word_lines(addresses: [Int]) -> List<Size> {
+  var found = List<Size>()
+  for at in 0..addresses.size - 1 {
+    if size_at(at, addresses) == 2 { found.push(at) }
+  }
+
+  found
 }
 
 fn has_right_sizes(lines: [Line], addresses: [Int], widths: [Width]) -> Bool {
