@@ -98,11 +98,12 @@ fn stretch(lines: [Line], widths: [Width], extended: [Size]) -> Placement {
     passes += 1
     spec earlier = addresses
     for at, size in sizes { addresses[at + 1] = addresses[at] + size }
-    prove addresses[0] == 0
-      and every at, size in sizes { addresses[at + 1] == addresses[at] + size }
+    prove are_end_to_end(lines, sizes, addresses)
     proof oversized_stays_so(lines, earlier, addresses, widths)
     if passes == passes_before_cascade {
+      spec unchained = addresses
       passes += stretch_by_cascade(lines, widths, edit sizes, edit addresses)
+      proof oversized_stays_so(lines, unchained, addresses, widths)
     }
 
     var has_grown = false
@@ -142,6 +143,13 @@ fn stretch_by_cascade(
   edit sizes: List<Int>,
   edit addresses: List<Int>,
 ) -> Int {
+  proved require are_end_to_end(lines, sizes, addresses)
+  claim are_end_to_end(lines, sizes, addresses)
+  claim every at, line in lines {
+    sizes[at] == (old sizes)[at]
+      or ((old sizes)[at] == 1 and sizes[at] == 2 and is_oversized(line, at, addresses, widths))
+  }
+
   triggers: List<Trigger?> = List.filled_by(lines.size, at => {
     if sizes[at] != 1 { return none }
     Reach { start, end, excess } = try reach_of(lines[at], at, addresses, widths)
@@ -150,6 +158,15 @@ fn stretch_by_cascade(
 
   grown = cascade.follow(triggers)
   for at in 0..lines.size {
+    invariant sizes.size == lines.size and addresses.size == lines.size + 1
+    invariant every each, size in old sizes {
+      sizes[each] == size + if each < at { grown.before[each + 1] - grown.before[each] } else { 0 }
+    }
+
+    invariant every each, address in old addresses {
+      addresses[each] == address + if each <= at { grown.before[each] } else { 0 }
+    }
+
     sizes[at] += grown.before[at + 1] - grown.before[at]
     addresses[at + 1] += grown.before[at + 1]
   }

@@ -38,6 +38,13 @@ proof fn oversized_stays_so(lines: [Line], earlier: [Int], later: [Int], widths:
   }
 }
 
+spec fn are_end_to_end(lines: [Line], sizes: [Int], addresses: [Int]) -> Bool {
+  sizes.size == lines.size
+    and addresses.size == sizes.size + 1
+    and addresses[0] == 0
+    and every at, size in sizes { addresses[at + 1] == addresses[at] + size }
+}
+
 spec fn have_offsets(lines: [Line], positions: [Size]) -> Bool {
   every at in positions { at < lines.size and has_offset(lines[at]) }
 }
