@@ -83,7 +83,7 @@ test "it finds what assembling with every choice of widths finds" {
     hasty = widen(design, room, Effort { steps_left: rng.below(2000) })
     expect assembled_cost(design, hasty.widths)?.words == hasty.words
     expect hasty.floor <= best.words <= hasty.words <= hasty.words_before
-    expect fields_with_a_spare_bit(design, hasty.widths) == []
+    expect better_widths(design, hasty.widths, Space(design.reserved)) == []
     if hasty.words > best.words { hasty_misses += 1 }
   }
 
@@ -180,26 +180,43 @@ fn plain_words_by_weight(design: Design, widths: [Width]) -> Int {
   design.samples.sum(each => plain_extension_words(each.lines, widths) * each.weight)
 }
 
-// The fields that could give back a bit, and leave the samples as small as they are.
-fn fields_with_a_spare_bit(design: Design, widths: [Width]) -> List<Text> {
-  spare_bits_by(design, widths, plain_words_by_weight)
+// The changes to one field's width that would fit, and make the samples smaller or leave them as
+// small in less space. Any pinned patterns are reserved in `space`.
+fn better_widths(design: Design, widths: [Width], space: Space) -> List<Text> {
+  better_widths_by(design, widths, space, plain_words_by_weight)
 }
 
-fn spare_bits_by(
+fn better_widths_by(
   design: Design,
   widths: [Width],
+  space: Space,
   count_words: fn(Design, [Width]) -> Int,
 ) -> List<Text> {
   words = count_words(design, widths)
-  var names = List<Text>()
+  var found = List<Text>()
   for at, wish in design.wishes {
-    if widths[at] == wish.min_width() or wish.pin is not none { continue }
-    var narrower = copy widths
-    narrower[at] -= 1
-    if count_words(design, narrower) <= words { names.push(wish.name) }
+    if wish.pin is not none { continue }
+    for width in wish.min_width()..=wish.max_width() {
+      var changed = copy widths
+      changed[at] = width
+      if not all_get_prefixes(design.wishes, changed, space) { break }
+      if (count_words(design, changed), width) < (words, widths[at]) {
+        found.push("{width} bits for {wish.name}")
+      }
+    }
   }
 
-  names
+  found
+}
+
+fn all_get_prefixes(list: [Wish], widths: [Width], take space: Space) -> Bool {
+  for at, wish in list {
+    if wish.pin is not none { continue }
+    order = Width.of(wish.register_bits.sum() + widths[at]) else return false
+    if space.assign(order) is none { return false }
+  }
+
+  true
 }
 
 // Tries every width for each wish after those in `widths`, on the real allocator. Any pinned
@@ -254,7 +271,7 @@ fn check_mixed_design(edit rng: random.Rng) -> Bool {
   hasty = widen(design, Room(space), Effort { steps_left: rng.below(1000) })
   expect assembled_cost(design, hasty.widths)?.words == hasty.words
   expect hasty.floor <= best.words <= hasty.words <= hasty.words_before
-  expect fields_with_a_spare_bit(design, hasty.widths) == []
+  expect better_widths(design, hasty.widths, space) == []
   hasty.words > best.words
 }
 
@@ -315,7 +332,7 @@ test "it finds the best widths that keep the pins, or a margin that reaches them
       hasty = widen(design, room, effort)
       expect assembled_cost(design, hasty.widths)?.words == hasty.words
       expect hasty.floor <= best.words <= hasty.words <= hasty.words_before
-      expect fields_with_a_spare_bit(design, hasty.widths) == []
+      expect better_widths(design, hasty.widths, space) == []
       misses += Int(hasty.words > best.words)
     }
   }
@@ -496,10 +513,7 @@ fn check_design_with_offsets(edit rng: random.Rng) -> (Bool, Bool) {
     hasty = widen(design, room, effort)
     expect placed_words_by_weight(design, hasty.widths) == hasty.words
     expect hasty.floor <= best.words <= hasty.words
-    if effort.steps_to_trim >= 1000 {
-      expect spare_bits_by(design, hasty.widths, placed_words_by_weight) == []
-    }
-
+    expect better_widths_by(design, hasty.widths, space, placed_words_by_weight) == []
     if hasty.words > best.words { has_missed = true }
   }
 
@@ -566,4 +580,58 @@ test "a doubt that no width can settle doesn't keep the search from finishing" {
 
   found = widen(design, Room(Space([])), Effort { steps_left: 1_000_000 })
   expect found.words == 1000 and found.floor == 1000
+}
+
+// A dozen fields in a space that they may or may not fill, with many more lines than can be tried
+// both ways, and samples that each use only some of the fields.
+fn long_design(edit rng: random.Rng) -> Design {
+  list = List.filled_by(2 + rng.below(11), at => {
+    constant = ConstantField { kind: Kind.all[rng.below(3)], min_bits: rng.below(4) }
+    register_bits = [RegisterWidth(rng.below(4)), 0]
+    Wish { name: "op{at}", operation: :add, register_bits, constant }
+  })
+
+  span = 10 + rng.below(4)
+  reserved = List.filled_by(16 - span, at => {
+    Pattern { mask: u16(1) << (span + at), bits: u16(1) << (span + at) }
+  })
+
+  samples = List.filled_by(1 + rng.below(3), _ => {
+    (size, first_wish, most_back) = (1 + rng.below(60), rng.below(list.size), rng.below(3) * 60)
+    lines = List.filled_by(size, _ => {
+      wish = first_wish + rng.below(list.size - first_wish)
+      kind = list[wish].constant?.kind else panic("each has a constant")
+      source: Source = match rng.below(4) {
+        0 => :number(rng.below(300))
+        1 => :label(rng.below(size), 0)
+        else => :label(size, -rng.below(most_back + 1))
+      }
+
+      Line.code(Use { wish, registers: [0; 3], constant: Constant { kind, source } })
+    })
+
+    Sample {
+      name: "s",
+      weight: u16(rng.below(4)),
+      lines: lines + [Line.words([])],
+      expected_output: none,
+    }
+  })
+
+  Design { reserved, wishes: list, samples }
+}
+
+test "however soon the search stops, no one field would be better with another width" {
+  set_time_limit(120s)
+  var rng = random.new(26), cut_short = 0
+  for _ in 0..300 {
+    design = long_design(edit rng)
+    space = Space(design.reserved)
+    found = widen(design, Room(space), Effort { steps_left: rng.below(20_000) })
+    expect better_widths_by(design, found.widths, space, placed_words_by_weight) == []
+    expect found.words == placed_words_by_weight(design, found.widths)
+    cut_short += Int(found.floor < found.words)
+  }
+
+  expect cut_short > 100
 }
