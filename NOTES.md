@@ -17,7 +17,9 @@
 11. If I paste what `--pins` prints into that design, it's accepted, and every layout and image is the same.
 12. An image is exactly the words that the report's run of that sample starts from.
 13. An operand with an offset leads exactly that many words from where its label really is.
-14. A design that was accepted before there were offsets gets the same answer as it did.
+14. A design that was accepted before there were offsets gets the same answer as it did, unless its search was cut short.
+15. Changing one unpinned field's width never gives a list that fits and smaller samples.
+16. No unpinned field has an added bit that it could lose for nothing.
 
 ## Other rules
 - Instructions that are too large for a word are named in the list's order. Any others are then reported as "the rest of the list", just as they would be by themselves, and the table has every unpinned instruction.
@@ -25,7 +27,7 @@
 - Widths are chosen by the samples' weighted size alone: the fewest extension words, with each sample counted `weight` times, however often a line runs. That's so even if other widths would let a refused sample through.
 - Space that helps no sample stays free, and is listed as remaining.
 - The search's allowance of work is fixed, and no option changes it.
-- Of the widths that need equally few extension words, those that take the least opcode space are chosen. A search that runs out of work may miss them, but even then no unpinned field has an added bit that it could lose for nothing. The exception is a field in a sample whose offsets may fit only thanks to extension words. Its bits are tried one at a time, within a second fixed allowance.
+- Of the widths that need equally few extension words, those that take the least opcode space are chosen. A search that runs out of work may miss them. Its fields are then changed one at a time, in the list's order, until rules 15 and 16 hold, however long that takes.
 - Prefixes are assigned in the list's order, each from the lowest of the smallest free blocks that will do, as if the pinned patterns were reserved. The same design always gets the same report.
 - A sample is loaded at address 0 of 65,536 words, and starts there. Its registers and the rest of memory start at 0, and r0 is an ordinary register.
 - Code and data share memory, so a sample can change its own code. It fails if it runs a word that's no instruction, or one beyond those that it was loaded with. That's about an instruction's first word.

@@ -52,9 +52,25 @@ pub spec fn is_settled(lines: [Line], addresses: [Int], widths: [Width]) -> Bool
 pub fn place(sample: Sample, widths: [Width]) -> Placement {
   claim is_settled(sample.lines, result.addresses, widths)
 
+  place_within(Int.max_value(), sample, widths) else panic("no sample is that large")
+}
+
+// How many extension words `place` gives the sample, or none if that's more than `limit`.
+pub fn extension_words(sample: Sample, widths: [Width], limit: Int) -> Int? {
+  shortest = sample.lines.sum(line => shortest_size(line))
+  placed = try place_within(shortest + limit, sample, widths)
+  words = placed.addresses[sample.lines.size] - shortest
+  if words <= limit { words } else { none }
+}
+
+// Many doubts are slow to settle, so this gives up once it's sure to need more than `max_size`.
+fn place_within(max_size: Int, sample: Sample, widths: [Width]) -> Placement? {
+  claim if result is some(placed) { is_settled(sample.lines, placed.addresses, widths) }
+
   var extended = List<Size>(), passes = 0
   loop {
     bounds = Bounds.of(sample.lines, widths, widths, edit extended, edit passes)
+    if bounds.nearest[sample.lines.size] > max_size { return none }
     if bounds.doubtful.is_empty() { return Placement { addresses: bounds.nearest, passes } }
 
     if bounds.doubtful.size <= max_lines_tried {

@@ -29,8 +29,7 @@ pub data Packing { orders: List<Width>, cost: Cost, floor: Cost }
 // sample.
 pub data Effort {
   steps_left: Int,
-  max_tradeoffs: Int = 4_000_000,    // One limit's table may take about 100 MB.
-  steps_to_trim: Int = 300_000_000,  // This much more may go to taking back bits that don't help.
+  max_tradeoffs: Int = 4_000_000,  // One limit's table may take about 100 MB.
 }
 
 pub fn Effort.spend(edit self, steps: Int) { @steps_left -= steps }

@@ -293,14 +293,35 @@ pub inline fn Outlook.least_need(self, line: Line, at: Size) -> (Size, Int)? {
 fn Bounds.undecided_wishes(self, lines: [Line], narrowest: [Width], widest: [Width]) -> List<Size> {
   var found = List<Size>()
   for at, line in lines {
-    :code(Use { wish, constant: some(constant), .. }) = line else continue
-    (near, far) = (value_of(constant, at, @nearest), value_of(constant, at, @furthest))
-    least = width_for(constant.kind, least_between(near, far))
-    most = max(width_for(constant.kind, near), width_for(constant.kind, far))
+    Needs { wish, least, most } = @needs_of(line, at) else continue
     if max(least, narrowest[wish] + 1) <= min(most, widest[wish]) { found.push(wish) }
   }
 
   found
+}
+
+// The narrowest field that holds a constant is from `least` to `most` bits, where 17 means none.
+pub data Needs { wish: Size, least: Int, most: Int }
+
+inline fn Bounds.needs_of(self, line: Line, at: Size) -> Needs? {
+  :code(Use { wish, constant: some(constant), .. }) = line else return none
+  (near, far) = (value_of(constant, at, @nearest), value_of(constant, at, @furthest))
+  least = width_for(constant.kind, least_between(near, far))
+  Needs { wish, least, most: max(width_for(constant.kind, near), width_for(constant.kind, far)) }
+}
+
+// What each constant might need, whichever lines take an extension word.
+pub fn possible_needs(sample: Sample) -> List<Needs> {
+  var bounds = Bounds { nearest: [0], furthest: [0] }
+  for at, line in sample.lines {
+    has_constant = line is :code(use) and use.constant is not none
+    bounds.nearest.push(bounds.nearest[at] + shortest_size(line))
+    bounds.furthest.push(bounds.furthest[at] + shortest_size(line) + Int(has_constant))
+  }
+
+  List
+    .filled_by(sample.lines.size, at => bounds.needs_of(sample.lines[at], at))
+    .filter_map(each => each)
 }
 
 // Whether a constant falls short with some widths in this range. If none does, then narrowing a

@@ -6,11 +6,14 @@
 // and a knapsack over those distances gives a floor for the whole range. An offset can make
 // a label's nearest place a bad one, so such a constant counts with the best value that it might
 // have.
-import ./assembler { Outlook }
+part polishing
+
+import ./assembler { Needs, Outlook }
 import ./design { Design }
 import ./knapsack { Choice, Cost, Effort }
 import ./patterns { Width, word_bits }
-import ./room { Room }
+import ./room { Room, demand, need, order_count }
+import ./samples { Sample }
 import ./wishes { Wish, narrowest_orders, orders_of }
 
 // The counts are of extension words in all the samples, each times its weight. `words_before` is
@@ -89,8 +92,7 @@ pub fn widen(design: Design, room: Room, allowance: Effort) -> Widening {
   }
 
   if floor < best_cost {
-    effort.steps_left = effort.steps_to_trim
-    best = without_spare_bits(design, best, edit effort)
+    best = polished(design, room, best, edit effort)
     best_cost = true_cost(design, best, edit effort)
   }
 
@@ -99,48 +101,6 @@ pub fn widen(design: Design, room: Room, allowance: Effort) -> Widening {
     words: best_cost.words,
     words_before: cost_before.words,
     floor: min(floor, best_cost).words,
-  }
-}
-
-// A search that stops short may have widened a field for a label that ended up nearer than
-// expected, or out of its reach. Narrowing each field to the constants that it really holds adds no
-// extension word that counts, and so moves no label in those samples. But where an offset may fall
-// short, there's no telling what a bit is worth without trying, and that's done only while the
-// effort lasts.
-fn without_spare_bits(design: Design, widths: [Width], edit effort: Effort) -> List<Width> {
-  claim result.size == widths.size and every at, width in result { width <= widths[at] }
-  claim if are_allowed(design.wishes, widths) { are_allowed(design.wishes, result) }
-
-  narrowest = design.wishes.map(wish => wish.narrowest())
-  var to_try = Set<Size>()
-  for sample in design.samples {
-    if not assembler.may_fall_short(sample, narrowest, widths) { continue }
-    for line in sample.lines {
-      if line is :code(use) { to_try.add(use.wish) }
-    }
-  }
-
-  var trimmed = copy widths
-  loop {
-    tallies = tally_constants(design, trimmed, trimmed, edit effort)
-    for at in 0..widths.size {
-      if not to_try.has(at) {
-        trimmed[at] = tallies[at].width_in_use(narrowest[at], trimmed[at])
-      }
-    }
-
-    var words = true_cost(design, trimmed, edit effort).words, has_narrowed = false
-    for at in to_try {
-      while trimmed[at] > narrowest[at] and not effort.is_spent() {
-        var narrower = copy trimmed
-        narrower[at] -= 1
-        cost = true_cost(design, narrower, edit effort)
-        if cost.words > words { break }
-        (trimmed, words, has_narrowed) = (narrower, cost.words, true)
-      }
-    }
-
-    if not has_narrowed { return trimmed }
   }
 }
 

@@ -352,14 +352,19 @@ test "a search that's cut short doesn't widen a field for a label that stays out
     :words([0, 0, 0, 0, 0]),
     jump(:unsigned, :number(2)),
   ]
-  design = Design {
-    reserved: [Pattern { mask: 32, bits: 32 }],
+  var design = Design {
+    reserved: [Pattern { mask: 16, bits: 16 }],
     wishes: list,
     samples: [Sample { name: "s", weight: 1, lines, expected_output: none }],
   }
 
   hasty = widen(design, Room(Space(design.reserved)), Effort { steps_left: 0 })
   expect hasty.widths == [2, 0, 0] and hasty.words == 2
+
+  // Five bits reach it anyway.
+  design.reserved = [Pattern { mask: 32, bits: 32 }]
+  roomier = widen(design, Room(Space(design.reserved)), Effort { steps_left: 0 })
+  expect roomier.widths == [2, 0, 5] and roomier.words == 1
 }
 
 fn jump(kind: Kind, source: Source) -> Line {
@@ -507,7 +512,7 @@ fn check_design_with_offsets(edit rng: random.Rng) -> (Bool, Bool) {
   var has_missed = false
   for effort in [
     Effort { steps_left: rng.below(3000) },
-    Effort { steps_left: 0, steps_to_trim: rng.below(1000) },
+    Effort { steps_left: 0 },
     Effort { steps_left: 1_000_000_000, max_tradeoffs: 0 },
   ] {
     hasty = widen(design, room, effort)
@@ -624,7 +629,7 @@ fn long_design(edit rng: random.Rng) -> Design {
 test "however soon the search stops, no one field would be better with another width" {
   set_time_limit(120s)
   var rng = random.new(26), cut_short = 0
-  for _ in 0..300 {
+  for _ in 0..600 {
     design = long_design(edit rng)
     space = Space(design.reserved)
     found = widen(design, Room(space), Effort { steps_left: rng.below(20_000) })

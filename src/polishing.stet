@@ -1,0 +1,116 @@
+// Improves the widths from a search that was cut short, one field at a time, until no field would
+// be better with another. That's promised for every design, so it goes on when the effort is spent.
+part of widening
+
+// What's known of a field, whatever the widths are. `samples` are those that use it and have some
+// weight. If `may_need[width]` is false, that width places them just as one bit fewer does.
+//
+// Unless one of them has an offset that may fall short, the field `is_steady`: more bits never make
+// a sample larger, and narrowing it to the constants that it holds moves no label.
+data Field {
+  samples: List<Size> = [],
+  may_need: [Bool; word_bits + 2] = [false; word_bits + 2],
+  is_steady: Bool = true,
+}
+
+fn fields_of(design: Design) -> List<Field> {
+  claim result.size == design.wishes.size
+
+  narrowest = design.wishes.map(wish => wish.narrowest())
+  widest = design.wishes.map(wish => wish.widest())
+  var fields = List.filled(design.wishes.size, Field {})
+  for at, sample in design.samples {
+    if sample.weight == 0 { continue }
+
+    is_steady = not assembler.may_fall_short(sample, narrowest, widest)
+    for Needs { wish, least, most } in assembler.possible_needs(sample) {
+      edit field = fields[wish]
+      if field.samples.last() != at { field.samples.push(at) }
+      field.may_need[least..most + 1].fill(true)
+      if not is_steady { field.is_steady = false }
+    }
+  }
+
+  fields
+}
+
+// Each change saves extension words, or else saves space and adds none, so this ends.
+fn polished(design: Design, room: Room, widths: [Width], edit effort: Effort) -> List<Width> {
+  proved require are_allowed(design.wishes, widths) and room.holds(orders_of(design.wishes, widths))
+  claim are_allowed(design.wishes, result) and room.holds(orders_of(design.wishes, result))
+
+  fields = fields_of(design)
+  var best = copy widths
+  var words = design.samples.map(sample => weighted_words(sample, widths))
+  loop {
+    before = copy best
+    for at, tally in tally_constants(design, before, before, edit effort) {
+      if fields[at].is_steady {
+        best[at] = tally.width_in_use(design.wishes[at].narrowest(), best[at])
+      }
+    }
+
+    var spare = spare_patterns(design.wishes, best, room)
+    for at, wish in design.wishes {
+      field = fields[at]
+      lowest = if field.is_steady { best[at] + 1 } else { wish.narrowest() }
+      for width in reverse lowest..wish.widest() + 1 {
+        if width == best[at] or not (field.may_need[width] or width == wish.narrowest()) {
+          continue
+        }
+
+        if not has_room(spare, wish.order(best[at]), wish.order(width)) { continue }
+
+        var trial = copy best
+        trial[at] = width
+
+        // A wider field has to save a word, and a narrower one mustn't add any.
+        limit = field.samples.sum(each => words[each]) - Int(width > best[at])
+        if words_within(limit, design, field.samples, trial) is some(counts) {
+          for position, each in field.samples { words[each] = counts[position] }
+          best = trial
+          spare = spare_patterns(design.wishes, best, room)
+        } else if field.is_steady {
+          break
+        }
+      }
+    }
+
+    if best == before { return best }
+  }
+}
+
+fn weighted_words(sample: Sample, widths: [Width]) -> Int {
+  words = assembler.extension_words(sample, widths, sample.lines.size)
+  sample.weight * (words else panic("a line takes at most one"))
+}
+
+// The extension words of each of these samples, by weight, or none if they add up to over `limit`.
+fn words_within(limit: Int, design: Design, samples: [Size], widths: [Width]) -> List<Int>? {
+  if limit < 0 { return none }
+
+  var counts = List<Int>(), left = limit
+  for at in samples {
+    sample = design.samples[at]
+    words = sample.weight * try assembler.extension_words(sample, widths, left / sample.weight)
+    counts.push(words)
+    left -= words
+  }
+
+  counts
+}
+
+// What's left of each of the room's counts.
+fn spare_patterns(wishes: [Wish], widths: [Width], room: Room) -> List<Int> {
+  orders = List.filled_by(wishes.size, at => wishes[at].order(widths[at]))
+  List.filled_by(order_count, least => room.patterns[least] - demand(orders, least))
+}
+
+// Whether an instruction can go from one order to another.
+fn has_room(spare: [Int], from: Size, to: Size) -> Bool {
+  for least, patterns in spare {
+    if patterns + demand([from], least) < demand([to], least) { return false }
+  }
+
+  true
+}
