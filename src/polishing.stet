@@ -43,18 +43,31 @@ fn polished(design: Design, room: Room, widths: [Width], edit effort: Effort) ->
   var best = copy widths
   var words = design.samples.map(sample => weighted_words(sample, widths))
   loop {
+    invariant are_allowed(design.wishes, best) and room.holds(orders_of(design.wishes, best))
+
     before = copy best
     for at, tally in tally_constants(design, before, before, edit effort) {
+      invariant are_allowed(design.wishes, best) and room.holds(orders_of(design.wishes, best))
+
       if fields[at].is_steady {
+        spec orders = orders_of(design.wishes, best)
         best[at] = tally.width_in_use(design.wishes[at].narrowest(), best[at])
+        prove orders_of(design.wishes, best)
+          == orders.with_item_at(at, design.wishes[at].order(best[at]))
       }
     }
 
     var spare = spare_patterns(design.wishes, best, room)
     for at, wish in design.wishes {
+      invariant are_allowed(design.wishes, best) and room.holds(orders_of(design.wishes, best))
+      invariant is_spare(spare, orders_of(design.wishes, best), room)
+
       field = fields[at]
       lowest = if field.is_steady { best[at] + 1 } else { wish.narrowest() }
       for width in reverse lowest..wish.widest() + 1 {
+        invariant are_allowed(design.wishes, best) and room.holds(orders_of(design.wishes, best))
+        invariant is_spare(spare, orders_of(design.wishes, best), room)
+
         if width == best[at] or not (field.may_need[width] or width == wish.narrowest()) {
           continue
         }
@@ -63,6 +76,9 @@ fn polished(design: Design, room: Room, widths: [Width], edit effort: Effort) ->
 
         var trial = copy best
         trial[at] = width
+        prove orders_of(design.wishes, trial)
+          == orders_of(design.wishes, best).with_item_at(at, wish.order(width))
+        proof one_order_changes(orders_of(design.wishes, best), at, wish.order(width))
 
         // A wider field has to save a word, and a narrower one mustn't add any.
         limit = field.samples.sum(each => words[each]) - Int(width > best[at])
@@ -100,17 +116,35 @@ fn words_within(limit: Int, design: Design, samples: [Size], widths: [Width]) ->
   counts
 }
 
-// What's left of each of the room's counts.
+// `spare` is what these orders leave of each of the room's counts.
+spec fn is_spare(spare: [Int], orders: [Size], room: Room) -> Bool {
+  spare.size == order_count
+    and every least in 0..order_count { spare[least] == room.patterns[least] - need(orders, least) }
+}
+
 fn spare_patterns(wishes: [Wish], widths: [Width], room: Room) -> List<Int> {
+  claim is_spare(result, orders_of(wishes, widths), room)
+
   orders = List.filled_by(wishes.size, at => wishes[at].order(widths[at]))
   List.filled_by(order_count, least => room.patterns[least] - demand(orders, least))
 }
 
 // Whether an instruction can go from one order to another.
 fn has_room(spare: [Int], from: Size, to: Size) -> Bool {
+  claim result
+    == every least, patterns in spare { patterns + need([from], least) >= need([to], least) }
+
   for least, patterns in spare {
     if patterns + demand([from], least) < demand([to], least) { return false }
   }
 
   true
+}
+
+proof fn one_order_changes(orders: [Size], at: Size, order: Size) {
+  require at < orders.size
+  claim every least in 0..order_count {
+    need(orders.with_item_at(at, order), least)
+      == need(orders, least) - need([orders[at]], least) + need([order], least)
+  }
 }
