@@ -1,7 +1,7 @@
 # Notes
 
 ## Open questions
-- What should happen to a constant that fits its field only because of its own extension word? In four signed bits, `"end-9"` on the line before `end` is -8 without that word, which doesn't fit, and -7 with it, which would. For now it keeps the word, which holds -7, since the operand then leads to the right place. In the same way, an unsigned constant that would be -1 without its extension word is accepted, as 0 with it.
+None.
 
 ## Rules that must always hold
 1. No word ever decodes as two of my instructions.
@@ -35,6 +35,7 @@
 - Labels and offsets don't wrap around. A relative jump to a label 40,002 words ahead is refused, although the number -25,534 gets there, and so is a signed constant for a label above 32,767.
 - An offset may have leading zeros. One above 65,535 makes the whole text an unknown label.
 - A constant is judged by its final value. An offset may put it outside its field, or its kind's range, until other lines' extension words have moved its label.
+- A constant that fits, or is in range, only because of its own extension word keeps that word. In four bits, on the line before `end`, a signed `"end-9"` has one that holds -7, and an unsigned `"end-2"` has one that holds 0.
 - If such constants depend on each other's extension words, there's a choice of which take one. Of those choices, the one that's taken has the fewest extension words for constants that end up fitting their fields, then the fewest constants outside their kind's range, and then the fewest words. Only eight lines of a sample are tried both ways. If more are in doubt, those furthest from fitting take one first, which may miss the best choice.
 - A shift by 16 or more shifts every bit out.
 - Data and expected output may be written from -32,768 to 65,535. Output is printed unsigned. Of a sample that never halts, only the first 16 values are printed, with a count of the rest, and its memory doesn't grow with the steps.
@@ -44,3 +45,4 @@
 - `added` and "with the minimum fields" go by `min_bits`, even for a pinned instruction.
 - `--pins` and `--image` refuse a design if any of its samples can't be assembled, even one that isn't asked for.
 - A bad pin, a name for `--image` that isn't exactly one sample's, a second `--image`, and both options at once are refused even if the list is over. Samples may share a name otherwise.
+- If `--max-steps` is given more than once, the last one counts.

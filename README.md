@@ -89,6 +89,8 @@ Output
 
 **`samples`** are the programs. A line has an `op` with its `args`, or `words` of data, and may have a `label`. A label can stand for any constant, if its address or distance is in that kind's range. If a sample gives its `output`, the run has to match it. Its `weight`, from 0 to 65,535 and 1 by default, is how many times its size counts.
 
+Code runs only within the words that a sample was loaded with, and a jump beyond them fails as `left the program`. If a sample copies code and then runs it, set room aside for the copy with `words`.
+
 A label can take an **offset**: `+` or `-`, and then a decimal number of words from 0 to 65,535, with no spaces. These lines read the third word of a table, which is 30, and its last, which is 40:
 
 ```json
@@ -101,7 +103,8 @@ A label can take an **offset**: `+` or `-`, and then a decimal number of words f
 
 - An offset counts words and not lines, so `"show+1"` is the extension word of the instruction at `show`, if it has one. The place needn't be inside the sample, but the address or distance has to be in the kind's range.
 - If the whole text is a label of the sample, it means that label. Otherwise the offset begins at the last sign.
-- A constant with an offset may fit its field only because of its own extension word. It then keeps that word.
+- A constant with an offset may fit its field, or be in its kind's range, only because of its own extension word. It then keeps that word. Other lines' extension words may bring it into range too.
+- **Widening may remove an extension word that you meant to patch.** If `show` is `out 900` and its field grows to ten bits, `"show+1"` is the next instruction, and nothing warns you. A `max_bits` or a pin that's too narrow for the constant keeps the word.
 - Wider fields mean fewer extension words, which can leave an offset out of range. If a refused sample would assemble with each unpinned field at its `min_bits`, the message ends with `; it assembles with the minimum fields, so try max_bits`.
 
 ## From a design to a ROM

@@ -845,6 +845,48 @@ test "an offset can name an extension word, so that a sample can patch it" with 
   })
 }
 
+test "widening can remove the word that a patch is for, and max_bits or a pin keeps it"
+    with scenarios {
+  list = [
+    with_constant("li", "move", "2", "unsigned"),
+    with_constant("st", "store", "2", "unsigned"),
+  ]
+  lines = [
+    `{"op": "li", "args": ["r1", 7]}, {"op": "st", "args": ["r1", "show+1"]}`,
+    `{"label": "show", "op": "out", "args": [900]}, {"label": "end", "op": "halt"}`,
+  ]
+  narrow = design_with_program(list + [with_constant("out", "out", "", "unsigned")], lines)
+  free = design_with_program(
+    list + [with_constant("out", "out", "", "unsigned", `"min_bits": 4`)],
+    lines,
+  )
+  with_tool(() => {
+    for input in [narrow, with_pins(free, [pin("out", "0000 0000 1000 kkkk")])] {
+      stdout = printed_by("", input)
+      expect stdout.contains("s          1      5           1      4        5  halted\n")
+      expect stdout.ends_with("s: 7\n")
+    }
+
+    expect run_command("", input: free).stdout.ends_with("s: 900\n")
+  })
+}
+
+test "code that a sample copies runs only in room that was set aside" with scenarios {
+  list = [
+    with_constant("ld", "load", "2", "unsigned"),
+    with_constant("st", "store", "2", "unsigned"),
+    with_constant("j", "jump", "", "unsigned"),
+  ]
+  copying = `{"op": "ld", "args": ["r1", "stop"]}, {"op": "st", "args": ["r1", "copy"]},`
+    + ` {"op": "j", "args": ["copy"]}, {"label": "stop", "op": "halt"}, {"label": "copy"}`
+  with_tool(() => {
+    expect run_command("", input: design_with_program(list, [copying])).stdout
+      .contains("FAILED: left the program, at 0x0004\n")
+    expect printed_by("", design_with_program(list, [copying, `{"words": [0]}`]))
+      .contains("halted\n")
+  })
+}
+
 test "an extension word that its constant fits without is counted and run" with scenarios {
   input = design_with_program(
     [with_constant("outk", "out", "", "signed")],
