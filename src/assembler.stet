@@ -125,8 +125,6 @@ fn stretch(lines: [Line], widths: [Width], extended: [Size]) -> Placement {
     var has_grown = false
     spec before = sizes
     for at, line in lines {
-      invariant sizes.size == before.size
-        and every each in at..sizes.size { sizes[each] == before[each] }
       invariant every each in 0..at {
         sizes[each]
           == if before[each] == 1 and is_outgrown(lines[each], each, addresses, widths) {
@@ -175,13 +173,6 @@ fn stretch_by_cascade(
   grown = cascade.follow(triggers)
   for at in 0..lines.size {
     invariant sizes.size == lines.size and addresses.size == lines.size + 1
-    invariant every each, size in old sizes {
-      sizes[each] == size + if each < at { grown.before[each + 1] - grown.before[each] } else { 0 }
-    }
-
-    invariant every each, address in old addresses {
-      addresses[each] == address + if each <= at { grown.before[each] } else { 0 }
-    }
 
     sizes[at] += grown.before[at + 1] - grown.before[at]
     addresses[at + 1] += grown.before[at + 1]

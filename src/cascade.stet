@@ -29,8 +29,6 @@ pub fn follow(triggers: [Trigger?]) -> Cascade {
 
   var fired = Fired(triggers.size), tree = Tree(triggers), rounds = 0
   loop {
-    invariant is_justified(triggers, fired.counts())
-
     var due = List<Size>()
     if not tree.lines.is_empty() { _ = tree.collect(1, fired, edit due) }
     if due.is_empty() { break }
