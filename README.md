@@ -205,24 +205,27 @@ Proved, of every sample:
 - `--image` takes those words from the sample that you named, and the report's run starts from them too. Neither `--image` nor `--pins` runs a sample.
 - Once its names are looked up, it's refused only if it's larger than memory or a constant, such as a label's, is outside its kind's range. That's judged with the widths and the extension words that the program chose, so a sample can be refused although other choices would work.
 - Its run decodes each instruction from memory, with any extension word, and does what the menu says. Its ending and its counts of steps and fetches are that run's. So is its output: all of it if the run ends, and otherwise the first 16 values and a count of the rest. The menu is written out for that proof in src/semantics.stet. That it matches the table above is only tested, by a separate plain interpreter and cases worked by hand.
-- A run that's stopped by `--max-steps` allocates at most 1 MB, however many steps it takes. That's by Stet's model of memory.
+- A run that's stopped by `--max-steps` uses at most 1 MB, however many steps it takes, and keeps only those 16 values. That's by Stet's model of memory.
 
 Only tested:
 - The widths are the best that keep the pins, or within the margin that the report gives, and its counts of extension words by weight are right. On thousands of small designs, with registers, data, labels and pins, they're compared with every choice of widths, also when they're searched in the quicker way that long lists are. So are thousands with offsets, whose sizes come from the program's own placing. Lists of up to 3,000 fields, with no labels, pins or reserved patterns, are compared with a plain knapsack.
-- No unpinned field is widened by a bit that helps no sample, even if the search is cut short. The exception, for offsets, is below.
+- Even if the search is cut short, no one unpinned field has another width that fits and makes the samples smaller, or a narrower one that leaves them as small. Every such change is tried on thousands of drawn designs, with offsets and without.
 - A sample with no offsets gets as few extension words as its labels allow. One with offsets is placed, if it can be, so that only its oversized constants have one, even if that takes more words. Drawn samples of up to eight lines are compared with every placement. With nine lines, the program can already miss such a placement.
-- A design with no offsets gets the answer that it did before there were any.
+- Long chains of extension words, each of which pushes another label out of reach, take seconds at most, even behind eight offsets in doubt.
+- A design with no offsets gets the answer that it did before there were any, unless its search is cut short.
 - A refusal says to try `max_bits` exactly when the refused sample assembles with the minimum fields.
 - Which instructions are named as too large, and when the counts lead the report to blame the pinned or reserved patterns.
 - What `--pins` prints is accepted when it's pasted in, and gives the same layouts and images. A sample that uses only pinned instructions keeps its image when more is added to the design. Both are tried on drawn designs.
 - Reading the JSON and the text of reserved patterns and pins, refusing a pin for its name or its layout, and that a well-formed design isn't refused there or when its names are looked up.
 - Printing the report, the pins and an image, comparing a run with its expected output, and the exit code. Words that are put together from the printed layouts are decoded, and the printed blocks are compared with the reserved patterns as they were written.
 
-The search for widths has a fixed allowance of work, which takes a few seconds. Where a few dozen constant fields compete for the space, fewer than a hundred uses of labels can be too much to settle, and so can many hundreds of fields with no labels. The report then gives the best widths that it found, and the most that any others could save. Some of the remaining space might then still help a field.
+The search for widths has a fixed allowance of work, which takes a few seconds. Where a few dozen constant fields compete for the space, fewer than a hundred uses of labels can be too much to settle, and so can many hundreds of fields with no labels. The best widths that it found are then improved one field at a time, until no single change helps, and the report gives the most that any others could save.
 
-Placing a sample's labels is never cut short. If each extension word pushes one more label out of reach, that can take half a minute for a sample that fills memory.
+Placing a sample's labels is never cut short. Even if each extension word pushes one more label out of reach, that takes seconds at most for a sample that fills memory.
 
-An offset can leave a constant outside its field until other lines' extension words move its label. Where lines depend on each other like that, eight in a sample are tried with an extension word and without, counting those with plain labels. With more than that, the sample may get extension words that some other placement would avoid, or be refused where another would be in range, and tens of thousands of them can take minutes. If the search for widths is cut short too, that sample's fields may keep a bit that doesn't help.
+An offset can leave a constant outside its field until other lines' extension words move its label. Where lines depend on each other like that, eight in a sample are tried with an extension word and without, counting those with plain labels. With more than that, the sample may get extension words that some other placement would avoid, or be refused where another would be in range, and tens of thousands of them can take minutes.
+
+Improving one field at a time has no allowance, and places each sample that uses the field again for each width that might help. That's slow for a sample with thousands of offsets that depend on each other, such as `"end-6000"` on every line, and more so the more fields it uses. With one field, 4,000 such lines take a few seconds. With 300 fields, 3,000 lines can take 20 seconds, and 10,000 can take eight minutes. 30,000 lines can take over a quarter of an hour with just three fields. Pinning those fields, or setting their `max_bits` to their `min_bits`, leaves nothing to try.
 
 Tens of thousands of pins that are scattered over the space take several seconds, as that many reserved patterns do.
 
