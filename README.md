@@ -205,7 +205,7 @@ Proved, of every sample:
 - `--image` takes those words from the sample that you named, and the report's run starts from them too. Neither `--image` nor `--pins` runs a sample.
 - Once its names are looked up, it's refused only if it's larger than memory or a constant, such as a label's, is outside its kind's range. That's judged with the widths and the extension words that the program chose, so a sample can be refused although other choices would work.
 - Its run decodes each instruction from memory, with any extension word, and does what the menu says. Its ending and its counts of steps and fetches are that run's. So is its output: all of it if the run ends, and otherwise the first 16 values and a count of the rest. The menu is written out for that proof in src/semantics.stet. That it matches the table above is only tested, by a separate plain interpreter and cases worked by hand.
-- A run that's stopped by `--max-steps` uses at most 1 MB, however many steps it takes, and keeps only those 16 values. That's by Stet's model of memory.
+- A run that's stopped by `--max-steps` gathers at most 2 MB of output, however many steps it takes, and keeps only those 16 values. That nothing else grows with the steps was only measured.
 
 Only tested:
 - The widths are the best that keep the pins, or within the margin that the report gives, and its counts of extension words by weight are right. On thousands of small designs, with registers, data, labels and pins, they're compared with every choice of widths, also when they're searched in the quicker way that long lists are. So are thousands with offsets, whose sizes come from the program's own placing. Lists of up to 3,000 fields, with no labels, pins or reserved patterns, are compared with a plain knapsack.
@@ -229,4 +229,4 @@ Improving one field at a time has no allowance, and places each sample that uses
 
 Tens of thousands of pins that are scattered over the space take several seconds, as that many reserved patterns do.
 
-A sample that ends after more than 65,536 values of output is run twice, so that one that never ends needn't keep them.
+A sample that ends after more than 1,048,576 values of output is run twice, so that one that never ends needn't keep them.

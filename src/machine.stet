@@ -2,7 +2,6 @@
 // own code. To make that quick, all 65,536 words are decoded once, into a table.
 part proofs/machine
 
-import cost
 import ./encoding { Encoding }
 import ./menu { Operation }
 import ./patterns { word_bits, word_count }
@@ -29,7 +28,7 @@ const runaway_values_kept = 16
 
 // There's no telling whether a run will end, so one that does, with more output than this, is run
 // again to get it all.
-const values_kept_at_first = 65_536
+const values_kept_at_first = 1 << 20
 
 // A run that ends has all its output, and one that doesn't has up to 16 values.
 pub spec fn Run.is_ended_in(self, state: State) -> Bool {
@@ -115,9 +114,14 @@ pub fn Machine.run(self, program: [u16], max_steps: Size) -> Run {
   // The run is what comes of decoding each instruction from memory, and doing what the menu says.
   claim result.is_ended_in(state_after(max_steps, program, @wishes, @encoding))
 
-  // However long a sample that never halts is run, it takes at most 1 MB, and keeps 16 values.
-  claim if result.ending == :out_of_steps { cost.memory() <= 1_000_000 }
-  claim if result.ending == :out_of_steps { result.output.size <= 16 }
+  // However long a sample that never halts is run, it gathers at most 2 MB of output, and ends up
+  // with at most 16 values.
+  claim if result.ending == :out_of_steps {
+    result.output.size <= 16
+      and every Machine.run_keeping(_, _, _, _) returned gathered {
+        gathered.output.size <= 1 << 20
+      }
+  }
 
   run = @run_keeping(values_kept_at_first, program, max_steps)
   if run.ending == :out_of_steps {
@@ -134,19 +138,18 @@ fn Machine.run_keeping(self, max_values: Size, program: [u16], max_steps: Size) 
   require program.size <= word_count
   claim result.agrees_with(state_after(max_steps, program, @wishes, @encoding))
   claim result.output.size == min(result.output.size + result.values_left_out, max_values)
-  claim cost.memory() <= 300_000 + 8 * max_values
 
   var memory = List.filled(word_count, u16(0)), registers = [u16(0); zero_slot + 1]
   memory[..program.size].copy_from(program)
 
-  var kept = List.filled(max_values, u16(0)), value_count = 0
+  var kept = List<u16>(), values_left_out = 0
   var next = u16(0), steps = 0, extension_fetches = 0, ending = Ending.out_of_steps
   spec var output = List<u16>()
   while steps < max_steps {
     invariant state_after(steps, program, @wishes, @encoding)
       == State { memory, registers: registers[..zero_slot], next, output, steps, extension_fetches }
-    invariant value_count == output.size and kept.size == max_values
-    invariant every at in 0..min(value_count, max_values) { kept[at] == output[at] }
+    invariant kept.size + values_left_out == output.size
+    invariant kept.size == min(output.size, max_values) and kept == output[..kept.size]
 
     spec before = state_after(steps, program, @wishes, @encoding)
     spec after = state_after(steps + 1, program, @wishes, @encoding)
@@ -207,8 +210,7 @@ fn Machine.run_keeping(self, max_values: Size, program: [u16], max_steps: Size) 
       :jump => next = last
       :call => first = replace(edit next, last)
       :output => {
-        if value_count < max_values { kept[value_count] = last }
-        value_count += 1
+        if kept.size < max_values { kept.push(last) } else { values_left_out += 1 }
         spec output = output + [last]
       }
       :no_operation => {}
@@ -222,12 +224,5 @@ fn Machine.run_keeping(self, max_values: Size, program: [u16], max_steps: Size) 
       == State { memory, registers: registers[..zero_slot], next, output, steps, extension_fetches }
   }
 
-  kept.truncate(value_count)
-  Run {
-    ending,
-    output: copy kept,
-    values_left_out: value_count - kept.size,
-    steps,
-    extension_fetches,
-  }
+  Run { ending, output: kept, values_left_out, steps, extension_fetches }
 }

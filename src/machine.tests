@@ -72,21 +72,27 @@ test "a run that never ends keeps only the values that the report shows" {
 }
 
 test "a run that ends keeps all its output, however much there is and however it ends" {
+  set_time_limit(120s)
   bench = Bench()
 
-  // It counts r1 down from 0 and around to 0 again, and then outputs that as often as it's told to.
+  // It counts r1 down from 0 and around to 0 again, 16 times, which is all that's kept at first.
   out = bench.words("out 1", [1, 0, 0])
-  counting =
-    out + bench.words("add 2 signed", [1, 0, 0], -1) + bench.words("bne 2 unsigned", [1, 0, 0])
+  counting = bench.words("move 2 unsigned", [2, 0, 0], 16)
+    + out
+    + bench.words("add 2 signed", [1, 0, 0], -1)
+    + bench.words("bne 2 unsigned", [1, 0, 0], 2)
+    + bench.words("add 2 signed", [2, 0, 0], -1)
+    + bench.words("bne 2 unsigned", [2, 0, 0], 2)
   for extra in 0..3 {
     program = counting + List.filled(extra, out[0])
-    expected = List.filled_by(65536, at => u16.wrap(-at)) + List.filled(extra, u16(0))
+    expected =
+      List.filled_by(values_kept_at_first, at => u16.wrap(-at)) + List.filled(extra, u16(0))
     for last_words in [bench.words("halt 0"), [0], []] {
-      run = bench.machine.run(program + last_words, 200_000)
+      run = bench.machine.run(program + last_words, 4_000_000)
       expect run.output == expected and run.values_left_out == 0
     }
 
-    stopped = bench.machine.run(program, 3 * 65536 + extra)
+    stopped = bench.machine.run(program, 1 + 16 * (3 * 65536 + 2) + extra)
     expect stopped.output == expected[..16] and stopped.values_left_out == expected.size - 16
   }
 }
