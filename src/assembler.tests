@@ -311,3 +311,29 @@ test "a long chain of words that can't be needed is taken back as far as it goes
   furthest = furthest_addresses(lines, List.filled_by(61, at => at), [9; 3], edit passes)
   expect furthest == List.filled_by(61, at => at + max(at - 40, 0))
 }
+
+fn passes_charged(take lines: List<Line>, narrowest: Width, widest: Width) -> Int {
+  Outlook.of(sample_of(lines), [narrowest; 3], [widest; 3]).passes
+}
+
+// These counts aren't right or wrong, but they decide where a search is cut short. With others, the
+// same design could get another report.
+test "the search is charged the same passes for each way of placing a sample" {
+  expect passes_charged([jump(:signed, :number(7))], 4, 4) == 1
+  expect passes_charged([jump(:signed, :number(8))], 4, 4) == 2
+
+  // Three lines are in doubt, and are tried both ways if every width places them alike.
+  few_doubts = [-11, -12, -11].map(offset => jump(:signed, :label(3, offset))) + [padding(0)]
+  expect passes_charged(few_doubts, 4, 4) == 12
+  expect passes_charged(few_doubts, 3, 5) == 2
+
+  many_doubts = List.filled(40, jump(:signed, :label(40, -48))) + [padding(0)]
+  expect passes_charged(many_doubts, 4, 4) == 5
+
+  // In one chain, each extension word leads to the next. In the other, each is taken back in turn.
+  growing = List.filled_by(60, at => jump(:unsigned, :label(60, 451 - at))) + [padding(0)]
+  shrinking = List.filled_by(60, at => jump(:unsigned, :label(61, 388 + at)))
+    + [jump(:signed, :label(61, -317)), padding(0)]
+  expect passes_charged(growing, 9, 9) == 61
+  expect passes_charged(shrinking, 9, 9) == 63
+}
