@@ -1,5 +1,5 @@
 // Turns a sample into words.
-part offsets, proofs/assembler
+part offsets, outlook, proofs/assembler
 
 import ./cascade { Trigger }
 import ./encoding { Encoding, Instruction }
@@ -69,22 +69,22 @@ fn place_within(max_size: Int, sample: Sample, widths: [Width]) -> Placement? {
 
   var extended = List<Size>(), passes = 0
   loop {
-    bounds = Bounds.of(sample.lines, widths, widths, edit extended, edit passes)
-    if bounds.nearest[sample.lines.size] > max_size { return none }
-    if bounds.doubtful.is_empty() { return Placement { addresses: bounds.nearest, passes } }
+    survey = Survey.of(sample.lines, widths, widths, edit extended, edit passes)
+    if survey.nearest()[sample.lines.size] > max_size { return none }
 
-    if bounds.doubtful.size <= max_lines_tried {
-      addresses = best_choice(
-        sample.lines,
-        widths,
-        bounds.nearest,
-        bounds.lines_to_try(sample.lines, widths),
-        edit passes,
-      )
+    doubt = match take survey {
+      :placed(addresses) => return Placement { addresses, passes }
+      :in_doubt(doubt) => doubt
+    }
+
+    nearest = doubt.extremes.nearest
+    if doubt.lines.size <= max_lines_tried {
+      optional = doubt.lines_to_try(sample.lines, widths)
+      addresses = best_choice(sample.lines, widths, nearest, optional, edit passes)
       return Placement { addresses, passes }
     }
 
-    worst = bounds.doubtful.max_by(at => overrun(sample.lines[at], at, bounds.nearest, widths))
+    worst = doubt.lines.max_by(at => overrun(sample.lines[at], at, nearest, widths))
     extended.push(worst else panic("some line is in doubt"))
   }
 }

@@ -44,39 +44,55 @@ fn falling_short(lines: [Line], addresses: [Int], widths: [Width]) -> List<Size>
 }
 
 // However a sample is placed, no two of its lines are closer than at the `nearest` addresses, or
-// further apart than at the `furthest`. The `doubtful` lines fall short at the nearest, but others'
-// extension words might bring them in. If there are none, the furthest aren't worked out.
-data Bounds { nearest: List<Int>, furthest: List<Int> = [], doubtful: List<Size> = [] }
+// further apart than at the `furthest`.
+data Extremes { nearest: List<Int>, furthest: List<Int> }
 
-// The bounds for any widths from `narrowest` to `widest`, if the lines in `extended` have extension
-// words. It adds to those the lines that nothing can bring in.
-fn Bounds.of(
+// These `lines` are *in doubt*: they fall short at the nearest addresses, but others' extension
+// words might bring them in.
+data Doubt { lines: List<Size>, extremes: Extremes }
+
+// How far a sample can be placed without choosing which lines take an extension word.
+type Survey = placed(addresses: List<Int>) | in_doubt(Doubt)
+
+// Surveys the lines for any widths from `narrowest` to `widest`, if those in `extended` have
+// extension words. It adds to those the lines that nothing can bring in. If it can place them, the
+// addresses are for the widest.
+fn Survey.of(
   lines: [Line],
   narrowest: [Width],
   widest: [Width],
   edit extended: List<Size>,
   edit passes: Int,
-) -> Bounds {
+) -> Survey {
   proved require have_offsets(lines, extended)
-  claim have_offsets(lines, extended) and have_offsets(lines, result.doubtful)
-  claim if narrowest == widest and result.doubtful.is_empty() {
-    is_settled(lines, result.nearest, widest)
+  claim have_offsets(lines, extended)
+  claim match result {
+    :placed(addresses) => if narrowest == widest { is_settled(lines, addresses, widest) }
+    :in_doubt(doubt) => have_offsets(lines, doubt.lines)
   }
 
   loop {
     near = stretch(lines, widest, extended)
     passes += near.passes
-    doubtful = falling_short(lines, near.addresses, narrowest)
-    if doubtful.is_empty() { return Bounds { nearest: near.addresses } }
+    short = falling_short(lines, near.addresses, narrowest)
+    if short.is_empty() { return :placed(near.addresses) }
 
     furthest = furthest_addresses(lines, near.addresses, narrowest, edit passes)
-    bounds = Bounds { nearest: near.addresses, furthest, doubtful }
-    hopeless = bounds.doubtful.filter(at => {
-      bounds.need_at_best(lines[at], at) is some((wish, width)) and width > widest[wish]
+    extremes = Extremes { nearest: near.addresses, furthest }
+    hopeless = short.filter(at => {
+      extremes.need_at_best(lines[at], at) is some((wish, width)) and width > widest[wish]
     })
 
-    if hopeless.is_empty() { return bounds }
+    if hopeless.is_empty() { return :in_doubt(Doubt { lines: short, extremes }) }
     extended.append(hopeless)
+  }
+}
+
+// No placement has its lines closer than these.
+fn Survey.nearest(self) -> [Int] {
+  match self {
+    :placed(addresses) => addresses
+    :in_doubt(doubt) => doubt.extremes.nearest
   }
 }
 
@@ -131,7 +147,7 @@ fn furthest_addresses(
 
 // A doubtful line's wish, and the narrowest field that might hold its constant. Its own extension
 // word can't help with that.
-fn Bounds.need_at_best(self, line: Line, at: Size) -> (Size, Int)? {
+fn Extremes.need_at_best(self, line: Line, at: Size) -> (Size, Int)? {
   :code(use) = line else return none
   constant = try use.constant
   near = value_of(constant, at, @nearest)
@@ -160,16 +176,17 @@ const max_lines_tried = 8
 
 // The doubtful lines, and then those that fit so far but may not in the end. One of those can be
 // oversized by its own extension word, and that word can bring a doubtful line in.
-fn Bounds.lines_to_try(self, lines: [Line], widths: [Width]) -> List<Size> {
+fn Doubt.lines_to_try(self, lines: [Line], widths: [Width]) -> List<Size> {
+  Extremes { nearest, furthest } = @extremes
   var others = List<Size>()
   for at, line in lines {
-    if size_at(at, @furthest) > size_at(at, @nearest) and fits(line, at, @nearest, widths) {
+    if size_at(at, furthest) > size_at(at, nearest) and fits(line, at, nearest, widths) {
       others.push(at)
     }
   }
 
-  others.sort_by(at => -overrun(lines[at], at, @nearest, widths))
-  @doubtful + others.first_items(max_lines_tried - @doubtful.size)
+  others.sort_by(at => -overrun(lines[at], at, nearest, widths))
+  @lines + others.first_items(max_lines_tried - @lines.size)
 }
 
 // Tries each of the `optional` lines with an extension word and without, on top of those that the
@@ -255,77 +272,4 @@ fn Waste.of(lines: [Line], addresses: [Int], widths: [Width]) -> Waste {
   }
 
   waste
-}
-
-// What's known of a sample when each width may be anywhere in a range. If its constants are in
-// doubt, `undecided` has the wish of each line whose size might depend on the width that's chosen.
-pub type Outlook { bounds: Bounds, pub readonly undecided: List<Size>, pub readonly passes: Int }
-
-pub fn Outlook.of(sample: Sample, narrowest: [Width], widest: [Width]) -> Outlook {
-  var extended = List<Size>(), passes = 0
-  bounds = Bounds.of(sample.lines, narrowest, widest, edit extended, edit passes)
-  if bounds.doubtful.is_empty() { return Outlook { bounds, undecided: [], passes } }
-
-  undecided = bounds.undecided_wishes(sample.lines, narrowest, widest)
-  if not undecided.is_empty() { return Outlook { bounds, undecided, passes } }
-
-  // All these widths place the sample alike.
-  placed = place(sample, widest)
-  Outlook {
-    bounds: Bounds { nearest: placed.addresses },
-    undecided,
-    passes: passes + placed.passes,
-  }
-}
-
-// If the line has a constant, returns its wish and the narrowest field that might spare it an
-// extension word, which is 17 if none in the range can. For a single choice of widths, it's exact.
-pub inline fn Outlook.least_need(self, line: Line, at: Size) -> (Size, Int)? {
-  (wish, width) = try need_of(line, at, @bounds.nearest)
-  if size_at(at, @bounds.nearest) == 2 { return (wish, word_bits + 1) }
-  if @bounds.doubtful.is_empty() or not is_approaching(line, at, @bounds.nearest) {
-    return (wish, width)
-  }
-
-  @bounds.need_at_best(line, at)
-}
-
-fn Bounds.undecided_wishes(self, lines: [Line], narrowest: [Width], widest: [Width]) -> List<Size> {
-  var found = List<Size>()
-  for at, line in lines {
-    Needs { wish, least, most } = @needs_of(line, at) else continue
-    if max(least, narrowest[wish] + 1) <= min(most, widest[wish]) { found.push(wish) }
-  }
-
-  found
-}
-
-// The narrowest field that holds a constant is from `least` to `most` bits, where 17 means none.
-pub data Needs { wish: Size, least: Int, most: Int }
-
-inline fn Bounds.needs_of(self, line: Line, at: Size) -> Needs? {
-  :code(Use { wish, constant: some(constant), .. }) = line else return none
-  (near, far) = (value_of(constant, at, @nearest), value_of(constant, at, @furthest))
-  least = width_for(constant.kind, least_between(near, far))
-  Needs { wish, least, most: max(width_for(constant.kind, near), width_for(constant.kind, far)) }
-}
-
-// What each constant might need, whichever lines take an extension word.
-pub fn possible_needs(sample: Sample) -> List<Needs> {
-  var bounds = Bounds { nearest: [0], furthest: [0] }
-  for at, line in sample.lines {
-    has_constant = line is :code(use) and use.constant is not none
-    bounds.nearest.push(bounds.nearest[at] + shortest_size(line))
-    bounds.furthest.push(bounds.furthest[at] + shortest_size(line) + Int(has_constant))
-  }
-
-  List
-    .filled_by(sample.lines.size, at => bounds.needs_of(sample.lines[at], at))
-    .filter_map(each => each)
-}
-
-// Whether a constant falls short with some widths in this range. If none does, then narrowing a
-// field as far as its constants allow leaves the sample as it is.
-pub fn may_fall_short(sample: Sample, narrowest: [Width], widest: [Width]) -> Bool {
-  not falling_short(sample.lines, stretch(sample.lines, widest, []).addresses, narrowest).is_empty()
 }
