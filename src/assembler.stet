@@ -3,8 +3,8 @@ part offsets, outlook, proofs/assembler
 
 import ./cascade { Trigger }
 import ./encoding { Encoding, Instruction }
-import ./layouts { Kind, Operands, Words, max_registers }
-import ./patterns { Width, word_bits, word_count }
+import ./layouts { Kind, Operands, Words, max_registers, no_width }
+import ./patterns { Width, word_count }
 import ./samples { Constant, Line, Sample, Use }
 import ./wishes { Mistake }
 
@@ -136,8 +136,9 @@ fn stretch(lines: [Line], widths: [Width], extended: [Size]) -> Placement {
 
       invariant has_grown or sizes == before
 
-      (wish, width) = need_of(line, at, addresses) else continue
-      if width > widths[wish] and sizes[at] == 1 and not is_approaching(line, at, addresses) {
+      if not fits(line, at, addresses, widths)
+          and sizes[at] == 1
+          and not is_approaching(line, at, addresses) {
         sizes[at] = 2
         has_grown = true
       }
@@ -211,21 +212,28 @@ fn shortest_size(line: Line) -> Int {
   }
 }
 
-// If the line has a constant, returns its wish and the narrowest field that holds it, which is 17
-// if none does.
-inline fn need_of(line: Line, at: Size, addresses: [Int]) -> (Size, Int)? {
-  claim every widths: List<Width> {
-    is_oversized(line, at, addresses, widths)
-      == (result is some((wish, width)) and width > (widths.get(wish) else 0))
+inline fn has_constant(line: Line) -> Bool { line is :code(use) and use.constant is not none }
+
+// Whether the line's field can hold its constant, if it has one.
+inline fn fits(line: Line, at: Size, addresses: [Int], widths: [Width]) -> Bool {
+  claim result == not is_oversized(line, at, addresses, widths)
+
+  :code(Use { wish, constant: some(constant), .. }) = line else return true
+  width_of(constant, at, addresses) <= widths[wish]
+}
+
+// The narrowest field that holds the constant of line `at`, or else `no_width`.
+inline fn width_of(constant: Constant, at: Size, addresses: [Int]) -> Int {
+  claim every width: Width {
+    (least, greatest) = constant.kind.short_range(width)
+    (result <= width) == (least <= meaning(constant, at, addresses) <= greatest)
   }
 
-  :code(use) = line else return none
-  constant = try use.constant
-  (use.wish, width_for(constant.kind, value_of(constant, at, addresses)))
+  width_for(constant.kind, value_of(constant, at, addresses))
 }
 
 inline fn width_for(kind: Kind, value: Int) -> Int {
-  if kind.holds(value) { kind.width_needed(value) } else { word_bits + 1 }
+  if kind.holds(value) { kind.width_needed(value) } else { no_width }
 }
 
 fn value_of(constant: Constant, line: Size, addresses: [Int]) -> Int {

@@ -7,7 +7,7 @@
 // the prefix and the constant divide the rest. One value of a constant field is its escape, which
 // says that the constant is in an extension word, right after this one.
 import json { Json }
-import ./patterns { Block, Width }
+import ./patterns { Block, Width, word_bits }
 
 pub const max_registers = 3
 
@@ -40,7 +40,10 @@ pub fn Kind.short_range(self, width: Width) -> (Int, Int) {
   (if @is_signed { -greatest } else { 0 }, greatest)
 }
 
-// The narrowest field in which the constant needs no extension word. It's 17 if there's none.
+// Stands in for a width when no field will do. It's wider than any that there is.
+pub const no_width = word_bits + 1
+
+// The narrowest field in which the constant needs no extension word, or else `no_width`.
 pub fn Kind.width_needed(self, constant: Int) -> Int {
   require @holds(constant)
   claim every width: Width {

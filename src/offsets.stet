@@ -18,12 +18,6 @@ inline fn is_approaching(line: Line, at: Size, addresses: [Int]) -> Bool {
   if constant.kind == :relative and target <= at { value > 0 } else { value < 0 }
 }
 
-// Whether the line's field can hold its constant, if it has one.
-inline fn fits(line: Line, at: Size, addresses: [Int], widths: [Width]) -> Bool {
-  (wish, width) = need_of(line, at, addresses) else return true
-  width <= widths[wish]
-}
-
 // The lines that fall short, and have no extension word yet.
 fn falling_short(lines: [Line], addresses: [Int], widths: [Width]) -> List<Size> {
   claim have_offsets(lines, result)
@@ -79,10 +73,7 @@ fn Survey.of(
 
     furthest = furthest_addresses(lines, near.addresses, narrowest, edit passes)
     extremes = Extremes { nearest: near.addresses, furthest }
-    hopeless = short.filter(at => {
-      extremes.need_at_best(lines[at], at) is some((wish, width)) and width > widest[wish]
-    })
-
+    hopeless = short.filter(at => not extremes.might_fit(lines[at], at, widest))
     if hopeless.is_empty() { return :in_doubt(Doubt { lines: short, extremes }) }
     extended.append(hopeless)
   }
@@ -106,7 +97,7 @@ fn furthest_addresses(
 ) -> List<Int> {
   var addresses = List.filled(lines.size + 1, 0)
   var sizes = List.filled_by(lines.size, at => {
-    if need_of(lines[at], at, nearest) is none { size_at(at, nearest) } else { 2 }
+    if has_constant(lines[at]) { 2 } else { size_at(at, nearest) }
   })
 
   first_pass = passes
@@ -145,14 +136,19 @@ fn furthest_addresses(
   }
 }
 
-// A doubtful line's wish, and the narrowest field that might hold its constant. Its own extension
-// word can't help with that.
-fn Extremes.need_at_best(self, line: Line, at: Size) -> (Size, Int)? {
-  :code(use) = line else return none
-  constant = try use.constant
+// Whether others' extension words might bring the constant of a line that falls short into its
+// field.
+fn Extremes.might_fit(self, line: Line, at: Size, widths: [Width]) -> Bool {
+  :code(Use { wish, constant: some(constant), .. }) = line else panic("it has a constant")
+  @width_at_best(constant, at) <= widths[wish]
+}
+
+// The narrowest field that might hold a constant that's approaching 0. Its own extension word can't
+// help with that.
+fn Extremes.width_at_best(self, constant: Constant, at: Size) -> Int {
   near = value_of(constant, at, @nearest)
   far = value_of(constant, at, @furthest) - Int(moves_own_label(constant, at))
-  (use.wish, width_for(constant.kind, least_between(near, far)))
+  width_for(constant.kind, least_between(near, far))
 }
 
 fn moves_own_label(constant: Constant, at: Size) -> Bool {

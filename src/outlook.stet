@@ -29,17 +29,17 @@ pub fn Outlook.of(sample: Sample, narrowest: [Width], widest: [Width]) -> Outloo
   Outlook { best_case: :exactly(placed.addresses), passes: passes + placed.passes }
 }
 
-// If the line has a constant, returns its wish and the narrowest field that might spare it an
-// extension word, which is 17 if none in the range can. For a single choice of widths, it's exact.
-pub inline fn Outlook.least_need(self, line: Line, at: Size) -> (Size, Int)? {
+// If the line has a constant, returns the narrowest field that might spare it an extension word, or
+// `no_width` if none in the range can. For a single choice of widths, it's exact.
+pub inline fn Outlook.least_width(self, line: Line, at: Size) -> Int? {
+  :code(Use { constant: some(constant), .. }) = line else return none
   nearest = @best_case.nearest()
-  (wish, width) = try need_of(line, at, nearest)
-  if size_at(at, nearest) == 2 { return (wish, word_bits + 1) }
+  if size_at(at, nearest) == 2 { return no_width }
   if @best_case is :between(extremes) and is_approaching(line, at, nearest) {
-    return extremes.need_at_best(line, at)
+    return extremes.width_at_best(constant, at)
   }
 
-  (wish, width)
+  width_of(constant, at, nearest)
 }
 
 inline fn BestCase.nearest(self) -> [Int] {
@@ -57,28 +57,30 @@ fn Extremes.undecided_wishes(
 ) -> List<Size> {
   var found = List<Size>()
   for at, line in lines {
-    Needs { wish, least, most } = @needs_of(line, at) else continue
+    PossibleWidths { wish, least, most } = @widths_of(line, at) else continue
     if max(least, narrowest[wish] + 1) <= min(most, widest[wish]) { found.push(wish) }
   }
 
   found
 }
 
-// The narrowest field that holds a constant is from `least` to `most` bits, where 17 means none.
-pub data Needs { wish: Size, least: Int, most: Int }
+// The narrowest field that holds one of this wish's constants is from `least` to `most` bits.
+// Either may be `no_width`.
+pub data PossibleWidths { wish: Size, least: Int, most: Int }
 
-inline fn Extremes.needs_of(self, line: Line, at: Size) -> Needs? {
+inline fn Extremes.widths_of(self, line: Line, at: Size) -> PossibleWidths? {
   :code(Use { wish, constant: some(constant), .. }) = line else return none
   (near, far) = (value_of(constant, at, @nearest), value_of(constant, at, @furthest))
   least = width_for(constant.kind, least_between(near, far))
-  Needs { wish, least, most: max(width_for(constant.kind, near), width_for(constant.kind, far)) }
+  most = max(width_for(constant.kind, near), width_for(constant.kind, far))
+  PossibleWidths { wish, least, most }
 }
 
-// What each constant might need, whichever lines take an extension word.
-pub fn possible_needs(sample: Sample) -> List<Needs> {
+// Those of each constant in the sample, whichever lines take an extension word.
+pub fn possible_widths(sample: Sample) -> List<PossibleWidths> {
   extremes = Extremes.for_any_widths(sample.lines)
   List
-    .filled_by(sample.lines.size, at => extremes.needs_of(sample.lines[at], at))
+    .filled_by(sample.lines.size, at => extremes.widths_of(sample.lines[at], at))
     .filter_map(each => each)
 }
 
@@ -86,9 +88,8 @@ pub fn possible_needs(sample: Sample) -> List<Needs> {
 fn Extremes.for_any_widths(lines: [Line]) -> Extremes {
   var nearest: List<Int> = [0], furthest: List<Int> = [0]
   for at, line in lines {
-    has_constant = line is :code(use) and use.constant is not none
     nearest.push(nearest[at] + shortest_size(line))
-    furthest.push(furthest[at] + shortest_size(line) + Int(has_constant))
+    furthest.push(furthest[at] + shortest_size(line) + Int(has_constant(line)))
   }
 
   Extremes { nearest, furthest }

@@ -3,13 +3,13 @@
 part of widening
 
 // What's known of a field, whatever the widths are. `samples` are those that use it and have some
-// weight. If `may_need[width]` is false, that width places them just as one bit fewer does.
+// weight. If `matters[width]` is false, that width places them just as one bit fewer does.
 //
 // Unless one of them has an offset that may fall short, the field `is_steady`: more bits never make
 // a sample larger, and narrowing it to the constants that it holds moves no label.
 data Field {
   samples: List<Size> = [],
-  may_need: [Bool; word_bits + 2] = [false; word_bits + 2],
+  matters: [Bool; no_width + 1] = [false; no_width + 1],
   is_steady: Bool = true,
 }
 
@@ -23,10 +23,10 @@ fn fields_of(design: Design) -> List<Field> {
     if sample.weight == 0 { continue }
 
     is_steady = not assembler.may_fall_short(sample, narrowest, widest)
-    for Needs { wish, least, most } in assembler.possible_needs(sample) {
+    for PossibleWidths { wish, least, most } in assembler.possible_widths(sample) {
       edit field = fields[wish]
       if field.samples.last() != at { field.samples.push(at) }
-      field.may_need[least..most + 1].fill(true)
+      field.matters[least..most + 1].fill(true)
       if not is_steady { field.is_steady = false }
     }
   }
@@ -68,9 +68,7 @@ fn polished(design: Design, room: Room, widths: [Width], edit effort: Effort) ->
         invariant are_allowed(design.wishes, best) and room.holds(orders_of(design.wishes, best))
         invariant is_spare(spare, orders_of(design.wishes, best), room)
 
-        if width == best[at] or not (field.may_need[width] or width == wish.narrowest()) {
-          continue
-        }
+        if width == best[at] or not (field.matters[width] or width == wish.narrowest()) { continue }
 
         if not has_room(spare, wish.order(best[at]), wish.order(width)) { continue }
 

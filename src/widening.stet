@@ -8,9 +8,10 @@
 // have.
 part polishing
 
-import ./assembler { Needs, Outlook }
+import ./assembler { Outlook, PossibleWidths }
 import ./design { Design }
 import ./knapsack { Choice, Cost, Effort }
+import ./layouts { no_width }
 import ./patterns { Width, word_bits }
 import ./room { Room, demand, need, order_count }
 import ./samples { Sample }
@@ -149,9 +150,10 @@ fn choices(wish: Wish, tally: Tally, narrowest: Width, widest: Width) -> List<Ch
   worthwhile
 }
 
-// One wish's constants, counted by the narrowest field that holds each. `undecided` counts those
-// that might settle a doubt about an offset, depending on the field's width.
-data Tally { by_width: [Int; word_bits + 2] = [0; word_bits + 2], undecided: Int = 0 }
+// One wish's constants, counted by the narrowest field that holds each, up to `no_width`.
+// `undecided` counts those that might settle a doubt about an offset, depending on the field's
+// width.
+data Tally { by_width: [Int; no_width + 1] = [0; no_width + 1], undecided: Int = 0 }
 
 fn Tally.words(self, width: Width) -> Int { @by_width[width + 1..].sum() }
 
@@ -179,8 +181,9 @@ fn tally_constants(
     outlook = Outlook.of(sample, narrowest, widest)
     effort.spend((sample.lines.size + 1) * (outlook.passes + 1))
     for at, line in sample.lines {
-      (wish, width) = outlook.least_need(line, at) else continue
-      tallies[wish].by_width[width] += sample.weight
+      :code(use) = line else continue
+      width = outlook.least_width(line, at) else continue
+      tallies[use.wish].by_width[width] += sample.weight
     }
 
     for wish in outlook.undecided { tallies[wish].undecided += sample.weight }
