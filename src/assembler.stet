@@ -1,7 +1,7 @@
 // Turns a sample into words.
-part offsets, outlook, proofs/assembler
+part chains, offsets, outlook, proofs/assembler
 
-import ./cascade { Trigger }
+import ./cascade { Cascade, Trigger }
 import ./encoding { Encoding, Instruction }
 import ./layouts { Kind, Operands, Words, max_registers, no_width }
 import ./patterns { Width, word_count }
@@ -118,7 +118,7 @@ fn stretch(lines: [Line], widths: [Width], extended: [Size]) -> Placement {
     proof oversized_stays_so(lines, earlier, addresses, widths)
     if passes == passes_before_cascade {
       spec unchained = addresses
-      passes += stretch_by_cascade(lines, widths, edit sizes, edit addresses)
+      passes += grow_by_cascade(lines, widths, edit sizes, edit addresses)
       proof oversized_stays_so(lines, unchained, addresses, widths)
     }
 
@@ -146,61 +146,6 @@ fn stretch(lines: [Line], widths: [Width], extended: [Size]) -> Placement {
 
     if not has_grown { return Placement { addresses, passes } }
   }
-}
-
-// Plain passes are quicker for the few that most samples need.
-const passes_before_cascade = 16
-
-// Does what the rest of `stretch`'s passes would, and returns how many of them it spared.
-fn stretch_by_cascade(
-  lines: [Line],
-  widths: [Width],
-  edit sizes: List<Int>,
-  edit addresses: List<Int>,
-) -> Int {
-  proved require are_end_to_end(lines, sizes, addresses)
-  claim are_end_to_end(lines, sizes, addresses)
-  claim every at, line in lines {
-    sizes[at] == (old sizes)[at]
-      or ((old sizes)[at] == 1 and sizes[at] == 2 and is_oversized(line, at, addresses, widths))
-  }
-
-  triggers: List<Trigger?> = List.filled_by(lines.size, at => {
-    if sizes[at] != 1 { return none }
-    Reach { start, end, excess } = try reach_of(lines[at], at, addresses, widths)
-    Trigger { start, end, count: 1 - excess }
-  })
-
-  grown = cascade.follow(triggers)
-  for at in 0..lines.size {
-    invariant sizes.size == lines.size and addresses.size == lines.size + 1
-
-    sizes[at] += grown.before[at + 1] - grown.before[at]
-    addresses[at + 1] += grown.before[at + 1]
-  }
-
-  grown.rounds
-}
-
-// Each extension word on the lines from `start` up to `end` moves a constant by one. `excess` is
-// how far it is past its field's range, in the direction that they move it.
-data Reach { start: Size, end: Size, excess: Int }
-
-// Returns none unless the line's constant has a label.
-fn reach_of(line: Line, at: Size, addresses: [Int], widths: [Width]) -> Reach? {
-  :code(Use { wish, constant: some(constant), .. }) = line else return none
-  :label(target, _) = constant.source else return none
-  value = value_of(constant, at, addresses)
-  (least, greatest) = constant.kind.short_range(widths[wish])
-  if constant.kind != :relative {
-    return Reach { start: 0, end: target, excess: value - greatest }
-  }
-
-  if target > at {
-    return Reach { start: at, end: target, excess: value - greatest }
-  }
-
-  Reach { start: target, end: at, excess: least - value }
 }
 
 inline fn size_at(line: Size, addresses: [Int]) -> Int { addresses[line + 1] - addresses[line] }

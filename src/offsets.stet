@@ -105,28 +105,12 @@ fn furthest_addresses(
     passes += 1
     for at, size in sizes { addresses[at + 1] = addresses[at] + size }
     if passes == first_pass + passes_before_cascade {
-      shrunk = cascade.follow(List.filled_by(lines.size, at => {
-        if sizes[at] == size_at(at, nearest) or not fits(lines[at], at, nearest, widths) {
-          return none
-        }
-
-        Reach { start, end, excess } = try reach_of(lines[at], at, addresses, widths)
-        Trigger { start, end, count: excess }
-      }))
-
-      for at in 0..lines.size {
-        sizes[at] -= shrunk.before[at + 1] - shrunk.before[at]
-        addresses[at + 1] -= shrunk.before[at + 1]
-      }
-
-      passes += shrunk.rounds
+      passes += shrink_by_cascade(lines, nearest, widths, edit sizes, edit addresses)
     }
 
     var has_shrunk = false
     for at, line in lines {
-      if sizes[at] > size_at(at, nearest)
-          and fits(line, at, addresses, widths)
-          and fits(line, at, nearest, widths) {
+      if may_shrink(line, at, sizes[at], nearest, widths) and fits(line, at, addresses, widths) {
         sizes[at] = 1
         has_shrunk = true
       }
@@ -134,6 +118,12 @@ fn furthest_addresses(
 
     if not has_shrunk { return addresses }
   }
+}
+
+// Whether a line of this size has an extension word that it does without at the `nearest`
+// addresses.
+inline fn may_shrink(line: Line, at: Size, size: Int, nearest: [Int], widths: [Width]) -> Bool {
+  size > size_at(at, nearest) and fits(line, at, nearest, widths)
 }
 
 // Whether others' extension words might bring the constant of a line that falls short into its
