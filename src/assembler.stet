@@ -4,13 +4,10 @@ part chains, offsets, outlook, proofs/assembler
 import ./cascade { Cascade, Trigger }
 import ./encoding { Encoding, Instruction }
 import ./layouts { Kind, Operands, Words, max_registers, no_width }
+import ./meter { Meter }
 import ./patterns { Width, word_count }
 import ./samples { Constant, Line, Sample, Use }
 import ./wishes { Mistake }
-
-// `addresses` has each line's address, and then the sample's size. `passes` is what it took,
-// with each round of a cascade counted as one.
-pub data Placement { addresses: List<Int>, passes: Int }
 
 // A sample as it's loaded into memory, from address 0.
 pub data Image { words: List<u16>, extension_words: Int }
@@ -48,40 +45,48 @@ pub spec fn is_settled(lines: [Line], addresses: [Int], widths: [Width]) -> Bool
   }
 }
 
-// Places the lines, given the width of each wish's constant field.
-pub fn place(sample: Sample, widths: [Width]) -> Placement {
-  claim is_settled(sample.lines, result.addresses, widths)
+// Places the lines, given the width of each wish's constant field. Returns each line's address, and
+// then the sample's size.
+pub fn place(sample: Sample, widths: [Width]) -> List<Int> {
+  claim is_settled(sample.lines, result, widths)
 
-  place_within(Int.max_value(), sample, widths) else panic("no sample is that large")
+  var meter = Meter()
+  place_metered(sample, widths, edit meter)
+}
+
+fn place_metered(sample: Sample, widths: [Width], edit meter: Meter) -> List<Int> {
+  claim is_settled(sample.lines, result, widths)
+
+  place_within(Int.max_value(), sample, widths, edit meter) else panic("no sample is that large")
 }
 
 // How many extension words `place` gives the sample, or none if that's more than `limit`.
 pub fn extension_words(sample: Sample, widths: [Width], limit: Int) -> Int? {
+  var meter = Meter()
   shortest = sample.lines.sum(line => shortest_size(line))
-  placed = try place_within(shortest + limit, sample, widths)
-  words = placed.addresses[sample.lines.size] - shortest
+  addresses = try place_within(shortest + limit, sample, widths, edit meter)
+  words = addresses[sample.lines.size] - shortest
   if words <= limit { words } else { none }
 }
 
 // Many doubts are slow to settle, so this gives up once it's sure to need more than `max_size`.
-fn place_within(max_size: Int, sample: Sample, widths: [Width]) -> Placement? {
-  claim if result is some(placed) { is_settled(sample.lines, placed.addresses, widths) }
+fn place_within(max_size: Int, sample: Sample, widths: [Width], edit meter: Meter) -> List<Int>? {
+  claim if result is some(addresses) { is_settled(sample.lines, addresses, widths) }
 
-  var extended = List<Size>(), passes = 0
+  var extended = List<Size>()
   loop {
-    survey = Survey.of(sample.lines, widths, widths, edit extended, edit passes)
+    survey = Survey.of(sample.lines, widths, widths, edit extended, edit meter)
     if survey.nearest()[sample.lines.size] > max_size { return none }
 
     doubt = match take survey {
-      :placed(addresses) => return Placement { addresses, passes }
+      :placed(addresses) => return addresses
       :in_doubt(doubt) => doubt
     }
 
     nearest = doubt.extremes.nearest
     if doubt.lines.size <= max_lines_tried {
       optional = doubt.lines_to_try(sample.lines, widths)
-      addresses = best_choice(sample.lines, widths, nearest, optional, edit passes)
-      return Placement { addresses, passes }
+      return best_choice(sample.lines, widths, nearest, optional, edit meter)
     }
 
     worst = doubt.lines.max_by(at => overrun(sample.lines[at], at, nearest, widths))
@@ -94,11 +99,11 @@ fn place_within(max_size: Int, sample: Sample, widths: [Width]) -> Placement? {
 // An extension word moves the labels after it, which can make other constants oversized in turn.
 // So this adds them until nothing moves. Distances only grow on the way, so it ends with as few as
 // possible, and a wider field never makes any line longer. It leaves out those that fall short.
-fn stretch(lines: [Line], widths: [Width], extended: [Size]) -> Placement {
-  claim result.addresses.size == lines.size + 1 and result.addresses[0] == 0
-  claim if have_offsets(lines, extended) { is_nearly_settled(lines, result.addresses, widths) }
+fn stretch(lines: [Line], widths: [Width], extended: [Size], edit meter: Meter) -> List<Int> {
+  claim result.size == lines.size + 1 and result[0] == 0
+  claim if have_offsets(lines, extended) { is_nearly_settled(lines, result, widths) }
 
-  var addresses = List.filled(lines.size + 1, 0), passes = 0
+  var addresses = List.filled(lines.size + 1, 0), pass = 0
   var sizes = lines.map(line => shortest_size(line))
   for at in extended { sizes[at] = 2 }
   loop {
@@ -111,14 +116,15 @@ fn stretch(lines: [Line], widths: [Width], extended: [Size]) -> Placement {
       }
     }
 
-    passes += 1
+    pass += 1
+    meter.charge(1)
     spec earlier = addresses
     for at, size in sizes { addresses[at + 1] = addresses[at] + size }
     prove are_end_to_end(lines, sizes, addresses)
     proof oversized_stays_so(lines, earlier, addresses, widths)
-    if passes == passes_before_cascade {
+    if pass == passes_before_cascade {
       spec unchained = addresses
-      passes += grow_by_cascade(lines, widths, edit sizes, edit addresses)
+      grow_by_cascade(lines, widths, edit sizes, edit addresses, edit meter)
       proof oversized_stays_so(lines, unchained, addresses, widths)
     }
 
@@ -144,7 +150,7 @@ fn stretch(lines: [Line], widths: [Width], extended: [Size]) -> Placement {
       }
     }
 
-    if not has_grown { return Placement { addresses, passes } }
+    if not has_grown { return addresses }
   }
 }
 
@@ -250,7 +256,7 @@ pub fn assemble(sample: Sample, encoding: Encoding) -> Image {
   proved require every line in sample.lines { has_fields_for(line, encoding) }
 
   // A sample is refused only for being too large, or for a label that no extension word reaches.
-  claim succeeds == is_in_reach(sample.lines, place(sample, encoding.constant_widths()).addresses)
+  claim succeeds == is_in_reach(sample.lines, place(sample, encoding.constant_widths()))
 
   // The image decodes as the sample's lines, and each label stands for where its line really is,
   // plus any offset.
@@ -272,7 +278,7 @@ pub fn assemble(sample: Sample, encoding: Encoding) -> Image {
         == sample.lines.sum(line => shortest_size(line)) + result.extension_words
   }
 
-  addresses = place(sample, encoding.constant_widths()).addresses
+  addresses = place(sample, encoding.constant_widths())
   if addresses[1..].find_where(end => end > word_count) is some(line) {
     problem = "it ends past the {word_count.with_commas()} words of memory"
     fail Mistake { place: samples.place(sample.name, line), problem }

@@ -166,7 +166,7 @@ fn read_back(take lines: List<Line>, width: Width) -> (List<Int>, List<Int>) {
 }
 
 fn extended_lines(take lines: List<Line>, width: Width = 4) -> List<Int> {
-  addresses = place(sample_of(lines), [width; 3]).addresses
+  addresses = place(sample_of(lines), [width; 3])
   var found = List<Int>()
   for at, line in lines {
     if line is :code(_) and addresses[at + 1] - addresses[at] == 2 { found.push(at) }
@@ -254,7 +254,7 @@ test "offsets get no needless extension word, and the fewest, if any placement a
       jump(kind, :label(target, value - target + if kind == :relative { at } else { 0 }))
     })
 
-    addresses = place(sample_of(lines), [width; 3]).addresses
+    addresses = place(sample_of(lines), [width; 3])
     sizes = List.filled_by(size, at => addresses[at + 1] - addresses[at])
     (shortest, found) = (List.filled(size, 1), outcome_of(lines, sizes, width))
     expect best_outcome(lines, width) == if found.0 == 0 { some(found) } else { none }
@@ -295,9 +295,10 @@ test "a long chain gets the extension words that adding them one at a time gives
       sizes[at] = 2
     }
 
-    placed = place(sample_of(lines), [9; 3])
-    expect placed.addresses == List.filled_by(lines.size + 1, at => sizes[..at].sum())
-    long_chains += Int(placed.passes > passes_before_cascade)
+    var meter = Meter()
+    expect place_metered(sample_of(lines), [9; 3], edit meter)
+      == List.filled_by(lines.size + 1, at => sizes[..at].sum())
+    long_chains += Int(meter.passes > passes_before_cascade)
   }
 
   expect long_chains > 20
@@ -307,13 +308,15 @@ test "a long chain of words that can't be needed is taken back as far as it goes
   // With a word on every line, the first is 510 and just fits, and each is one more than the last.
   // A gap of one stops that at line 40.
   lines = List.filled_by(60, at => jump(:unsigned, :label(60, 390 + at + Int(at >= 40))))
-  var passes = 0
-  furthest = furthest_addresses(lines, List.filled_by(61, at => at), [9; 3], edit passes)
+  var meter = Meter()
+  furthest = furthest_addresses(lines, List.filled_by(61, at => at), [9; 3], edit meter)
   expect furthest == List.filled_by(61, at => at + max(at - 40, 0))
 }
 
 fn passes_charged(take lines: List<Line>, narrowest: Width, widest: Width) -> Int {
-  Outlook.of(sample_of(lines), [narrowest; 3], [widest; 3]).passes
+  var meter = Meter()
+  _ = Outlook.of(sample_of(lines), [narrowest; 3], [widest; 3], edit meter)
+  meter.passes
 }
 
 // These counts aren't right or wrong, but they decide where a search is cut short. With others, the

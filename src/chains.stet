@@ -7,13 +7,14 @@ part of assembler
 // Plain passes are quicker for the few that most samples need.
 const passes_before_cascade = 16
 
-// Does what the rest of `stretch`'s passes would, and returns how many of them it spared.
+// Does what the rest of `stretch`'s passes would.
 fn grow_by_cascade(
   lines: [Line],
   widths: [Width],
   edit sizes: List<Int>,
   edit addresses: List<Int>,
-) -> Int {
+  edit meter: Meter,
+) {
   proved require are_end_to_end(lines, sizes, addresses)
   claim are_end_to_end(lines, sizes, addresses)
   claim every at, line in lines {
@@ -27,25 +28,25 @@ fn grow_by_cascade(
   }))
 
   resize(grown, 1, edit sizes, edit addresses)
-  grown.rounds
+  meter.charge(grown.rounds)
 }
 
-// Does what the rest of `furthest_addresses`'s passes would, and returns how many of them it
-// spared.
+// Does what the rest of `furthest_addresses`'s passes would.
 fn shrink_by_cascade(
   lines: [Line],
   nearest: [Int],
   widths: [Width],
   edit sizes: List<Int>,
   edit addresses: List<Int>,
-) -> Int {
+  edit meter: Meter,
+) {
   shrunk = cascade.follow(List.filled_by(lines.size, at => {
     if not may_shrink(lines[at], at, sizes[at], nearest, widths) { return none }
     reach_of(lines[at], at, addresses, widths)?.when_pulled_in()
   }))
 
   resize(shrunk, -1, edit sizes, edit addresses)
-  shrunk.rounds
+  meter.charge(shrunk.rounds)
 }
 
 // Adds `change` to the size of each line that fired, and moves the lines after it.

@@ -56,7 +56,7 @@ fn Survey.of(
   narrowest: [Width],
   widest: [Width],
   edit extended: List<Size>,
-  edit passes: Int,
+  edit meter: Meter,
 ) -> Survey {
   proved require have_offsets(lines, extended)
   claim have_offsets(lines, extended)
@@ -66,13 +66,12 @@ fn Survey.of(
   }
 
   loop {
-    near = stretch(lines, widest, extended)
-    passes += near.passes
-    short = falling_short(lines, near.addresses, narrowest)
-    if short.is_empty() { return :placed(near.addresses) }
+    nearest = stretch(lines, widest, extended, edit meter)
+    short = falling_short(lines, nearest, narrowest)
+    if short.is_empty() { return :placed(nearest) }
 
-    furthest = furthest_addresses(lines, near.addresses, narrowest, edit passes)
-    extremes = Extremes { nearest: near.addresses, furthest }
+    furthest = furthest_addresses(lines, nearest, narrowest, edit meter)
+    extremes = Extremes { nearest, furthest }
     hopeless = short.filter(at => not extremes.might_fit(lines[at], at, widest))
     if hopeless.is_empty() { return :in_doubt(Doubt { lines: short, extremes }) }
     extended.append(hopeless)
@@ -93,19 +92,19 @@ fn furthest_addresses(
   lines: [Line],
   nearest: [Int],
   widths: [Width],
-  edit passes: Int,
+  edit meter: Meter,
 ) -> List<Int> {
-  var addresses = List.filled(lines.size + 1, 0)
+  var addresses = List.filled(lines.size + 1, 0), pass = 0
   var sizes = List.filled_by(lines.size, at => {
     if has_constant(lines[at]) { 2 } else { size_at(at, nearest) }
   })
 
-  first_pass = passes
   loop {
-    passes += 1
+    pass += 1
+    meter.charge(1)
     for at, size in sizes { addresses[at + 1] = addresses[at] + size }
-    if passes == first_pass + passes_before_cascade {
-      passes += shrink_by_cascade(lines, nearest, widths, edit sizes, edit addresses)
+    if pass == passes_before_cascade {
+      shrink_by_cascade(lines, nearest, widths, edit sizes, edit addresses, edit meter)
     }
 
     var has_shrunk = false
@@ -182,7 +181,7 @@ fn best_choice(
   widths: [Width],
   nearest: [Int],
   optional: [Size],
-  edit passes: Int,
+  edit meter: Meter,
 ) -> List<Int> {
   claim is_settled(lines, result, widths)
 
@@ -199,14 +198,13 @@ fn best_choice(
       latest[bits - 1] + [optional[mask.trailing_zeros()]]
     }
 
-    trial = stretch(lines, widths, chosen)
-    passes += trial.passes
-    latest[bits] = two_word_lines(trial.addresses)
-    if not has_right_sizes(lines, trial.addresses, widths) { continue }
+    trial = stretch(lines, widths, chosen, edit meter)
+    latest[bits] = two_word_lines(trial)
+    if not has_right_sizes(lines, trial, widths) { continue }
 
-    waste = Waste.of(lines, trial.addresses, widths)
+    waste = Waste.of(lines, trial, widths)
     if best is some((least, _)) and least <= waste { continue }
-    best = (waste, trial.addresses)
+    best = (waste, trial)
   }
 
   best?.1 else panic("it's enough to give every doubtful line an extension word")

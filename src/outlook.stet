@@ -3,30 +3,28 @@ part of assembler
 
 // What's known of a sample when each width may be anywhere in a range. If its constants are in
 // doubt, `undecided` has the wish of each line whose size might depend on the width that's chosen.
-pub type Outlook {
-  best_case: BestCase,
-  pub readonly undecided: List<Size> = [],
-  pub readonly passes: Int,
-}
+pub type Outlook { best_case: BestCase, pub readonly undecided: List<Size> = [] }
 
 // Where the lines are with the widths that suit them best. A doubt may leave that open.
 type BestCase = exactly(addresses: List<Int>) | between(Extremes)
 
-pub fn Outlook.of(sample: Sample, narrowest: [Width], widest: [Width]) -> Outlook {
-  var extended = List<Size>(), passes = 0
-  extremes = match Survey.of(sample.lines, narrowest, widest, edit extended, edit passes) {
-    :placed(addresses) => return Outlook { best_case: :exactly(addresses), passes }
+pub fn Outlook.of(
+  sample: Sample,
+  narrowest: [Width],
+  widest: [Width],
+  edit meter: Meter,
+) -> Outlook {
+  var extended = List<Size>()
+  extremes = match Survey.of(sample.lines, narrowest, widest, edit extended, edit meter) {
+    :placed(addresses) => return Outlook { best_case: :exactly(addresses) }
     :in_doubt(doubt) => doubt.extremes
   }
 
   undecided = extremes.undecided_wishes(sample.lines, narrowest, widest)
-  if not undecided.is_empty() {
-    return Outlook { best_case: :between(extremes), undecided, passes }
-  }
+  if not undecided.is_empty() { return Outlook { best_case: :between(extremes), undecided } }
 
   // All these widths place the sample alike.
-  placed = place(sample, widest)
-  Outlook { best_case: :exactly(placed.addresses), passes: passes + placed.passes }
+  Outlook { best_case: :exactly(place_metered(sample, widest, edit meter)) }
 }
 
 // If the line has a constant, returns the narrowest field that might spare it an extension word, or
@@ -98,5 +96,7 @@ fn Extremes.for_any_widths(lines: [Line]) -> Extremes {
 // Whether a constant falls short with some widths in this range. If none does, then narrowing a
 // field as far as its constants allow leaves the sample as it is.
 pub fn may_fall_short(sample: Sample, narrowest: [Width], widest: [Width]) -> Bool {
-  not falling_short(sample.lines, stretch(sample.lines, widest, []).addresses, narrowest).is_empty()
+  var meter = Meter()
+  nearest = stretch(sample.lines, widest, [], edit meter)
+  not falling_short(sample.lines, nearest, narrowest).is_empty()
 }

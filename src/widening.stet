@@ -12,6 +12,7 @@ import ./assembler { Outlook, PossibleWidths }
 import ./design { Design }
 import ./knapsack { Choice, Cost, Effort }
 import ./layouts { no_width }
+import ./meter { Meter }
 import ./patterns { Width, word_bits }
 import ./room { Room, demand, need, order_count }
 import ./samples { Sample }
@@ -178,8 +179,11 @@ fn tally_constants(
   var tallies = List.filled(widest.size, Tally {})
   effort.spend(widest.size * word_bits)
   for sample in design.samples {
-    outlook = Outlook.of(sample, narrowest, widest)
-    effort.spend((sample.lines.size + 1) * (outlook.passes + 1))
+    var meter = Meter()
+    outlook = Outlook.of(sample, narrowest, widest, edit meter)
+
+    // Tallying is one more pass.
+    effort.spend((sample.lines.size + 1) * (meter.passes + 1))
     for at, line in sample.lines {
       :code(use) = line else continue
       width = outlook.least_width(line, at) else continue

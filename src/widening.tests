@@ -486,7 +486,7 @@ fn add_offsets(edit design: Design, edit rng: random.Rng) {
 fn placed_words_by_weight(design: Design, widths: [Width]) -> Int {
   design.samples.sum(each => {
     shortest = each.lines.sum(line => if line is :words(words) { Int(words.size) } else { 1 })
-    (assembler.place(each, widths).addresses[each.lines.size] - shortest) * each.weight
+    (assembler.place(each, widths)[each.lines.size] - shortest) * each.weight
   })
 }
 
