@@ -5,7 +5,7 @@
 // patterns break up the space. If they do, those solutions are the bounds for a beam search.
 // With many hundreds of instructions the tables get too large, and a greedy pass stands in.
 import ./patterns { Width }
-import ./room { Room, demand, need, order_count }
+import ./room { Room, Spare, need, order_count }
 
 // Fewer extension words come first, and then less opcode space.
 pub data Cost { words: Int = 0, patterns: Int = 0 }
@@ -147,24 +147,19 @@ fn pack_greedily(items: [List<Choice>], room: Room) -> Packing? {
     }
   }
 
-  orders = picks.map(pick => Size(pick.order))
-  var spare = List.filled_by(order_count, order => room.patterns[order] - demand(orders, order))
-  if spare.any(patterns => patterns < 0) { return none }
-
+  var spare = try Spare.of(picks.map(pick => Size(pick.order)), room)
   upgrades.sort_by(upgrade => -upgrade.words_saved_per_pattern)
   for Upgrade { item, choice, .. } in upgrades {
     invariant picks.size == items.size
       and every done, pick in picks { offers(items[done], pick.order) }
-    invariant spare.size == order_count and every least in 0..order_count {
-      0 <= spare[least]
-        and spare[least] == room.patterns[least] - picks.sum(pick => share(pick.order, least))
+    invariant every least in 0..order_count {
+      0 <= spare.patterns[least]
+        and spare.patterns[least]
+          == room.patterns[least] - picks.sum(pick => share(pick.order, least))
     }
 
-    left = List.filled_by(order_count, order => {
-      spare[order] + demand([picks[item].order], order) - demand([choice.order], order)
-    })
-
-    if choice.words < picks[item].words and left.all(patterns => patterns >= 0) {
+    if choice.words < picks[item].words
+        and spare.after_change(picks[item].order, choice.order) is some(left) {
       picks[item] = choice
       spare = left
     }

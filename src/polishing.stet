@@ -57,20 +57,21 @@ fn polished(design: Design, room: Room, widths: [Width], edit effort: Effort) ->
       }
     }
 
-    var spare = spare_patterns(design.wishes, best, room)
+    orders = List.filled_by(best.size, at => design.wishes[at].order(best[at]))
+    var spare = Spare.of(orders, room) else panic("the widths fit")
     for at, wish in design.wishes {
       invariant are_allowed(design.wishes, best) and room.holds(orders_of(design.wishes, best))
-      invariant is_spare(spare, orders_of(design.wishes, best), room)
+      invariant spare.is_left_by(orders_of(design.wishes, best), room)
 
       field = fields[at]
       lowest = if field.is_steady { best[at] + 1 } else { wish.narrowest() }
       for width in reverse lowest..wish.widest() + 1 {
         invariant are_allowed(design.wishes, best) and room.holds(orders_of(design.wishes, best))
-        invariant is_spare(spare, orders_of(design.wishes, best), room)
+        invariant spare.is_left_by(orders_of(design.wishes, best), room)
 
         if width == best[at] or not (field.matters[width] or width == wish.narrowest()) { continue }
 
-        if not has_room(spare, wish.order(best[at]), wish.order(width)) { continue }
+        left = spare.after_change(wish.order(best[at]), wish.order(width)) else continue
 
         var trial = copy best
         trial[at] = width
@@ -83,7 +84,7 @@ fn polished(design: Design, room: Room, widths: [Width], edit effort: Effort) ->
         if words_within(limit, design, field.samples, trial) is some(counts) {
           for position, each in field.samples { words[each] = counts[position] }
           best = trial
-          spare = spare_patterns(design.wishes, best, room)
+          spare = left
         } else if field.is_steady {
           break
         }
@@ -112,31 +113,6 @@ fn words_within(limit: Int, design: Design, samples: [Size], widths: [Width]) ->
   }
 
   counts
-}
-
-// `spare` is what these orders leave of each of the room's counts.
-spec fn is_spare(spare: [Int], orders: [Size], room: Room) -> Bool {
-  spare.size == order_count
-    and every least in 0..order_count { spare[least] == room.patterns[least] - need(orders, least) }
-}
-
-fn spare_patterns(wishes: [Wish], widths: [Width], room: Room) -> List<Int> {
-  claim is_spare(result, orders_of(wishes, widths), room)
-
-  orders = List.filled_by(wishes.size, at => wishes[at].order(widths[at]))
-  List.filled_by(order_count, least => room.patterns[least] - demand(orders, least))
-}
-
-// Whether an instruction can go from one order to another.
-fn has_room(spare: [Int], from: Size, to: Size) -> Bool {
-  claim result
-    == every least, patterns in spare { patterns + need([from], least) >= need([to], least) }
-
-  for least, patterns in spare {
-    if patterns + demand([from], least) < demand([to], least) { return false }
-  }
-
-  true
 }
 
 proof fn one_order_changes(orders: [Size], at: Size, order: Size) {

@@ -100,6 +100,49 @@ proof fn counts_after(
   }
 }
 
+// What a list that fits leaves of each of a room's counts. It tells whether one instruction can
+// change its size, without counting the others again.
+pub data Spare { patterns: [Int; order_count] }
+
+pub spec fn Spare.is_left_by(self, orders: [Size], room: Room) -> Bool {
+  every least in 0..order_count {
+    0 <= @patterns[least] and @patterns[least] == room.patterns[least] - need(orders, least)
+  }
+}
+
+// Returns none if the list doesn't fit.
+pub fn Spare.of(orders: [Size], room: Room) -> Spare? {
+  claim (result is not none) == room.holds(orders)
+  claim if result is some(spare) { spare.is_left_by(orders, room) }
+
+  var patterns = [0; order_count]
+  for least in 0..order_count {
+    patterns[least] = room.patterns[least] - demand(orders, least)
+    if patterns[least] < 0 { return none }
+  }
+
+  Spare { patterns }
+}
+
+// What's left if one instruction goes from one order to another, or none if that doesn't fit.
+pub fn Spare.after_change(self, from: Size, to: Size) -> Spare? {
+  claim (result is not none)
+    == every least, patterns in @patterns { patterns + need([from], least) >= need([to], least) }
+  claim if result is some(left) {
+    every least, patterns in @patterns {
+      left.patterns[least] == patterns + need([from], least) - need([to], least)
+    }
+  }
+
+  var patterns = @patterns
+  for least in 0..order_count {
+    patterns[least] += demand([from], least) - demand([to], least)
+    if patterns[least] < 0 { return none }
+  }
+
+  Spare { patterns }
+}
+
 // The instructions with at least `order` bits of operands need more patterns than they can have.
 pub data Shortfall { order: Width, needed: Int, available: Int }
 

@@ -14,7 +14,7 @@ import ./knapsack { Choice, Cost, Effort }
 import ./layouts { no_width }
 import ./meter { Meter }
 import ./patterns { Width, word_bits }
-import ./room { Room, demand, need, order_count }
+import ./room { Room, Spare, need, order_count }
 import ./samples { Sample }
 import ./wishes { Wish, narrowest_orders, orders_of }
 
