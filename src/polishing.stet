@@ -35,7 +35,7 @@ fn fields_of(design: Design) -> List<Field> {
 }
 
 // Each change saves extension words, or else saves space and adds none, so this ends.
-fn polished(design: Design, room: Room, widths: [Width], edit effort: Effort) -> List<Width> {
+fn polished(design: Design, room: Room, widths: [Width]) -> List<Width> {
   proved require are_allowed(design.wishes, widths) and room.holds(orders_of(design.wishes, widths))
   claim are_allowed(design.wishes, result) and room.holds(orders_of(design.wishes, result))
 
@@ -46,7 +46,7 @@ fn polished(design: Design, room: Room, widths: [Width], edit effort: Effort) ->
     invariant are_allowed(design.wishes, best) and room.holds(orders_of(design.wishes, best))
 
     before = copy best
-    for at, tally in tally_constants(design, before, before, edit effort) {
+    for at, tally in Census.of(design, before, before).tallies {
       invariant are_allowed(design.wishes, best) and room.holds(orders_of(design.wishes, best))
 
       if fields[at].is_steady {

@@ -47,7 +47,7 @@ pub fn widen(design: Design, room: Room, allowance: Effort) -> Widening {
   var effort = allowance
   narrowest = design.wishes.map(wish => wish.narrowest())
   widest = design.wishes.map(wish => Width(min(wish.widest(), word_bits - wish.order(0))))
-  first_cost = true_cost(design, narrowest, edit effort)
+  first_cost = charged_cost(design, narrowest, edit effort)
 
   var best = copy narrowest, best_cost = first_cost, floor = first_cost
   var pending = Heap.of([Ranges { narrowest, widest, floor: Cost {} }], is_lower)
@@ -65,7 +65,8 @@ pub fn widen(design: Design, room: Room, allowance: Effort) -> Widening {
     }
 
     is_first = false
-    tallies = tally_constants(design, ranges.narrowest, ranges.widest, edit effort)
+    Census { tallies, steps } = Census.of(design, ranges.narrowest, ranges.widest)
+    effort.spend(steps)
     items = List.filled_by(tallies.size, at => {
       choices(design.wishes[at], tallies[at], ranges.narrowest[at], ranges.widest[at])
     })
@@ -76,7 +77,7 @@ pub fn widen(design: Design, room: Room, allowance: Effort) -> Widening {
     prove widths.size == design.wishes.size
       and every at, width in widths { ranges.narrowest[at] <= width <= ranges.widest[at] }
     prove orders_of(design.wishes, widths) == packing.orders
-    cost = true_cost(design, widths, edit effort)
+    cost = charged_cost(design, widths, edit effort)
     if cost < best_cost { (best, best_cost) = (widths, cost) }
 
     if cost == packing.cost {
@@ -87,15 +88,10 @@ pub fn widen(design: Design, room: Room, allowance: Effort) -> Widening {
   }
 
   minimums = design.wishes.map(wish => wish.min_width())
-  cost_before = if minimums == narrowest {
-    first_cost
-  } else {
-    true_cost(design, minimums, edit effort)
-  }
-
+  cost_before = if minimums == narrowest { first_cost } else { true_cost(design, minimums) }
   if floor < best_cost {
-    best = polished(design, room, best, edit effort)
-    best_cost = true_cost(design, best, edit effort)
+    best = polished(design, room, best)
+    best_cost = true_cost(design, best)
   }
 
   Widening {
@@ -167,23 +163,20 @@ fn Tally.width_in_use(self, narrowest: Width, widest: Width) -> Width {
   width
 }
 
-// Tallies each wish's constants, each at the best that any widths in this range could do for it.
-fn tally_constants(
-  design: Design,
-  narrowest: [Width],
-  widest: [Width],
-  edit effort: Effort,
-) -> List<Tally> {
-  claim result.size == widest.size
+// Each wish's tally, and the `steps` that the search is charged for them.
+data Census { tallies: List<Tally>, steps: Int }
 
-  var tallies = List.filled(widest.size, Tally {})
-  effort.spend(widest.size * word_bits)
+// Counts each constant at the best that any widths in this range could do for it.
+fn Census.of(design: Design, narrowest: [Width], widest: [Width]) -> Census {
+  claim result.tallies.size == widest.size
+
+  var tallies = List.filled(widest.size, Tally {}), steps = widest.size * word_bits
   for sample in design.samples {
     var meter = Meter()
     outlook = Outlook.of(sample, narrowest, widest, edit meter)
 
     // Tallying is one more pass.
-    effort.spend((sample.lines.size + 1) * (meter.passes + 1))
+    steps += (sample.lines.size + 1) * (meter.passes + 1)
     for at, line in sample.lines {
       :code(use) = line else continue
       width = outlook.least_width(line, at) else continue
@@ -193,15 +186,26 @@ fn tally_constants(
     for wish in outlook.undecided { tallies[wish].undecided += sample.weight }
   }
 
-  tallies
+  Census { tallies, steps }
 }
 
-fn true_cost(design: Design, widths: [Width], edit effort: Effort) -> Cost {
+fn cost_of(wishes: [Wish], widths: [Width], tallies: [Tally]) -> Cost {
   var cost = Cost {}
-  for at, each in tally_constants(design, widths, widths, edit effort) {
+  for at, each in tallies {
     cost.words += each.words(widths[at])
-    cost.patterns += 1 << design.wishes[at].order(widths[at])
+    cost.patterns += 1 << wishes[at].order(widths[at])
   }
 
   cost
+}
+
+fn true_cost(design: Design, widths: [Width]) -> Cost {
+  cost_of(design.wishes, widths, Census.of(design, widths, widths).tallies)
+}
+
+// The same while the search is running, and has to pay for it.
+fn charged_cost(design: Design, widths: [Width], edit effort: Effort) -> Cost {
+  Census { tallies, steps } = Census.of(design, widths, widths)
+  effort.spend(steps)
+  cost_of(design.wishes, widths, tallies)
 }
