@@ -40,59 +40,111 @@ fn polished(design: Design, room: Room, widths: [Width]) -> List<Width> {
   claim are_allowed(design.wishes, result) and room.holds(orders_of(design.wishes, result))
 
   fields = fields_of(design)
-  var best = copy widths
-  var words = design.samples.map(sample => weighted_words(sample, widths))
+  var draft = Draft(design, room, widths)
   loop {
-    invariant are_allowed(design.wishes, best) and room.holds(orders_of(design.wishes, best))
-
-    before = copy best
-    for at, tally in Census.of(design, before, before).tallies {
-      invariant are_allowed(design.wishes, best) and room.holds(orders_of(design.wishes, best))
-
-      if fields[at].is_steady {
-        spec orders = orders_of(design.wishes, best)
-        best[at] = tally.width_in_use(design.wishes[at].narrowest(), best[at])
-        prove orders_of(design.wishes, best)
-          == orders.with_item_at(at, design.wishes[at].order(best[at]))
+    before = copy draft.widths
+    draft.trim_steady_fields(fields)
+    for at, field in fields {
+      if field.is_steady {
+        draft.widen_steady_field(at, field)
+      } else {
+        draft.try_every_width(at, field)
       }
     }
 
-    orders = List.filled_by(best.size, at => design.wishes[at].order(best[at]))
-    var spare = Spare.of(orders, room) else panic("the widths fit")
-    for at, wish in design.wishes {
-      invariant are_allowed(design.wishes, best) and room.holds(orders_of(design.wishes, best))
-      invariant spare.is_left_by(orders_of(design.wishes, best), room)
-
-      field = fields[at]
-      lowest = if field.is_steady { best[at] + 1 } else { wish.narrowest() }
-      for width in reverse lowest..wish.widest() + 1 {
-        invariant are_allowed(design.wishes, best) and room.holds(orders_of(design.wishes, best))
-        invariant spare.is_left_by(orders_of(design.wishes, best), room)
-
-        if width == best[at] or not (field.matters[width] or width == wish.narrowest()) { continue }
-
-        left = spare.after_change(wish.order(best[at]), wish.order(width)) else continue
-
-        var trial = copy best
-        trial[at] = width
-        prove orders_of(design.wishes, trial)
-          == orders_of(design.wishes, best).with_item_at(at, wish.order(width))
-        proof one_order_changes(orders_of(design.wishes, best), at, wish.order(width))
-
-        // A wider field has to save a word, and a narrower one mustn't add any.
-        limit = field.samples.sum(each => words[each]) - Int(width > best[at])
-        if words_within(limit, design, field.samples, trial) is some(counts) {
-          for position, each in field.samples { words[each] = counts[position] }
-          best = trial
-          spare = left
-        } else if field.is_steady {
-          break
-        }
-      }
-    }
-
-    if best == before { return best }
+    if draft.widths == before { return before }
   }
+}
+
+// The best widths so far, with each sample's extension words by weight, and the space that's left.
+type Draft { design: read Design, room: Room, widths: List<Width>, words: List<Int>, spare: Spare }
+  claim are_allowed(@design.wishes, @widths)
+  claim @spare.is_left_by(orders_of(@design.wishes, @widths), @room)
+
+fn Draft.new(design: Design, room: Room, widths: [Width]) -> Draft {
+  proved require are_allowed(design.wishes, widths) and room.holds(orders_of(design.wishes, widths))
+
+  // So the panic below is never reached.
+  claim every Spare.of(_, _) returned found { found is not none }
+
+  orders = List.filled_by(widths.size, at => design.wishes[at].order(widths[at]))
+  Draft {
+    design,
+    room,
+    widths,
+    words: design.samples.map(sample => weighted_words(sample, widths)),
+    spare: Spare.of(orders, room) else panic("the widths fit"),
+  }
+}
+
+// Takes from each steady field the bits that none of its constants uses. That changes no sample.
+fn Draft.trim_steady_fields(edit self, fields: [Field]) {
+  for at, tally in Census.of(@design, @widths, @widths).tallies {
+    if fields[at].is_steady {
+      width = tally.width_in_use(@design.wishes[at].narrowest(), @widths[at])
+      @set_width(at, width)
+    }
+  }
+}
+
+// A steady field has been trimmed, so it can only gain by more bits. And once a width is no better,
+// no narrower one is.
+fn Draft.widen_steady_field(edit self, at: Size, field: Field) {
+  proved require at < @design.wishes.size
+
+  for width in reverse @widths[at] + 1..@design.wishes[at].widest() + 1 {
+    if field.matters[width] and @try_width(at, field, width) == :no_better { break }
+  }
+}
+
+// With offsets that may fall short, any width might be the best.
+fn Draft.try_every_width(edit self, at: Size, field: Field) {
+  proved require at < @design.wishes.size
+
+  wish = @design.wishes[at]
+  for width in reverse wish.narrowest()..wish.widest() + 1 {
+    if width != @widths[at] and (field.matters[width] or width == wish.narrowest()) {
+      _ = @try_width(at, field, width)
+    }
+  }
+}
+
+type Verdict = taken | no_room | no_better
+
+// Gives the field this width, if that fits and is better than the one that it has.
+fn Draft.try_width(edit self, at: Size, field: Field, width: Width) -> Verdict {
+  proved require at < @design.wishes.size
+  proved require @design.wishes[at].narrowest() <= width <= @design.wishes[at].widest()
+
+  if @spare_with(at, width) is none { return :no_room }
+
+  var trial = copy @widths
+  trial[at] = width
+
+  // A wider field has to save a word, and a narrower one mustn't add any.
+  limit = field.samples.sum(each => @words[each]) - Int(width > @widths[at])
+  counts = words_within(limit, @design, field.samples, trial) else return :no_better
+  for position, each in field.samples { @words[each] = counts[position] }
+  @set_width(at, width)
+  :taken
+}
+
+// The space that would be left with this width, or none if it doesn't fit.
+fn Draft.spare_with(self, at: Size, width: Width) -> Spare? {
+  @spare.after_change(@design.wishes[at].order(@widths[at]), @design.wishes[at].order(width))
+}
+
+fn Draft.set_width(edit self, at: Size, width: Width) {
+  proved require at < @design.wishes.size
+  proved require @design.wishes[at].narrowest() <= width <= @design.wishes[at].widest()
+  proved require @spare_with(at, width) is not none
+
+  spec orders = orders_of(@design.wishes, @widths)
+  @spare = @spare_with(at, width) else panic("there's room for that width")
+  @widths[at] = width
+  prove orders_of(@design.wishes, @widths)
+    == orders.with_item_at(at, @design.wishes[at].order(width))
+  proof one_order_changes(orders, at, @design.wishes[at].order(width))
 }
 
 fn weighted_words(sample: Sample, widths: [Width]) -> Int {
