@@ -137,7 +137,7 @@ fn Draft.spare_with(self, at: Size, width: Width) -> Spare? {
 fn Draft.set_width(edit self, at: Size, width: Width) {
   proved require at < @design.wishes.size
   proved require @design.wishes[at].narrowest() <= width <= @design.wishes[at].widest()
-  proved require @spare_with(at, width) is not none
+  proved require if @spare_with(at, width) returns left { left is not none }
 
   spec orders = orders_of(@design.wishes, @widths)
   @spare = @spare_with(at, width) else panic("there's room for that width")
