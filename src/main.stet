@@ -26,7 +26,31 @@ Options is cli.Cli {
   design as "DESIGN", prints_pins as "--pins", images as "--image NAME"
 }
 
-fn Options.replaces_report(self) -> Bool { @prints_pins or not @images.is_empty() }
+// What to print. `main` works it out once, from the options.
+type Request = report(max_steps: Size) | pins | image(sample_name: Text)
+
+table Clash      | message: Str {
+  pins_and_image | "--pins and --image can't be given together"
+  repeated_image | "--image can't be given more than once"
+}
+
+// As a `where` on Options, these refusals would widen what `stet needs` lists from DESIGN to every
+// argument.
+fn Options.request(self) -> Request {
+  claim succeeds == (Int(@prints_pins) + @images.size <= 1)
+  claim if succeeds {
+    match result {
+      :report(max_steps) => not @prints_pins and @images.is_empty() and max_steps == @max_steps
+      :pins => @prints_pins
+      :image(name) => name == @images.first()?.text()
+    }
+  }
+
+  name = @images.first() else return if @prints_pins { :pins } else { :report(@max_steps) }
+  if @prints_pins { fail Clash.pins_and_image }
+  if @images.size > 1 { fail Clash.repeated_image }
+  :image(name.text())
+}
 
 table Status    | exit_code: u8 {
   fits          | 0
@@ -38,11 +62,11 @@ table Status    | exit_code: u8 {
 
 data Outcome { status: Status, report: Text }
 
-fn examine(design: Design, options: Options) -> Outcome {
-  proved require design.is_sound() and options.images.size <= 1
+fn examine(design: Design, request: Request) -> Outcome {
+  proved require design.is_sound()
 
   // Firmware may never halt.
-  claim if options.prints_pins or not options.images.is_empty() { Machine.run never called }
+  claim if request is not :report(_) { Machine.run never called }
 
   // An image has the words of the sample that was named, in the encoding that the report would
   // show.
@@ -50,30 +74,39 @@ fn examine(design: Design, options: Options) -> Outcome {
     any fitting.fit(_) returned fitted {
       any trials.assemble_samples(_, used) returned images {
         identical(used, fitted.encoding) and any at, sample in design.samples {
-          sample.name == options.images.first()?.text() and images.get(at)?.words == words
+          request == :image(sample.name) and images.get(at)?.words == words
         }
       }
     }
   }
 
-  wanted = options.images.first().map(name => samples.position_of(name.text(), design.samples))
-  Fit { encoding, widening } = fitting.fit(design) catch Overfull(problem) {
+  // A name that's wrong is refused even if the list is over.
+  if request is :image(name) { _ = samples.position_of(name, design.samples) }
+
+  fit = fitting.fit(design) catch Overfull(problem) {
     return Outcome { status: :overfull, report: report.overfull(design.wishes, problem) }
   }
 
-  if options.replaces_report() {
-    // Any sample that can't be assembled is refused here, as it is for the report.
-    images = trials.assemble_samples(design, encoding)
-    text = if wanted is some(at) {
-      report.hex_words(images[at].words)
-    } else {
-      report.all_pins(design.wishes, encoding)
+  // Whatever is printed, a sample that can't be assembled is refused.
+  match request {
+    :report(max_steps) => run_and_report(design, fit, max_steps)
+    :pins => {
+      _ = trials.assemble_samples(design, fit.encoding)
+      Outcome { status: :fits, report: report.all_pins(design.wishes, fit.encoding) }
     }
-
-    return Outcome { status: :fits, report: text }
+    :image(name) => {
+      images = trials.assemble_samples(design, fit.encoding)
+      words = images[samples.position_of(name, design.samples)].words
+      Outcome { status: :fits, report: report.hex_words(words) }
+    }
   }
+}
 
-  results = trials.run_samples(design, encoding, options.max_steps)
+fn run_and_report(design: Design, fit: Fit, max_steps: Size) -> Outcome {
+  proved require design.is_sound() and fit.encoding.meets(design.wishes)
+
+  Fit { encoding, widening } = fit
+  results = trials.run_samples(design, encoding, max_steps)
   var sections: List<Text> = [
     report.layouts(design.wishes, encoding),
     report.remaining_space(encoding.space),
@@ -99,26 +132,17 @@ fn main() -> u8 {
     return 0
   }
 
-  // As a `where` on Options, these would widen what `stet needs` lists from DESIGN to every
-  // argument.
-  if options.prints_pins and not options.images.is_empty() {
-    return give_up(:bad_input, "--pins and --image can't be given together")
-  }
-
-  if options.images.size > 1 {
-    return give_up(:bad_input, "--image can't be given more than once")
-  }
-
+  request = options.request() catch clash { return give_up(:bad_input, clash.message) }
   source = io.reader_or_stdin(options.design?.path()).read_all() catch e {
     return give_up(:bad_input, "{e}")
   }
 
-  outcome = examine(Design.read(source), options) catch Mistake(mistake) {
+  outcome = examine(Design.read(source), request) catch Mistake(mistake) {
     return give_up(:bad_input, "{mistake.place}: {mistake.problem}")
   }
 
   // Standard output may be going into a design or a ROM.
-  if outcome.status == :overfull and options.replaces_report() {
+  if outcome.status == :overfull and request is not :report(_) {
     io.print_error(outcome.report.trim_suffix("\n"))
     return outcome.status.exit_code
   }

@@ -301,7 +301,7 @@ fn printed_pattern(line: Str) -> Pattern? {
 }
 
 test "the diagrams that are printed cover each unreserved word once, and no reserved one" {
-  lines = examine(Design.read(risc), Options { design: none }).report.lines()
+  lines = examine(Design.read(risc), Options { design: none }.request()).report.lines()
   printed = lines.filter_map(line => printed_pattern(line))
   for word in 0..65536 {
     expect printed.count(pattern => pattern.has(u16(word))) == Int(0 < word < 0xf000)
@@ -318,7 +318,7 @@ test "a damaged design gets a report or a message" (changes: [(u16, u8); 2]) {
   }
 
   tasks.isolated(limits: tasks.Limits { cpu: :total(20s) }, () => {
-    _ = examine(Design.read(source), Options { design: none, max_steps: 5000 }) catch Mistake(_) {}
+    _ = examine(Design.read(source), :report(5000)) catch Mistake(_) {}
   })
 }
 
@@ -327,7 +327,7 @@ const readme: [u8] = embed "../README.md"
 
 test "README.md shows the small example, and the report that it gets" {
   expect readme.contains(countdown)
-  expect readme.contains(examine(Design.read(countdown), Options { design: none }).report)
+  expect readme.contains(examine(Design.read(countdown), Options { design: none }.request()).report)
 }
 
 fn pin(name: Str, layout: Str) -> Text { "\{\"name\": \"{name}\", \"layout\": \"{layout}\"}" }
@@ -719,8 +719,9 @@ test "an image is the words that the report's run starts from" {
   example = Design.read(risc)
   results = trials.run_samples(example, fitting.fit(example).encoding, 10_000_000)
   for trial in results {
-    options = Options { design: none, images: [cli.AnyText(trial.sample.name)] }
-    expect examine(example, options).report.lines().map(line => line.parse_digits(16))
+    expect examine(example, :image(trial.sample.name)).report
+        .lines()
+        .map(line => line.parse_digits(16))
       == trial.image.words.map(word => some(Int(word)))
   }
 }
