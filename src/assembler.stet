@@ -259,12 +259,8 @@ pub fn assemble(sample: Sample, encoding: Encoding) -> Image {
   claim succeeds == is_in_reach(sample.lines, place(sample, encoding.constant_widths()))
 
   // The image decodes as the sample's lines, and each label stands for where its line really is,
-  // plus any offset.
-  claim if succeeds {
-    any addresses: List<Int> { spells(result.words, sample.lines, addresses, encoding) }
-  }
-
-  // Only an offset can leave a constant with an extension word that it doesn't need.
+  // plus any offset. Only an offset can leave a constant with an extension word that it doesn't
+  // need.
   claim if succeeds {
     any addresses: List<Int> {
       spells(result.words, sample.lines, addresses, encoding)

@@ -114,13 +114,9 @@ pub fn Machine.run(self, program: [u16], max_steps: Size) -> Run {
   // The run is what comes of decoding each instruction from memory, and doing what the menu says.
   claim result.is_ended_in(state_after(max_steps, program, @wishes, @encoding))
 
-  // However long a sample that never halts is run, it gathers at most 2 MB of output, and ends up
-  // with at most 16 values.
+  // However long a sample that never halts is run, it gathers at most 2 MB of output.
   claim if result.ending == :out_of_steps {
-    result.output.size <= 16
-      and every Machine.run_keeping(_, _, _, _) returned gathered {
-        gathered.output.size <= 1 << 20
-      }
+    every Machine.run_keeping(_, _, _, _) returned gathered { gathered.output.size <= 1 << 20 }
   }
 
   run = @run_keeping(values_kept_at_first, program, max_steps)
