@@ -3,20 +3,17 @@ import json
 import random
 import tasks
 import server/scenarios { CommandResult, run_command }
+import ./end_to_end/writing {
+  constant, countdown, design, fixed, halt, instruction, pasted, pin, risc, sample, with_pins,
+  zero_word, zeros,
+}
 import ./patterns { Pattern }
 import ./pins { PinRecord }
 
 fn with_tool(scene: fn()) { scenarios.run(main, autostart: false, scene) }
 
-const add = `{"name": "add", "operation": "add", "register_bits": [5, 5, 4]}`
-const halt = `{"name": "halt", "operation": "halt"}`
-
-const li = `{"name": "li", "operation": "move", "register_bits": [3],`
-  + ` "constant": {"kind": "signed", "min_bits": 10}}`
-
-fn design(reserved: Str, instructions: [Str]) -> Text {
-  "\{\"reserved\": [\"{reserved}\"], \"instructions\": [{instructions.join(", ")}]}"
-}
+const add = instruction("add", "add", [5, 5, 4])
+const li = instruction("li", "move", [3], constant("signed", 10))
 
 test "a list that fits gets its layouts and the remaining space" with scenarios {
   stdout = """
@@ -38,7 +35,7 @@ test "a list that fits gets its layouts and the remaining space" with scenarios 
 
     """
   with_tool(() => {
-    expect run_command("", input: design("1xxx xxxx xxxx xxxx", [add, li]))
+    expect run_command("", input: design([add, li], reserved: ["1xxx xxxx xxxx xxxx"]))
       == CommandResult { stdout }
   })
 }
@@ -53,7 +50,9 @@ test "a list that's one pattern over" with scenarios {
       halt             0         1
 
     """
-  input = design("1xxx xxxx xxxx xxxx", [halt, li.replace("10", "12")])
+  input = design([halt, instruction("li", "move", [3], constant("signed", 12))], reserved: [
+    "1xxx xxxx xxxx xxxx",
+  ])
   with_tool(() => {
     expect run_command("", input: input) == CommandResult { exit_code: 1, stdout }
   })
@@ -71,21 +70,14 @@ test "a list that's over only because the space is broken up" with scenarios {
       li              13     8,192
 
     """
-  input = design("xx1x xxxx xxxx xxxx", [add, li])
+  input = design([add, li], reserved: ["xx1x xxxx xxxx xxxx"])
   with_tool(() => {
     expect run_command("", input: input) == CommandResult { exit_code: 1, stdout }
   })
 }
 
-const zero_word = "0000 0000 0000 0000"
-const mv = `{"name": "mv", "operation": "move", "register_bits": [8, 8]}`
-
-const addi = `{"name": "addi", "operation": "add", "register_bits": [5, 5],`
-  + ` "constant": {"kind": "signed", "min_bits": 7}}`
-
-fn unreserved_design(instructions: [Str]) -> Text {
-  "\{\"instructions\": [{instructions.join(", ")}]}"
-}
+const mv = instruction("mv", "move", [8, 8])
+const addi = instruction("addi", "add", [5, 5], constant("signed", 7))
 
 fn expect_overfull(input: Str, stdout: Str) {
   with_tool(() => {
@@ -104,7 +96,7 @@ test "an instruction that's too large is named, and a reserved word isn't blamed
       halt             0         1
 
     """
-  expect_overfull(design(zero_word, [halt, addi]), stdout)
+  expect_overfull(design([halt, addi], reserved: [zero_word]), stdout)
 }
 
 test "an instruction that's too large counts in full, even by itself" with scenarios {
@@ -116,7 +108,7 @@ test "an instruction that's too large counts in full, even by itself" with scena
       addi            17   131,072
 
     """
-  expect_overfull(unreserved_design([addi]), stdout)
+  expect_overfull(design([addi]), stdout)
 }
 
 test "those that are too large are named in the list's order" with scenarios {
@@ -134,10 +126,9 @@ test "those that are too large are named in the list's order" with scenarios {
       halt             0         1
 
     """
-  wide_li = `{"name": "li", "operation": "move", "register_bits": [1],`
-    + ` "constant": {"kind": "unsigned", "min_bits": 16}}`
-  wide_add = add.replace("5, 5, 4", "6, 6, 6")
-  expect_overfull(unreserved_design([mv, wide_li, halt, wide_add]), stdout)
+  wide_li = instruction("li", "move", [1], constant("unsigned", 16))
+  wide_add = instruction("add", "add", [6, 6, 6])
+  expect_overfull(design([mv, wide_li, halt, wide_add]), stdout)
 }
 
 test "reserved patterns are blamed for what they cost the rest of the list" with scenarios {
@@ -155,8 +146,8 @@ test "reserved patterns are blamed for what they cost the rest of the list" with
       halt             0         1
 
     """
-  out = `{"name": "out", "operation": "out", "register_bits": [4]}`
-  expect_overfull(design("xxxx xxxx xxxx xxx1", [addi, out, halt]), stdout)
+  out = instruction("out", "out", [4])
+  expect_overfull(design([addi, out, halt], reserved: ["xxxx xxxx xxxx xxx1"]), stdout)
 }
 
 test "the rest of the list can be both too many and broken up" with scenarios {
@@ -174,7 +165,7 @@ test "the rest of the list can be both too many and broken up" with scenarios {
       halt             0         1
 
     """
-  expect_overfull(design(zero_word, [addi, mv, halt]), stdout)
+  expect_overfull(design([addi, mv, halt], reserved: [zero_word]), stdout)
 }
 
 test "sixteen operand bits aren't too large, whatever max_bits is" with scenarios {
@@ -188,8 +179,8 @@ test "sixteen operand bits aren't too large, whatever max_bits is" with scenario
       addi            16    65,536
 
     """
-  narrower = addi.replace(`"min_bits": 7`, `"min_bits": 6, "max_bits": 12`)
-  expect_overfull(design(zero_word, [narrower]), stdout)
+  narrower = instruction("addi", "add", [5, 5], constant("signed", 6, max_bits: 12))
+  expect_overfull(design([narrower], reserved: [zero_word]), stdout)
 }
 
 fn refusal(message: Str) -> CommandResult {
@@ -199,31 +190,36 @@ fn refusal(message: Str) -> CommandResult {
 test "input that can't be used is refused" with scenarios {
   with_tool(() => {
     expect run_command("x") == refusal(`"x": no such file or folder`)
-    expect run_command("", input: "\n" + design("1111", []))
+    expect run_command("", input: "\n" + design([], reserved: ["1111"]))
       == refusal(`line 2: "reserved[0]": must be sixteen of 0, 1 and x`)
-    expect run_command("", input: design("0000 0000 0000 0000", [halt, halt]))
+    expect run_command("", input: design([halt, halt], reserved: ["0000 0000 0000 0000"]))
       == refusal(`instruction "halt": that name is used twice`)
   })
 }
 
 // Half of the 8,192 unreserved words can go to `li` or to `bz`, but not to both.
 fn contest(say_weight: Int, skip_weight: Int) -> Text {
-  """
-    \{"reserved": ["1xxxxxxxxxxxxxxx", "x1xxxxxxxxxxxxxx", "xx1xxxxxxxxxxxxx"],
-     "instructions": [
-      \{"name": "li", "operation": "move", "register_bits": [7],
-       "constant": \{"kind": "unsigned", "min_bits": 1}},
-      \{"name": "bz", "operation": "beq", "register_bits": [8],
-       "constant": \{"kind": "relative", "min_bits": 1}},
-      \{"name": "out", "operation": "out", "register_bits": [0]},
-      {halt}],
-     "samples": [
-      \{"name": "say", "weight": {say_weight}, "output": [30], "program": [
-        \{"op": "li", "args": ["r0", 30]}, \{"op": "out", "args": ["r0"]}, \{"op": "halt"}]},
-      \{"name": "skip", "weight": {skip_weight}, "program": [
-        \{"op": "bz", "args": ["r255", "end"]}, \{"words": [-1, -1, -1]},
-        \{"label": "end", "op": "halt"}]}]}
-    """
+  list = [
+    instruction("li", "move", [7], constant("unsigned", 1)),
+    instruction("bz", "beq", [8], constant("relative", 1)),
+    instruction("out", "out", [0]),
+    halt,
+  ]
+  says: List<Text> = [
+    `{"op": "li", "args": ["r0", 30]}, {"op": "out", "args": ["r0"]}, {"op": "halt"}`,
+  ]
+  skips: List<Text> = [
+    `{"op": "bz", "args": ["r255", "end"]}, {"words": [-1, -1, -1]}`,
+    `{"label": "end", "op": "halt"}`,
+  ]
+  design(
+    list,
+    [
+      sample("say", says, weight: say_weight, output: [30]),
+      sample("skip", skips, weight: skip_weight),
+    ],
+    reserved: ["1xxxxxxxxxxxxxxx", "x1xxxxxxxxxxxxxx", "xx1xxxxxxxxxxxxx"],
+  )
 }
 
 test "the space goes to the field that helps the samples most" with scenarios {
@@ -258,32 +254,29 @@ test "the space goes to the field that helps the samples most" with scenarios {
   })
 }
 
-const say = `{"op": "say", "args": [7]}`
-
-table Fault   | fields: Str                                         | verdict: Str {
-  runs_off    | `"program": [SAY]`                                  | "left the program, at 0x0001"
-  runs_data   | `"program": [{"words": [-1]}]`                      | "0xffff at 0x0000 is no instruction"
-  loops       | `"program": [SAY, {"op": "again", "args": ["r0"]}]` | "still running at --max-steps"
-  wrong_value | `"output": [8], "program": [SAY, {"op": "halt"}]`   | "output[0] is 7, not 8"
-  too_much    | `"output": [], "program": [SAY, {"op": "halt"}]`    | "it output 1 value, not 0"
-}
-
 test "a sample that goes wrong is reported, and the exit code says so" with scenarios {
-  list = `{"name": "say", "operation": "out", "constant": {"kind": "signed", "min_bits": 0}},`
-    + `{"name": "again", "operation": "jump", "register_bits": [0]},`
-    + halt
+  list = [
+    instruction("say", "out", [], constant("signed", 0)),
+    instruction("again", "jump", [0]),
+    halt,
+  ]
+  (say, stop) = (`{"op": "say", "args": [7]}`, `{"op": "halt"}`)
+  endless = sample("s", [say, `{"op": "again", "args": ["r0"]}`])
+  faults = [
+    (sample("s", [say]), "left the program, at 0x0001"),
+    (sample("s", [`{"words": [-1]}`]), "0xffff at 0x0000 is no instruction"),
+    (endless, "still running at --max-steps"),
+    (sample("s", [say, stop], output: [8]), "output[0] is 7, not 8"),
+    (sample("s", [say, stop], output: []), "it output 1 value, not 0"),
+  ]
   with_tool(() => {
-    for fault in Fault.all {
-      fields = fault.fields.replace("SAY", say)
-      input = "\{\"instructions\": [{list}], \"samples\": [\{\"name\": \"s\", {fields}}]}"
-      result = run_command("--max-steps 40", input: input)
-      expect result.exit_code == 3 and result.stdout.contains("FAILED: {fault.verdict}\n")
-      expect result.stdout.ends_with("7 7 and 4 more\n") == (fault == :loops)
+    for (faulty, verdict) in faults {
+      result = run_command("--max-steps 40", input: design(list, [faulty]))
+      expect result.exit_code == 3 and result.stdout.contains("FAILED: {verdict}\n")
+      expect result.stdout.ends_with("7 7 and 4 more\n") == (faulty == endless)
     }
   })
 }
-
-const risc: [u8] = embed "../examples/risc.json"
 
 test "the example's samples get their known answers" with scenarios {
   with_tool(() => {
@@ -322,7 +315,6 @@ test "a damaged design gets a report or a message" (changes: [(u16, u8); 2]) {
   })
 }
 
-const countdown: [u8] = embed "../examples/countdown.json"
 const readme: [u8] = embed "../README.md"
 
 test "README.md shows the small example, and the report that it gets" {
@@ -330,12 +322,27 @@ test "README.md shows the small example, and the report that it gets" {
   expect readme.contains(examine(Design.read(countdown), Options { design: none }.request()).report)
 }
 
-fn pin(name: Str, layout: Str) -> Text { "\{\"name\": \"{name}\", \"layout\": \"{layout}\"}" }
+// The instructions and the reserved pattern of examples/countdown.json.
+const countdown_list = [
+  instruction("li", "move", [4], constant("unsigned", 4)),
+  instruction("addi", "add", [4, 4], constant("signed", 4)),
+  instruction("bnz", "bne", [4], constant("relative", 8)),
+  instruction("out", "out", [4]),
+  halt,
+]
 
-// Pastes a list of pins into a design that has none.
-fn pasted(source: [u8], list: Str) -> Text { "\{\"pins\": {list}, {source[1..].utf8_lossy()}" }
+const top_quarter = "11xx xxxx xxxx xxxx"
 
-fn with_pins(source: [u8], list: [Text]) -> Text { pasted(source, "[{list.join(", ")}]") }
+// Counts down from three steps. With a step of 300, it's the example's sample.
+fn countdown_by(step: Int) -> Text {
+  program = [
+    "\{\"op\": \"li\", \"args\": [\"r1\", {3 * step}]}",
+    `{"label": "loop", "op": "out", "args": ["r1"]}`,
+    "\{\"op\": \"addi\", \"args\": [\"r1\", \"r1\", {-step}]}",
+    `{"op": "bnz", "args": ["r1", "loop"]}, {"op": "halt"}`,
+  ]
+  sample("countdown", program, output: [3 * step, 2 * step, step])
+}
 
 test "pinned instructions keep their layouts, and the others go around them" with scenarios {
   stdout = """
@@ -381,10 +388,7 @@ test "pinned instructions keep their layouts, and the others go around them" wit
       countdown: 300 200 100
 
     """
-  source = countdown
-    .replace("-300", "-100")
-    .replace("900, 600, 300", "300, 200, 100")
-    .replace("900", "300")
+  source = design(countdown_list, [countdown_by(100)], reserved: [top_quarter])
   input = with_pins(source, [pin("halt", zero_word), pin("li", "0001 kkkk kkkk aaaa")])
   with_tool(() => {
     expect run_command("", input: input) == CommandResult { stdout }
@@ -401,9 +405,17 @@ test "added bits and the minimum fields go by min_bits, and not by the pin" with
 
 test "an empty list of pins is the same as none" with scenarios {
   with_tool(() => {
-    for source in [countdown.utf8_lossy(), design(zero_word, [mv])] {
+    for source in [countdown.utf8_lossy(), design([mv], reserved: [zero_word])] {
       expect run_command("", input: with_pins(source, [])) == run_command("", input: source)
     }
+  })
+}
+
+test "any other empty list is the same as none too" with scenarios {
+  spelled_out = `{"reserved": [], "samples": [],`
+    + ` "instructions": [{"name": "halt", "operation": "halt", "register_bits": []}]}`
+  with_tool(() => {
+    expect printed_by("", spelled_out) == printed_by("", design([halt]))
   })
 }
 
@@ -419,7 +431,7 @@ test "pins can break up the space, and the report says that rewiring would help"
       add             15    32,768
 
     """
-  source = unreserved_design([`{"name": "nop", "operation": "nop"}`, halt, add.replace("4", "5")])
+  source = design([instruction("nop", "nop"), halt, instruction("add", "add", [5, 5, 5])])
   expect_overfull(
     with_pins(source, [pin("nop", zero_word), pin("halt", "1111 1111 1111 1111")]),
     stdout,
@@ -440,11 +452,9 @@ test "a list can be over without its pins too" with scenarios {
       halt             0         1
 
     """
-  wide_li = `{"name": "li", "operation": "move", "register_bits": [4],`
-    + ` "constant": {"kind": "unsigned", "min_bits": 8}}`
-  ld = `{"name": "ld", "operation": "load", "register_bits": [4, 4],`
-    + ` "constant": {"kind": "unsigned", "min_bits": 6}}`
-  source = design("11xx xxxx xxxx xxxx", [wide_li, addi, ld, halt])
+  wide_li = instruction("li", "move", [4], constant("unsigned", 8))
+  ld = instruction("ld", "load", [4, 4], constant("unsigned", 6))
+  source = design([wide_li, addi, ld, halt], reserved: ["11xx xxxx xxxx xxxx"])
   expect_overfull(with_pins(source, [pin("li", "0kkk kkkk kkkk aaaa")]), stdout)
 }
 
@@ -458,7 +468,7 @@ test "pinned instructions aren't the rest of the list" with scenarios {
       addi            17   131,072
 
     """
-  expect_overfull(with_pins(unreserved_design([halt, addi]), [pin("halt", zero_word)]), stdout)
+  expect_overfull(with_pins(design([halt, addi]), [pin("halt", zero_word)]), stdout)
 }
 
 test "a pin is never dropped, even where that would lose less" with scenarios {
@@ -473,12 +483,12 @@ test "a pin is never dropped, even where that would lose less" with scenarios {
       mv              16    65,536
 
     """
-  expect_overfull(with_pins(unreserved_design([halt, mv]), [pin("halt", zero_word)]), stdout)
+  expect_overfull(with_pins(design([halt, mv]), [pin("halt", zero_word)]), stdout)
 }
 
 test "a bad pin is refused, even if the list is over" with scenarios {
   with_tool(() => {
-    expect run_command("", input: with_pins(design(zero_word, [halt, addi]), [
+    expect run_command("", input: with_pins(design([halt, addi], reserved: [zero_word]), [
       pin("halt", zero_word),
     ])) == refusal(`pin "halt": it shares a word with reserved[0]`)
   })
@@ -498,21 +508,26 @@ test "--pins prints every instruction's pin, in the list's order" with scenarios
   with_tool(() => {
     expect run_command("--pins", input: countdown) == CommandResult { stdout }
     expect run_command("--pins", input: pasted(countdown, stdout)) == CommandResult { stdout }
-    expect run_command("--pins", input: unreserved_design([])) == CommandResult { stdout: "[]\n" }
+    expect run_command("--pins", input: design([])) == CommandResult { stdout: "[]\n" }
   })
 }
 
 test "what --pins prints can be pasted in, whatever an instruction's name is" with scenarios {
-  source = unreserved_design([halt.replace(`"name": "halt"`, `"name": " \"é\\ {😀} "`)])
+  source = design([instruction(` \"é\\ {😀} `, "halt")])
   with_tool(() => {
     stdout = run_command("--pins", input: source).stdout
     expect run_command("--pins", input: pasted(source, stdout)) == CommandResult { stdout }
   })
 }
 
+// examples/risc.json, with this sample ahead of its own.
+fn risc_with(first_sample: Str) -> Text {
+  (before, some(others)) = risc.utf8_lossy().cut_text(`"samples": [`) else panic("it has samples")
+  "{before}\"samples\": [{first_sample}, {others}"
+}
+
 test "pins keep the example's layouts when a sample is added" with scenarios {
-  sample = `{"name": "new", "program": [{"op": "li", "args": ["r1", 500]}, {"op": "halt"}]},`
-  changed = risc.replace(`"samples": [`, `"samples": [` + sample)
+  changed = risc_with(sample("new", [`{"op": "li", "args": ["r1", 500]}, {"op": "halt"}`]))
   with_tool(() => {
     wired = run_command("--pins", input: risc).stdout
     moved =
@@ -525,18 +540,13 @@ test "pins keep the example's layouts when a sample is added" with scenarios {
 // The options that print something in place of the report.
 const replacements = ["--pins", "--image s"]
 
-// The first sample never halts.
-fn design_with_samples(instructions: [Str], second_program: Str) -> Text {
-  """
-    \{"instructions": [{instructions.join(", ")},
-      \{"name": "j", "operation": "jump", "constant": \{"kind": "relative", "min_bits": 4}}],
-     "samples": [\{"name": "s", "program": [\{"label": "top", "op": "j", "args": ["top"]}]},
-      \{"name": "t", "program": [{second_program}]}]}
-    """
-}
+const j = instruction("j", "jump", [], constant("relative", 4))
+
+const spin = sample("s", [`{"label": "top", "op": "j", "args": ["top"]}`])
+const empty = sample("t", [])
 
 test "an option runs no sample" with scenarios {
-  input = design_with_samples([halt], "")
+  input = design([halt, j], [spin, empty])
   with_tool(() => {
     expect run_command("--max-steps 9", input: input).exit_code == 3
     for option in replacements {
@@ -546,10 +556,9 @@ test "an option runs no sample" with scenarios {
 }
 
 test "an option refuses a design that the report would refuse" with scenarios {
-  too_long = design_with_samples([halt], "\{\"words\": [{"0, ".repeat(65536)}0]}")
-  shift = `{"name": "shift", "operation": "shl", "register_bits": [3, 3],`
-    + ` "constant": {"kind": "unsigned", "min_bits": 3, "max_bits": 4}}`
-  too_wide = with_pins(unreserved_design([shift]), [pin("shift", "0000 0kkk kkbb baaa")])
+  too_long = design([halt, j], [spin, sample("t", [zeros(65537)])])
+  shift = instruction("shift", "shl", [3, 3], constant("unsigned", 3, max_bits: 4))
+  too_wide = with_pins(design([shift]), [pin("shift", "0000 0kkk kkbb baaa")])
   with_tool(() => {
     for option in replacements {
       expect run_command(option, input: too_long)
@@ -561,7 +570,7 @@ test "an option refuses a design that the report would refuse" with scenarios {
 }
 
 test "with an option, the report of a list that's over goes to standard error" with scenarios {
-  input = design_with_samples([mv.replace("mv", "mövé 😀")], "")
+  input = design([instruction("mövé 😀", "move", [8, 8]), j], [spin, empty])
   with_tool(() => {
     stderr = run_command("", input: input).stdout
     expect stderr.starts_with("The list is over by 16 bit patterns.")
@@ -572,13 +581,15 @@ test "with an option, the report of a list that's over goes to standard error" w
 }
 
 test "--image prints a sample's words, with its extension words and data" with scenarios {
-  j = `{"name": "j", "operation": "jump", "constant": {"kind": "relative", "min_bits": 4}},`
-  blink = `{"name": "blink", "weight": 50, "program": [`
-    + `{"label": "top", "op": "addi", "args": ["r2", "r2", -100]}, {"op": "out", "args": ["r2"]},`
-    + `{"op": "j", "args": ["top"]}, {"words": [-2, 171]}]}`
-  changed = countdown
-    .replace(`"instructions": [`, `"instructions": [` + j)
-    .replace("]}\n  ]", "]}, {blink}]")
+  blink: List<Text> = [
+    `{"label": "top", "op": "addi", "args": ["r2", "r2", -100]}, {"op": "out", "args": ["r2"]}`,
+    `{"op": "j", "args": ["top"]}, {"words": [-2, 171]}`,
+  ]
+  changed = design(
+    [j] + countdown_list,
+    [countdown_by(300), sample("blink", blink, weight: 50)],
+    reserved: [top_quarter],
+  )
   with_tool(() => {
     input = pasted(changed, run_command("--pins", input: countdown).stdout)
     expect run_command("--image blink", input: input)
@@ -589,7 +600,7 @@ test "--image prints a sample's words, with its extension words and data" with s
 }
 
 test "a sample with no words has an empty image" with scenarios {
-  input = design_with_samples([halt], "").replace(`"t"`, `"-é"`)
+  input = design([halt, j], [spin, sample("-é", [])])
   with_tool(() => {
     expect run_command("--image -é", input: input) == CommandResult {}
   })
@@ -597,11 +608,11 @@ test "a sample with no words has an empty image" with scenarios {
 
 test "--image names exactly one sample, without --pins, even if the list is over" with scenarios {
   with_tool(() => {
-    for instruction in [halt, mv] {
-      input = design_with_samples([instruction], "")
+    for first in [halt, mv] {
+      input = design([first, j], [spin, empty])
       expect run_command("--image S", input: input)
         == refusal(`sample "S": no sample has that name`)
-      expect run_command("--image s", input: input.replace(`"t"`, `"s"`))
+      expect run_command("--image s", input: design([first, j], [spin, sample("s", [])]))
         == refusal(`sample "s": 2 samples have that name`)
       expect run_command("--pins --image s", input: input)
         == refusal("--pins and --image can't be given together")
@@ -611,8 +622,8 @@ test "--image names exactly one sample, without --pins, even if the list is over
 
 test "a second --image is refused, even if the list is over" with scenarios {
   with_tool(() => {
-    for instruction in [halt, mv] {
-      expect run_command("--image s --image t", input: design_with_samples([instruction], ""))
+    for first in [halt, mv] {
+      expect run_command("--image s --image t", input: design([first, j], [spin, empty]))
         == refusal("--image can't be given more than once")
     }
   })
@@ -621,8 +632,10 @@ test "a second --image is refused, even if the list is over" with scenarios {
 test "the help doesn't offer to repeat --image, and the last --max-steps counts" with scenarios {
   with_tool(() => {
     expect printed_by("--help", "").contains("in hex, in place of the report\n")
-    expect run_command("--max-steps 5 --max-steps 7", input: design_with_samples([halt], "")).stdout
-      .contains("7        7  FAILED: still running")
+    expect run_command(
+      "--max-steps 5 --max-steps 7",
+      input: design([halt, j], [spin, empty]),
+    ).stdout.contains("7        7  FAILED: still running")
   })
 }
 
@@ -630,7 +643,7 @@ const requests = ["", "--pins", "--image s", "--image t", "--image=t"]
 
 test "whatever options are put together, all that they ask for is printed, or they're refused"
     with scenarios {
-  input = design_with_samples([halt], `{"words": [43981]}`)
+  input = design([halt, j], [spin, sample("t", [`{"words": [43981]}`])])
   options = [each(requests), each(requests), each(requests)].filter(option => option != "")
   with_tool(() => {
     result = run_command("--max-steps 9 {options.join(" ")}".trim(), input: input)
@@ -650,31 +663,22 @@ fn random_part(name: Str, edit rng: random.Rng) -> Part {
   count = 1 + rng.below(4)
   instructions = List.filled_by(count, at => {
     kind = ["unsigned", "signed", "relative"][rng.below(3)]
-    "\{\"name\": \"{name}{at}\", \"operation\": \"move\", \"register_bits\": [{4 + rng.below(5)}],"
-      + " \"constant\": \{\"kind\": \"{kind}\", \"min_bits\": {rng.below(3)}}}"
+    instruction("{name}{at}", "move", [4 + rng.below(5)], constant(kind, rng.below(3)))
   })
 
   size = 1 + rng.below(30)
   lines = List.filled_by(size, at => {
-    constant = if rng.below(2) == 0 {
+    operand = if rng.below(2) == 0 {
       "{rng.below(1 << rng.below(10))}"
     } else {
       "\"at{rng.below(size)}\""
     }
 
-    args = "[\"r{rng.below(16)}\", {constant}]"
+    args = "[\"r{rng.below(16)}\", {operand}]"
     "\{\"label\": \"at{at}\", \"op\": \"{name}{rng.below(count)}\", \"args\": {args}}"
   })
 
-  sample = "\{\"name\": \"{name}\", \"weight\": {rng.below(9)}, \"program\": [{lines.join(", ")}]}"
-  Part { instructions, sample }
-}
-
-fn design_of(parts: [Part], reserved: [Text] = []) -> Text {
-  patterns = reserved.map(pattern => "\"{pattern}\"").join(", ")
-  instructions = parts.flat_map(each => each.instructions).join(", ")
-  samples = parts.map(each => each.sample).join(", ")
-  "\{\"reserved\": [{patterns}], \"instructions\": [{instructions}], \"samples\": [{samples}]}"
+  Part { instructions, sample: sample(name, lines, weight: rng.below(9)) }
 }
 
 fn printed_by(arguments: Str, input: Str) -> Text {
@@ -694,12 +698,13 @@ test "pasted pins keep each layout and image, also when more is added to the des
       (wired, added) = (random_part("wired", edit rng), random_part("added", edit rng))
 
       // A quarter of the space is held back for what's added.
-      source = design_of([wired], ["{rng.below(2)}{rng.below(2)}xx xxxx xxxx xxxx"])
+      quarter = "{rng.below(2)}{rng.below(2)}xx xxxx xxxx xxxx"
+      source = design(wired.instructions, [wired.sample], reserved: [quarter])
       (list, image) = (printed_by("--pins", source), printed_by("--image wired", source))
       expect printed_by("--pins", pasted(source, list)) == list
       expect printed_by("--image wired", pasted(source, list)) == image
 
-      larger = design_of([added, wired])
+      larger = design(added.instructions + wired.instructions, [added.sample, wired.sample])
       moved_rounds += Int(printed_by("--image wired", larger) != image)
       expect printed_by("--image wired", pasted(larger, list)) == image
 
@@ -707,8 +712,9 @@ test "pasted pins keep each layout and image, also when more is added to the des
       taken = records_in(list)
         .map(record => { "{printed_pattern(record.layout) else panic("a layout")}" })
 
+      alone = design(added.instructions, [added.sample], reserved: taken)
       expect records_in(printed_by("--pins", pasted(larger, list)))
-        == records_in(printed_by("--pins", design_of([added], taken))) + records_in(list)
+        == records_in(printed_by("--pins", alone)) + records_in(list)
     }
   })
 
@@ -734,35 +740,19 @@ test "README.md shows the small example's pins and image" with scenarios {
   })
 }
 
-fn with_constant(
-  name: Str,
-  operation: Str,
-  registers: Str,
-  kind: Str,
-  widths: Str = four_bits,
-) -> Text {
-  "\{\"name\": \"{name}\", \"operation\": \"{operation}\", \"register_bits\": [{registers}],"
-    + " \"constant\": \{\"kind\": \"{kind}\", {widths}}}"
-}
-
-const four_bits = `"min_bits": 4, "max_bits": 4`
-
-// The list ends with `halt`, and the sample is named "s".
-fn design_with_program(instructions: [Text], lines: [Str]) -> Text {
-  "\{\"instructions\": [{instructions.join(", ")}, {halt}],"
-    + " \"samples\": [\{\"name\": \"s\", \"program\": [{lines.join(", ")}]}]}"
-}
-
 test "offsets read the middle and the end of a table, and count when widths are chosen"
     with scenarios {
   list = [
-    with_constant("ld", "load", "4", "unsigned", `"min_bits": 3`),
-    `{"name": "out", "operation": "out", "register_bits": [4]}`,
+    instruction("ld", "load", [4], constant("unsigned", 3)),
+    instruction("out", "out", [4]),
+    halt,
   ]
-  input = design_with_program(list, [
-    `{"op": "ld", "args": ["r1", "table+2"]}, {"op": "out", "args": ["r1"]}`,
-    `{"op": "ld", "args": ["r1", "end-1"]}, {"op": "out", "args": ["r1"]}, {"op": "halt"}`,
-    `{"label": "table", "words": [10, 20, 30, 40]}, {"label": "end"}`,
+  input = design(list, [
+    sample("s", [
+      `{"op": "ld", "args": ["r1", "table+2"]}, {"op": "out", "args": ["r1"]}`,
+      `{"op": "ld", "args": ["r1", "end-1"]}, {"op": "out", "args": ["r1"]}, {"op": "halt"}`,
+      `{"label": "table", "words": [10, 20, 30, 40]}, {"label": "end"}`,
+    ]),
   ])
   ending = """
     Samples
@@ -787,8 +777,8 @@ test "offsets read the middle and the end of a table, and count when widths are 
   })
 }
 
-fn expect_image(instructions: [Text], lines: [Str], words: Str) {
-  input = design_with_program(instructions, lines)
+fn expect_image(instructions: [Text], lines: [Text], words: Str) {
+  input = design(instructions, [sample("s", lines)])
   with_tool(() => {
     expect printed_by("--image s", input) == words.replace(" ", "\n") + "\n"
     expect printed_by("--image s", pasted(input, printed_by("--pins", input)))
@@ -797,21 +787,26 @@ fn expect_image(instructions: [Text], lines: [Str], words: Str) {
 }
 
 test "an offset takes an extension word if its field can't hold the value" with scenarios {
-  lines = [
+  lines: List<Text> = [
     `{"op": "ld", "args": ["r1", "table+10"]}, {"op": "ld", "args": ["r2", "table+12"]}`,
     `{"op": "halt"}, {"label": "table", "words": [7]}`,
   ]
-  expect_image([with_constant("ld", "load", "4", "unsigned")], lines, "00e1 00f2 0010 0100 0007")
+  expect_image(
+    [instruction("ld", "load", [4], fixed("unsigned", 4)), halt],
+    lines,
+    "00e1 00f2 0010 0100 0007",
+  )
 }
 
 test "signed and relative constants take offsets, even to a place outside the sample"
     with scenarios {
   list = [
-    with_constant("la", "move", "4", "relative"),
-    with_constant("li", "move", "4", "signed"),
-    with_constant("j", "jump", "", "relative"),
+    instruction("la", "move", [4], fixed("relative", 4)),
+    instruction("li", "move", [4], fixed("signed", 4)),
+    instruction("j", "jump", [], fixed("relative", 4)),
+    halt,
   ]
-  lines = [
+  lines: List<Text> = [
     `{"label": "start", "op": "li", "args": ["r1", "start-1"]}, {"op": "li", "args": ["r2", 1000]}`,
     `{"label": "loop", "op": "la", "args": ["r3", "text+1"]}, {"op": "j", "args": ["loop-2"]}`,
     `{"op": "halt"}, {"label": "text", "words": [72, 105]}`,
@@ -820,24 +815,27 @@ test "signed and relative constants take offsets, even to a place outside the sa
 }
 
 test "a label with a sign in it is still that label" with scenarios {
-  lines = [
+  lines: List<Text> = [
     `{"op": "outk", "args": ["row-1"]}, {"op": "outk", "args": ["row-1+1"]}`,
     `{"op": "outk", "args": ["row-2"]}, {"op": "outk", "args": ["row+0"]}, {"op": "halt"}`,
     `{"label": "row", "words": [1, 2, 3]}, {"label": "row-1", "words": [4, 5]}`,
   ]
-  outk = with_constant("outk", "out", "", "unsigned", `"min_bits": 8, "max_bits": 8`)
-  expect_image([outk], lines, "0008 0009 0003 0005 0100 0001 0002 0003 0004 0005")
+  outk = instruction("outk", "out", [], fixed("unsigned", 8))
+  expect_image([outk, halt], lines, "0008 0009 0003 0005 0100 0001 0002 0003 0004 0005")
 }
 
 test "an offset can name an extension word, so that a sample can patch it" with scenarios {
   list = [
-    with_constant("li", "move", "4", "unsigned"),
-    with_constant("st", "store", "4", "unsigned"),
-    with_constant("outk", "out", "", "unsigned"),
+    instruction("li", "move", [4], fixed("unsigned", 4)),
+    instruction("st", "store", [4], fixed("unsigned", 4)),
+    instruction("outk", "out", [], fixed("unsigned", 4)),
+    halt,
   ]
-  input = design_with_program(list, [
-    `{"op": "li", "args": ["r1", 900]}, {"op": "st", "args": ["r1", "show+1"]}`,
-    `{"label": "show", "op": "outk", "args": [500]}, {"op": "halt"}`,
+  input = design(list, [
+    sample("s", [
+      `{"op": "li", "args": ["r1", 900]}, {"op": "st", "args": ["r1", "show+1"]}`,
+      `{"label": "show", "op": "outk", "args": [500]}, {"op": "halt"}`,
+    ]),
   ])
   with_tool(() => {
     stdout = printed_by("", input)
@@ -849,18 +847,18 @@ test "an offset can name an extension word, so that a sample can patch it" with 
 test "widening can remove the word that a patch is for, and max_bits or a pin keeps it"
     with scenarios {
   list = [
-    with_constant("li", "move", "2", "unsigned"),
-    with_constant("st", "store", "2", "unsigned"),
+    instruction("li", "move", [2], fixed("unsigned", 4)),
+    instruction("st", "store", [2], fixed("unsigned", 4)),
   ]
-  lines = [
+  lines: List<Text> = [
     `{"op": "li", "args": ["r1", 7]}, {"op": "st", "args": ["r1", "show+1"]}`,
     `{"label": "show", "op": "out", "args": [900]}, {"label": "end", "op": "halt"}`,
   ]
-  narrow = design_with_program(list + [with_constant("out", "out", "", "unsigned")], lines)
-  free = design_with_program(
-    list + [with_constant("out", "out", "", "unsigned", `"min_bits": 4`)],
-    lines,
-  )
+  narrow =
+    design(list + [instruction("out", "out", [], fixed("unsigned", 4)), halt], [sample("s", lines)])
+  free = design(list + [instruction("out", "out", [], constant("unsigned", 4)), halt], [
+    sample("s", lines),
+  ])
   with_tool(() => {
     for input in [narrow, with_pins(free, [pin("out", "0000 0000 1000 kkkk")])] {
       stdout = printed_by("", input)
@@ -874,24 +872,25 @@ test "widening can remove the word that a patch is for, and max_bits or a pin ke
 
 test "code that a sample copies runs only in room that was set aside" with scenarios {
   list = [
-    with_constant("ld", "load", "2", "unsigned"),
-    with_constant("st", "store", "2", "unsigned"),
-    with_constant("j", "jump", "", "unsigned"),
+    instruction("ld", "load", [2], fixed("unsigned", 4)),
+    instruction("st", "store", [2], fixed("unsigned", 4)),
+    instruction("j", "jump", [], fixed("unsigned", 4)),
+    halt,
   ]
   copying = `{"op": "ld", "args": ["r1", "stop"]}, {"op": "st", "args": ["r1", "copy"]},`
     + ` {"op": "j", "args": ["copy"]}, {"label": "stop", "op": "halt"}, {"label": "copy"}`
   with_tool(() => {
-    expect run_command("", input: design_with_program(list, [copying])).stdout
+    expect run_command("", input: design(list, [sample("s", [copying])])).stdout
       .contains("FAILED: left the program, at 0x0004\n")
-    expect printed_by("", design_with_program(list, [copying, `{"words": [0]}`]))
+    expect printed_by("", design(list, [sample("s", [copying, `{"words": [0]}`])]))
       .contains("halted\n")
   })
 }
 
 test "an extension word that its constant fits without is counted and run" with scenarios {
-  input = design_with_program(
-    [with_constant("outk", "out", "", "signed")],
-    [`{"op": "outk", "args": ["end-9"]}, {"label": "end", "op": "halt"}`],
+  input = design(
+    [instruction("outk", "out", [], fixed("signed", 4)), halt],
+    [sample("s", [`{"op": "outk", "args": ["end-9"]}, {"label": "end", "op": "halt"}`])],
   )
   with_tool(() => {
     stdout = printed_by("", input)
@@ -912,11 +911,13 @@ table BadOffset | written: Str | problem: Str {
 test "an offset that's out of reach or malformed is refused" with scenarios {
   with_tool(() => {
     for bad in BadOffset.all {
-      input = design_with_program(
-        [with_constant("ld", "load", "4", "unsigned")],
+      input = design(
+        [instruction("ld", "load", [4], fixed("unsigned", 4)), halt],
         [
-          "\{\"label\": \"start\", \"op\": \"ld\", \"args\": [\"r1\", \"{bad.written}\"]}",
-          `{"op": "halt"}, {"label": "table", "words": [1, 2, 3]}`,
+          sample("s", [
+            "\{\"label\": \"start\", \"op\": \"ld\", \"args\": [\"r1\", \"{bad.written}\"]}",
+            `{"op": "halt"}, {"label": "table", "words": [1, 2, 3]}`,
+          ]),
         ],
       )
       for option in ["", "--pins", "--image s"] {
@@ -930,13 +931,13 @@ test "an offset that's out of reach or malformed is refused" with scenarios {
 const remedy = "; it assembles with the minimum fields, so try max_bits"
 
 test "a refusal that the minimum fields would avoid says to try max_bits" with scenarios {
-  lines = [
+  lines: List<Text> = [
     `{"op": "out", "args": [900]}, {"op": "out", "args": [900]}`,
     `{"op": "out", "args": ["end-5"]}, {"label": "end", "op": "halt"}`,
   ]
   widened =
-    design_with_program([with_constant("out", "out", "", "unsigned", `"min_bits": 4`)], lines)
-  narrow = design_with_program([with_constant("out", "out", "", "unsigned")], lines)
+    design([instruction("out", "out", [], constant("unsigned", 4)), halt], [sample("s", lines)])
+  narrow = design([instruction("out", "out", [], fixed("unsigned", 4)), halt], [sample("s", lines)])
   message = `sample "s", program[2]: the label is out of reach,`
     + " as the unsigned constant -1 doesn't fit in sixteen bits"
   with_tool(() => {
@@ -955,18 +956,17 @@ test "a refusal that the minimum fields would avoid says to try max_bits" with s
 test "a sample that outgrows memory only with wider fields gets that remedy too" with scenarios {
   // Until `li` takes an extension word, each `out` takes one. The other sample widens `li`.
   list = [
-    with_constant("li", "move", "0", "unsigned", `"min_bits": 4`),
-    with_constant("out", "out", "", "signed"),
+    instruction("li", "move", [0], constant("unsigned", 4)),
+    instruction("out", "out", [], fixed("signed", 4)),
+    halt,
   ]
   li_900 = `{"op": "li", "args": ["r0", 900]}`
-  outs = `{"op": "out", "args": ["next-9"]}, `.repeat(2)
+  out = `{"op": "out", "args": ["next-9"]}`
   message = `sample "full", program[4]: it ends past the 65,536 words of memory`
   with_tool(() => {
     for data_words in [65532, 65533] {
-      program =
-        "{li_900}, \{\"label\": \"next\"}, {outs}\{\"words\": [{"0, ".repeat(data_words - 1)}0]}"
-      full = "\{\"name\": \"full\", \"weight\": 0, \"program\": [{program}]}, "
-      input = design_with_program(list, [li_900]).replace(`"samples": [`, `"samples": [` + full)
+      full = sample("full", [li_900, `{"label": "next"}`, out, out, zeros(data_words)], weight: 0)
+      input = design(list, [full, sample("s", [li_900])])
       expect run_command("--pins", input: input)
         == refusal(if data_words == 65532 { message + remedy } else { message })
     }
@@ -974,25 +974,23 @@ test "a sample that outgrows memory only with wider fields gets that remedy too"
 }
 
 // Numbers that widen the fields `a` and `b`, and offsets that need some of their extension words.
-fn program_near_zero(edit rng: random.Rng) -> Text {
+fn program_near_zero(edit rng: random.Rng) -> List<Text> {
   size = 2 + rng.below(5)
   lines = List.filled_by(size, _ => {
-    constant = if rng.below(3) == 0 { "\"end-{size + rng.below(4)}\"" } else { "{rng.below(900)}" }
-    "\{\"op\": \"{["a", "b"][rng.below(2)]}\", \"args\": [{constant}]}, "
+    operand = if rng.below(3) == 0 { "\"end-{size + rng.below(4)}\"" } else { "{rng.below(900)}" }
+    "\{\"op\": \"{["a", "b"][rng.below(2)]}\", \"args\": [{operand}]}"
   })
 
-  "[{lines.join("")}\{\"label\": \"end\"}]"
+  lines + [`{"label": "end"}`]
 }
 
-// Each sample is a name and a program. With a pin, `b` has eight bits.
-fn design_near_zero(programs: [(Text, Text)], limits: Str, has_pin: Bool) -> Text {
-  list = [
-    with_constant("a", "out", "", "unsigned", limits),
-    with_constant("b", "out", "", "unsigned", if has_pin { `"min_bits": 4` } else { limits }),
-  ]
-  records = programs.map(((name, program)) => "\{\"name\": \"{name}\", \"program\": {program}}")
-  source = "\{\"instructions\": [{list.join(", ")}], \"samples\": [{records.join(", ")}]}"
-  if has_pin { with_pins(source, [pin("b", "1111 1111 kkkk kkkk")]) } else { source }
+// Runs `--pins` with this constant for `a`, and for `b` too unless that's pinned at eight bits.
+fn pins_for_a_and_b(field: Str, has_pin: Bool, records: [Text]) -> CommandResult {
+  b_field = if has_pin { constant("unsigned", 4) } else { copy field }
+  source =
+    design([instruction("a", "out", [], field), instruction("b", "out", [], b_field)], records)
+  input = if has_pin { with_pins(source, [pin("b", "1111 1111 kkkk kkkk")]) } else { source }
+  run_command("--pins", input: input)
 }
 
 test "a refusal says to try max_bits exactly when that gets the refused sample through"
@@ -1001,14 +999,14 @@ test "a refusal says to try max_bits exactly when that gets the refused sample t
   var rng = random.new(26), remedies = 0, others = 0
   with_tool(() => {
     for _ in 0..300 {
-      programs = List.filled_by(2, at => ("s{at}", program_near_zero(edit rng)))
+      records = List.filled_by(2, at => sample("s{at}", program_near_zero(edit rng)))
       has_pin = rng.below(3) == 0
-      result = run_command("--pins", input: design_near_zero(programs, `"min_bits": 4`, has_pin))
+      result = pins_for_a_and_b(constant("unsigned", 4), has_pin, records)
       if result.exit_code == 0 { continue }
 
-      refused = programs.filter(((name, _)) => result.stderr.contains("sample \"{name}\""))
-      helps =
-        run_command("--pins", input: design_near_zero(refused, four_bits, has_pin)).exit_code == 0
+      refused =
+        [0, 1].filter(at => result.stderr.contains("sample \"s{at}\"")).map(at => records[at])
+      helps = pins_for_a_and_b(fixed("unsigned", 4), has_pin, refused).exit_code == 0
       expect refused.size == 1
       expect result.stderr.ends_with(
         if helps { "sixteen bits{remedy}\n" } else { "sixteen bits\n" }
@@ -1023,20 +1021,23 @@ test "a refusal says to try max_bits exactly when that gets the refused sample t
 test "an endless sample shows 16 values and a count, and one that ends shows them all"
     with scenarios {
   list = [
-    with_constant("li", "move", "2", "unsigned", `"min_bits": 5, "max_bits": 5`),
-    with_constant("dec", "add", "2", "signed"),
-    with_constant("bnz", "bne", "2", "relative"),
-    `{"name": "out", "operation": "out", "register_bits": [2]}`,
+    instruction("li", "move", [2], fixed("unsigned", 5)),
+    instruction("dec", "add", [2], fixed("signed", 4)),
+    instruction("bnz", "bne", [2], fixed("relative", 4)),
+    instruction("out", "out", [2]),
+    halt,
   ]
   out = `{"label": "top", "op": "out", "args": ["r1"]}`
   again = `{"op": "bnz", "args": ["r1", "top"]}`
-  endless = design_with_program(list, [`{"op": "li", "args": ["r1", 1]}`, out, again])
-  twenty = design_with_program(list, [
-    `{"op": "li", "args": ["r1", 20]}`,
-    out,
-    `{"op": "dec", "args": ["r1", -1]}`,
-    again,
-    `{"op": "halt"}`,
+  endless = design(list, [sample("s", [`{"op": "li", "args": ["r1", 1]}`, out, again])])
+  twenty = design(list, [
+    sample("s", [
+      `{"op": "li", "args": ["r1", 20]}`,
+      out,
+      `{"op": "dec", "args": ["r1", -1]}`,
+      again,
+      `{"op": "halt"}`,
+    ]),
   ])
   with_tool(() => {
     result = run_command("--max-steps 1000000", input: endless)
