@@ -26,6 +26,15 @@ test "input that can't be used is refused" with scenarios {
   })
 }
 
+test "a misspelled field is refused by name" with scenarios {
+  li = instruction("li", "move", [4], `{"kind": "signed", "min_bits": 4, "max_bit": 8}`)
+  with_tool(() => {
+    result = run_command("", input: design([li]))
+    expect result.exit_code == 2 and result.stdout == ""
+    expect result.stderr.contains("max_bit isn't allowed here")
+  })
+}
+
 test "an empty list in a design is the same as none" with scenarios {
   spelled_out = `{"reserved": [], "samples": [],`
     + ` "instructions": [{"name": "halt", "operation": "halt", "register_bits": []}]}`

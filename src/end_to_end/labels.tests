@@ -93,6 +93,24 @@ test "a label with a sign in it is still that label" with scenarios {
   expect_image([outk, halt], lines, "0008 0009 0003 0005 0100 0001 0002 0003 0004 0005")
 }
 
+test "of three constants in doubt, the image extends just the one that can't fit" with scenarios {
+  lines: List<Text> = [
+    `{"op": "s", "args": ["end-11"]}, {"op": "s", "args": ["end-12"]}`,
+    `{"op": "s", "args": ["end-11"]}, {"label": "end", "op": "halt"}`,
+  ]
+  list = [instruction("s", "out", [], fixed("signed", 4)), halt]
+  expect_image(list, lines, "0009 0008 fff8 0009 0010")
+}
+
+test "the image keeps an extension word that brings its own constant in" with scenarios {
+  list = [instruction("s", "out", [], fixed("signed", 4)), halt]
+  expect_image(
+    list,
+    [`{"op": "s", "args": ["end-9"]}, {"label": "end", "op": "halt"}`],
+    "0008 fff9 0010",
+  )
+}
+
 test "an extension word that its constant fits without is counted and run" with scenarios {
   input = design(
     [instruction("outk", "out", [], fixed("signed", 4)), halt],
