@@ -1,9 +1,8 @@
 #!/usr/bin/env python3
 """Times the built program, $PROGRAM, on samples whose extension words set each other off."""
-import json
-import os
 import random
-import subprocess
+
+from tool import HALT, instruction, one_sample_design, printed
 
 # Each run takes a second or two. Reading the whole sample for each link of a chain takes minutes.
 TIME_LIMIT = 30
@@ -11,8 +10,7 @@ SIZE = 16384
 
 
 def move(name, kind, bits):
-    constant = {"kind": kind, "min_bits": bits, "max_bits": bits}
-    return {"name": name, "operation": "move", "register_bits": [0], "constant": constant}
+    return instruction(name, "move", [0], kind, min_bits=bits, max_bits=bits)
 
 
 def line(op, constant):
@@ -20,13 +18,9 @@ def line(op, constant):
 
 
 def check(link, program, extensions):
-    instructions = [link, move("ls", "signed", 4), {"name": "halt", "operation": "halt"}]
-    design = {"instructions": instructions, "samples": [{"name": "s", "program": program}]}
-    result = subprocess.run(
-        [os.environ["PROGRAM"]], input=json.dumps(design), capture_output=True, text=True, timeout=TIME_LIMIT
-    )
-    ending = f"and {extensions:,} with these.\n  No other widths need fewer.\n"
-    assert result.returncode == 0 and result.stdout.endswith(ending), (result.stderr, result.stdout[-300:])
+    design = one_sample_design([link, move("ls", "signed", 4), HALT], program)
+    report = printed(design, time_limit=TIME_LIMIT)
+    assert report.endswith(f"and {extensions:,} with these.\n  No other widths need fewer.\n"), report[-300:]
 
 
 # A table that's read by offsets, and eight constants that end up one below their field's range.

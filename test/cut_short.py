@@ -1,30 +1,21 @@
 #!/usr/bin/env python3
 """Runs the built program, $PROGRAM, on designs that use up the search's allowance of work."""
 import json
-import os
 import pathlib
 import re
-import subprocess
 
-
-def run(design, *options):
-    return subprocess.run([os.environ["PROGRAM"], *options], input=json.dumps(design), capture_output=True, text=True)
-
-
-def extension_words(report):
-    return int(re.search(r"([\d,]+) with these", report)[1].replace(",", ""))
-
+from tool import HALT, extension_words, instruction, one_sample_design, printed, run
 
 # Twelve bits need no extension words, although ten need 1,489.
-out = {"name": "out", "operation": "out", "constant": {"kind": "signed", "min_bits": 4}}
+out = instruction("out", "out", kind="signed", min_bits=4)
 program = [{"op": "out", "args": ["end-6000"]}] * 4000 + [{"label": "end", "op": "halt"}]
-design = {"instructions": [out, {"name": "halt", "operation": "halt"}], "samples": [{"name": "s", "program": program}]}
-layouts = [pin["layout"] for pin in json.loads(run(design, "--pins").stdout)]
+design = one_sample_design([out, HALT], program)
+layouts = [pin["layout"] for pin in json.loads(printed(design, "--pins"))]
 assert layouts == ["0000 kkkk kkkk kkkk", "0001 0000 0000 0000"], layouts
 
 # With plain labels. Each field in turn is fixed at each other width, with the rest as they were chosen.
 design = json.loads(pathlib.Path(__file__).with_name("32_fields.json").read_text())
-assert run(design, "--image", "stop").stdout == "ffff\n"
+assert printed(design, "--image", "stop") == "ffff\n"
 report = run(design).stdout
 assert "cut short" in report
 fields = [each["constant"] for each in design["instructions"] if "constant" in each]
