@@ -1,10 +1,10 @@
 import random
+import ./jumps { jump, padding, sample_of }
 import ./layouts { Kind }
-import ./samples { Source, Use }
 import ./wishes { ConstantField, Wish }
 
 // A jump for each kind of constant, with the prefixes 0, 1 and 2.
-fn jumps(width: Width) -> Encoding {
+fn encoding_of_jumps(width: Width) -> Encoding {
   list = Kind.all.map(kind => {
     Wish { name: kind.name, operation: :jump, constant: ConstantField { kind, min_bits: 0 } }
   })
@@ -12,20 +12,10 @@ fn jumps(width: Width) -> Encoding {
   Encoding.of([], list, [width; 3]) else panic("three jumps fit")
 }
 
-fn jump(kind: Kind, source: Source) -> Line {
-  :code(Use { wish: Int(kind), registers: [0; 3], constant: Constant { kind, source } })
-}
-
-fn padding(size: Size) -> Line { :words(List.filled(size, u16(0xeeee))) }
-
-fn sample_of(take lines: List<Line>) -> Sample {
-  Sample { name: "s", weight: 1, lines, expected_output: none }
-}
-
 test "one extension word can push a label out of another's reach" {
   near =
     sample_of([jump(:relative, :label(3, 0)), padding(5), jump(:signed, :number(7)), padding(0)])
-  expect assemble(near, jumps(4))
+  expect assemble(near, encoding_of_jumps(4))
     == Image { words: [0x27, 0xeeee, 0xeeee, 0xeeee, 0xeeee, 0xeeee, 0x17], extension_words: 0 }
 
   far = sample_of([
@@ -34,7 +24,7 @@ test "one extension word can push a label out of another's reach" {
     jump(:signed, :number(8)),
     padding(0),
   ])
-  expect assemble(far, jumps(4)) == Image {
+  expect assemble(far, encoding_of_jumps(4)) == Image {
     words: [0x28, 9, 0xeeee, 0xeeee, 0xeeee, 0xeeee, 0xeeee, 0x18, 8],
     extension_words: 2,
   }
@@ -48,31 +38,40 @@ test "two jumps that are short only if the other one is are both short" {
     padding(7),
     padding(0),
   ]
-  expect assemble(sample_of(lines), jumps(4)).extension_words == 0
+  expect assemble(sample_of(lines), encoding_of_jumps(4)).extension_words == 0
 }
 
 test "a sample can fill memory, and no more" {
-  expect assemble(sample_of([padding(65534), jump(:signed, :number(99))]), jumps(4)).words.size
-    == 65536
-  expect assemble(sample_of([padding(65535), jump(:signed, :number(99))]), jumps(4)) fails Mistake {
+  expect assemble(
+    sample_of([padding(65534), jump(:signed, :number(99))]),
+    encoding_of_jumps(4),
+  ).words.size == 65536
+  expect assemble(
+    sample_of([padding(65535), jump(:signed, :number(99))]),
+    encoding_of_jumps(4),
+  ) fails Mistake {
     place: `sample "s", program[1]`,
     problem: "it ends past the 65,536 words of memory",
   }
 }
 
 test "a label that no extension word reaches is refused" {
-  expect assemble(sample_of([padding(32768), jump(:relative, :label(0, 0))]), jumps(4)).words.last()
-    == 0x8000
+  expect assemble(
+    sample_of([padding(32768), jump(:relative, :label(0, 0))]),
+    encoding_of_jumps(4),
+  ).words.last() == 0x8000
   expect assemble(
     sample_of([padding(32769), jump(:relative, :label(0, 0))]),
-    jumps(4),
+    encoding_of_jumps(4),
   ) fails Mistake {
     problem: "the label is out of reach, as the relative constant -32769 doesn't fit in sixteen bits",
     ..,
   }
 }
 
-fn words_of(take lines: List<Line>) -> List<u16> { assemble(sample_of(lines), jumps(4)).words }
+fn words_of(take lines: List<Line>) -> List<u16> {
+  assemble(sample_of(lines), encoding_of_jumps(4)).words
+}
 
 test "an offset counts words, from where its label ends up" {
   lines = [
@@ -148,7 +147,7 @@ test "every jump with an offset leads that many words from its label" (
 
 // Assembles the jumps, and decodes the words to find where each one starts and where it leads.
 fn read_back(take lines: List<Line>, width: Width) -> (List<Int>, List<Int>) {
-  encoding = jumps(width)
+  encoding = encoding_of_jumps(width)
   words = assemble(sample_of(lines), encoding).words
 
   var starts = List<Int>(), destinations = List<Int>(), address = 0

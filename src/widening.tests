@@ -1,44 +1,13 @@
 import random
+import ./drawn
 import ./encoding { Encoding }
-import ./layouts { Kind, RegisterWidth }
-import ./patterns { Block, Pattern }
+import ./jumps { jump, sample_of }
+import ./layouts { Kind }
+import ./patterns { Pattern }
 import ./pins
-import ./samples { Constant, Line, Sample, Source, Use }
+import ./samples { Constant, Line, Sample, Use }
 import ./space { Space }
 import ./wishes { ConstantField }
-
-// Three jumps compete for a few dozen words, so their fields are narrow and labels matter.
-fn random_design(edit rng: random.Rng) -> Design {
-  var reserved = List.filled_by(10, bit => Pattern { mask: u16(64) << bit, bits: u16(64) << bit })
-  for _ in 0..rng.below(7) {
-    reserved.push(Pattern { mask: 0xffff, bits: u16(rng.below(64)) })
-  }
-
-  list = List.filled_by(3, at => {
-    kind = Kind.all[rng.below(3)]
-    constant = ConstantField { kind, min_bits: rng.below(3), max_bits: 3 + rng.below(4) }
-    Wish { name: "jump{at}", operation: :jump, constant }
-  })
-
-  Design { reserved, samples: List.filled_by(2, _ => random_sample(list, edit rng)), wishes: list }
-}
-
-fn random_sample(list: [Wish], edit rng: random.Rng) -> Sample {
-  size = 1 + rng.below(16)
-  lines = List.filled_by(size, _ => {
-    wish = rng.below(list.size)
-    kind = list[wish].constant?.kind else panic("each jump has a constant")
-    source: Source = if rng.below(3) == 0 {
-      :number(rng.below(40))
-    } else {
-      :label(rng.below(size), 0)
-    }
-
-    Line.code(Use { wish, registers: [0; 3], constant: Constant { kind, source } })
-  })
-
-  Sample { name: "s", weight: u16(rng.below(4)), lines, expected_output: none }
-}
 
 // The plain version really assigns the prefixes and assembles the samples.
 fn assembled_cost(design: Design, widths: [Width]) -> Cost? {
@@ -70,7 +39,7 @@ test "it finds what assembling with every choice of widths finds" {
   set_time_limit(120s)
   var rng = random.new(4), hasty_misses = 0
   for _ in 0..200 {
-    design = random_design(edit rng)
+    design = drawn.three_jumps(edit rng)
     room = Room(Space(design.reserved))
     best = cheapest_by_trying_all(design)
     found = widen(design, room, Effort { steps_left: 1_000_000_000 })
@@ -88,58 +57,6 @@ test "it finds what assembling with every choice of widths finds" {
   }
 
   expect hasty_misses > 0
-}
-
-// Up to five wishes with registers, some with no constant, in a space that's a little larger than
-// their minimum fields need. Data lines push labels far enough to need fields of any width.
-fn mixed_design(edit rng: random.Rng) -> Design {
-  base_bits = rng.below(1 + rng.below(10))
-  list = List.filled_by(2 + rng.below(4), at => {
-    name = "op{at}"
-    register_bits = List.filled_by(2, _ => RegisterWidth(rng.below(3)))
-    if rng.below(5) == 0 { return Wish { name, operation: :add, register_bits } }
-
-    min_bits = base_bits + rng.below(2)
-    max_bits = if at == 0 { 16 } else { min_bits + rng.below(4) }
-    constant = ConstantField { kind: Kind.all[rng.below(3)], min_bits, max_bits }
-    Wish { name, operation: :add, register_bits, constant }
-  })
-
-  needed = list.sum(wish => 1 << wish.order(wish.min_width()))
-  span = min(needed.bit_width() + rng.below(2), 16)
-  var reserved = List.filled_by(16 - span, at => {
-    Pattern { mask: u16(1) << (span + at), bits: u16(1) << (span + at) }
-  })
-
-  for _ in 0..rng.below(3) {
-    reserved.push(Pattern { mask: 0xffff, bits: u16(rng.below(1 << span)) })
-  }
-
-  samples = List.filled_by(1 + rng.below(3), _ => mixed_sample(list, 1 << base_bits, edit rng))
-  Design { reserved, wishes: list, samples }
-}
-
-fn mixed_sample(list: [Wish], scale: Int, edit rng: random.Rng) -> Sample {
-  size = 1 + rng.below(30)
-  lines = List.filled_by(size, _ => {
-    // Data that's just short of a power of two lets one extension word push a label out of reach.
-    if rng.below(5) == 0 {
-      return Line.words(List.filled(max((scale << rng.below(3)) - rng.below(8), 0), u16(0)))
-    }
-
-    wish = rng.below(list.size)
-    constant = list[wish].constant.map(field => {
-      magnitude = rng.below(scale << rng.below(6))
-      number = if field.kind.is_signed and rng.below(2) == 0 { -magnitude } else { magnitude }
-      source: Source = if rng.below(3) == 0 { :number(number) } else { :label(rng.below(size), 0) }
-      Constant { kind: field.kind, source }
-    })
-
-    Line.code(Use { wish, registers: [0; 3], constant })
-  })
-
-  weight = if rng.below(9) == 0 { 65535 } else { rng.below(5) }
-  Sample { name: "s", weight: u16(weight), lines, expected_output: none }
 }
 
 // Follows README.md and not the assembler: it lengthens one line at a time, until all are in range.
@@ -259,7 +176,7 @@ fn cheapest_by(
 
 // Returns whether a search that was cut short missed the best widths.
 fn check_mixed_design(edit rng: random.Rng) -> Bool {
-  design = mixed_design(edit rng)
+  design = drawn.registers_and_data(edit rng)
   space = Space(design.reserved)
   best = cheapest_from(design, [], space) else return false
   found = widen(design, Room(space), Effort { steps_left: 1_000_000_000 })
@@ -289,32 +206,13 @@ test "it finds the best widths for a drawn design" (seed: u32) {
   _ = check_mixed_design(edit rng)
 }
 
-// Pins some wishes at any width that they allow, wherever that's clear. Returns the pinned and
-// reserved patterns.
-fn pin_some(edit design: Design, edit rng: random.Rng) -> List<Pattern> {
-  var taken = copy design.reserved
-  for edit wish in design.wishes {
-    width = wish.min_width() + rng.below(min(wish.max_width() - wish.min_width(), 4) + 1)
-    order = Width.of(wish.register_bits.sum() + width) else continue
-    hosts = Space(taken).free.filter(block => block.order >= order)
-    if hosts.is_empty() or rng.below(2) == 0 { continue }
-
-    host = hosts[rng.below(hosts.size)]
-    opcode = Block { prefix: u16((host.first() + rng.below(host.size())) >> order), order }
-    wish.pin = opcode
-    taken.push(opcode.pattern())
-  }
-
-  taken
-}
-
 test "it finds the best widths that keep the pins, or a margin that reaches them" {
   set_time_limit(120s)
   var rng = random.new(13), misses = 0, costly_pins = 0
   for _ in 0..2000 {
-    var design = if rng.below(2) == 0 { random_design(edit rng) } else { mixed_design(edit rng) }
+    var design = drawn.small_design(edit rng)
     unpinned_best = cheapest_from(design, [], Space(design.reserved)) else continue
-    space = Space(pin_some(edit design, edit rng))
+    space = Space(drawn.pin_some(edit design, edit rng))
     best = cheapest_from(design, [], space) else continue
     costly_pins += Int(best.words > unpinned_best.words)
 
@@ -355,7 +253,7 @@ test "a search that's cut short doesn't widen a field for a label that stays out
   var design = Design {
     reserved: [Pattern { mask: 16, bits: 16 }],
     wishes: list,
-    samples: [Sample { name: "s", weight: 1, lines, expected_output: none }],
+    samples: [sample_of(lines)],
   }
 
   hasty = widen(design, Room(Space(design.reserved)), Effort { steps_left: 0 })
@@ -365,10 +263,6 @@ test "a search that's cut short doesn't widen a field for a label that stays out
   design.reserved = [Pattern { mask: 32, bits: 32 }]
   roomier = widen(design, Room(Space(design.reserved)), Effort { steps_left: 0 })
   expect roomier.widths == [2, 0, 5] and roomier.words == 1
-}
-
-fn jump(kind: Kind, source: Source) -> Line {
-  :code(Use { wish: Int(kind), registers: [0; 3], constant: Constant { kind, source } })
 }
 
 // An instruction that saves `weight` extension words if its field is widened to `width` bits.
@@ -449,7 +343,7 @@ test "the margin reaches the best widths when labels and reserved patterns meet 
   set_time_limit(120s)
   var rng = random.new(12), misses = 0
   for _ in 0..3000 {
-    design = if rng.below(2) == 0 { random_design(edit rng) } else { mixed_design(edit rng) }
+    design = drawn.small_design(edit rng)
     best = cheapest_from(design, [], Space(design.reserved)) else continue
     for steps_left in [rng.below(1000), 1_000_000_000] {
       misses += Int(check_margin(design, Effort { steps_left, max_tradeoffs: 0 }, best.words))
@@ -457,29 +351,6 @@ test "the margin reaches the best widths when labels and reserved patterns meet 
   }
 
   expect misses > 100
-}
-
-// Gives about half of the labels an offset that starts the constant out near one end of some
-// field's range, on either side of 0.
-fn add_offsets(edit design: Design, edit rng: random.Rng) {
-  for edit sample in design.samples {
-    var addresses: List<Int> = [0]
-    for at, line in sample.lines {
-      addresses.push(addresses[at] + if line is :words(words) { words.size } else { 1 })
-    }
-
-    for at in 0..sample.lines.size {
-      :code(use) = copy sample.lines[at] else continue
-      some(Constant { kind, source: :label(target, _) }) = use.constant else continue
-      if rng.below(2) == 0 { continue }
-
-      (least, greatest) = kind.short_range(design.wishes[use.wish].min_width() + rng.below(3))
-      value = rng.below(9) - 4 + if rng.below(3) == 0 { greatest } else { least }
-      offset = value - addresses[target] + if kind == :relative { addresses[at] } else { 0 }
-      constant = Constant { kind, source: :label(target, offset) }
-      sample.lines[at] = :code(Use { ..use, constant })
-    }
-  }
 }
 
 // This doesn't assemble the samples, since widths are chosen even for one that will be refused.
@@ -493,9 +364,10 @@ fn placed_words_by_weight(design: Design, widths: [Width]) -> Int {
 // Returns whether one more bit would make the samples larger, and whether a search that was cut
 // short missed the best widths.
 fn check_design_with_offsets(edit rng: random.Rng) -> (Bool, Bool) {
-  var design = if rng.below(2) == 0 { random_design(edit rng) } else { mixed_design(edit rng) }
-  add_offsets(edit design, edit rng)
-  space = Space(if rng.below(3) == 0 { pin_some(edit design, edit rng) } else { design.reserved })
+  var design = drawn.small_design(edit rng)
+  drawn.add_offsets(edit design, edit rng)
+  space =
+    Space(if rng.below(3) == 0 { drawn.pin_some(edit design, edit rng) } else { design.reserved })
   best = cheapest_by(design, [], space, placed_words_by_weight) else return (false, false)
 
   room = pins.room_for(design.wishes, space.free)
@@ -561,11 +433,7 @@ fn design_with_doubts(take first: Line) -> Design {
   })
 
   lines: List<Line> = [first] + List.filled(2, jump(:signed, :label(3, -11))) + [Line.words([])]
-  Design {
-    reserved: [],
-    wishes: list,
-    samples: [Sample { name: "s", weight: 1, lines, expected_output: none }],
-  }
+  Design { reserved: [], wishes: list, samples: [sample_of(lines)] }
 }
 
 test "a field stays narrow if its extension word does as much for the offsets" {
@@ -587,50 +455,11 @@ test "a doubt that no width can settle doesn't keep the search from finishing" {
   expect found.words == 1000 and found.floor == 1000
 }
 
-// A dozen fields in a space that they may or may not fill, with many more lines than can be tried
-// both ways, and samples that each use only some of the fields.
-fn long_design(edit rng: random.Rng) -> Design {
-  list = List.filled_by(2 + rng.below(11), at => {
-    constant = ConstantField { kind: Kind.all[rng.below(3)], min_bits: rng.below(4) }
-    register_bits = [RegisterWidth(rng.below(4)), 0]
-    Wish { name: "op{at}", operation: :add, register_bits, constant }
-  })
-
-  span = 10 + rng.below(4)
-  reserved = List.filled_by(16 - span, at => {
-    Pattern { mask: u16(1) << (span + at), bits: u16(1) << (span + at) }
-  })
-
-  samples = List.filled_by(1 + rng.below(3), _ => {
-    (size, first_wish, most_back) = (1 + rng.below(60), rng.below(list.size), rng.below(3) * 60)
-    lines = List.filled_by(size, _ => {
-      wish = first_wish + rng.below(list.size - first_wish)
-      kind = list[wish].constant?.kind else panic("each has a constant")
-      source: Source = match rng.below(4) {
-        0 => :number(rng.below(300))
-        1 => :label(rng.below(size), 0)
-        else => :label(size, -rng.below(most_back + 1))
-      }
-
-      Line.code(Use { wish, registers: [0; 3], constant: Constant { kind, source } })
-    })
-
-    Sample {
-      name: "s",
-      weight: u16(rng.below(4)),
-      lines: lines + [Line.words([])],
-      expected_output: none,
-    }
-  })
-
-  Design { reserved, wishes: list, samples }
-}
-
 test "however soon the search stops, no one field would be better with another width" {
   set_time_limit(120s)
   var rng = random.new(26), cut_short = 0
   for _ in 0..600 {
-    design = long_design(edit rng)
+    design = drawn.long_samples(edit rng)
     space = Space(design.reserved)
     found = widen(design, Room(space), Effort { steps_left: rng.below(20_000) })
     expect better_widths_by(design, found.widths, space, placed_words_by_weight) == []
