@@ -140,9 +140,8 @@ pub fn long_samples(edit rng: random.Rng) -> Design {
   Design { reserved, wishes: list, samples }
 }
 
-// Pins some wishes at any width that they allow, wherever that's clear. Returns the pinned and
-// reserved patterns.
-pub fn pin_some(edit design: Design, edit rng: random.Rng) -> List<Pattern> {
+// Pins some wishes at any width that they allow, wherever that's clear.
+pub fn pin_some(edit design: Design, edit rng: random.Rng) {
   var taken = copy design.reserved
   for edit wish in design.wishes {
     width = wish.min_width() + rng.below(min(wish.max_width() - wish.min_width(), 4) + 1)
@@ -155,8 +154,6 @@ pub fn pin_some(edit design: Design, edit rng: random.Rng) -> List<Pattern> {
     wish.pin = opcode
     taken.push(opcode.pattern())
   }
-
-  taken
 }
 
 // Gives about half of the labels an offset that starts the constant out near one end of some

@@ -1,30 +1,76 @@
 import random
 import ./drawn
-import ./encoding { Encoding }
 import ./jumps { jump, sample_of }
 import ./layouts { Kind }
 import ./patterns { Pattern }
 import ./pins
+import ./plain_search {
+  assembled_cost, better_widths, cheapest, free_space, has_offsets, words_by_weight,
+}
 import ./samples { Constant, Line, Sample, Use }
-import ./space { Space }
 import ./wishes { ConstantField }
 
-// The plain version really assigns the prefixes and assembles the samples.
-fn assembled_cost(design: Design, widths: [Width]) -> Cost? {
-  for at, wish in design.wishes {
-    if not (wish.min_width() <= widths[at] <= wish.max_width()) { return none }
-  }
+const ample = Effort { steps_left: 1_000_000_000 }
 
-  encoding = try Encoding.of(design.reserved, design.wishes, widths)
-  Cost {
-    words: design.samples.sum(
-      each => assembler.assemble(each, encoding).extension_words * each.weight
-    ),
-    patterns: encoding.layouts.sum(layout => layout.opcode.size()),
-  }
+// With no room for tables, a short list is searched as a long one is, and can still be tried in
+// full.
+const greedy = Effort { ..ample, max_tradeoffs: 0 }
+
+fn search(design: Design, effort: Effort) -> Widening {
+  widen(design, pins.room_for(design.wishes, free_space(design).free), effort)
 }
 
-fn cheapest_by_trying_all(design: Design) -> Cost {
+// However soon a search stops, its counts are right, and it doesn't overstate how good it is.
+fn check_counts(design: Design, found: Widening, fewest_words: Int) {
+  minimums = design.wishes.map(wish => wish.min_width())
+  expect found.words == words_by_weight(design, found.widths)
+  expect found.words_before == words_by_weight(design, minimums)
+  expect found.floor <= fewest_words <= found.words
+
+  // An offset may be out of range, and a pin may not allow the minimum fields. Otherwise the
+  // samples can really be assembled.
+  (is_offset, is_pinned) = (design.samples.any(has_offsets), pins.are_any(design.wishes))
+  if not is_offset {
+    expect assembled_cost(design, found.widths)?.words == found.words
+  }
+
+  if not is_offset and not is_pinned {
+    expect assembled_cost(design, minimums)?.words == found.words_before
+  }
+
+  // A pin's extra bits can take away an extension word that offsets relied on.
+  if not (is_offset and is_pinned) { expect found.words <= found.words_before }
+}
+
+// A search with all the effort that it wants finds the best, and knows it. Returns its widths.
+fn check_full_search(design: Design, best: Cost) -> List<Width> {
+  found = search(design, ample)
+  check_counts(design, found, best.words)
+  expect found.words == best.words and found.floor == best.words
+
+  patterns = List.filled_by(found.widths.size, at => 1 << design.wishes[at].order(found.widths[at]))
+  expect patterns.sum() == best.patterns
+  if not design.samples.any(has_offsets) { expect assembled_cost(design, found.widths) == best }
+  found.widths
+}
+
+// A search with less still leaves no one field to improve. Returns whether it missed the best.
+fn check_hasty_search(design: Design, best: Cost, effort: Effort) -> Bool {
+  found = search(design, effort)
+  check_counts(design, found, best.words)
+  expect better_widths(design, found.widths) == []
+  found.words > best.words
+}
+
+// The same for a list that's too long to try each field's other widths.
+fn check_margin(design: Design, effort: Effort, fewest_words: Int) -> Bool {
+  found = search(design, effort)
+  check_counts(design, found, fewest_words)
+  found.words > fewest_words
+}
+
+// For three fields of up to six bits.
+fn cheapest_by_assembling(design: Design) -> Cost {
   var costs = List<Cost>()
   for code in 0..7 * 7 * 7 {
     if assembled_cost(design, [code / 49, code / 7 % 7, code % 7]) is some(cost) {
@@ -40,162 +86,26 @@ test "it finds what assembling with every choice of widths finds" {
   var rng = random.new(4), hasty_misses = 0
   for _ in 0..200 {
     design = drawn.three_jumps(edit rng)
-    room = Room(Space(design.reserved))
-    best = cheapest_by_trying_all(design)
-    found = widen(design, room, Effort { steps_left: 1_000_000_000 })
-    expect assembled_cost(design, found.widths) == best
-    expect found.words == best.words and found.floor == best.words
-    minimums = design.wishes.map(wish => wish.min_width())
-    expect assembled_cost(design, minimums)?.words == found.words_before
-
-    // A search that's cut short still fits, and doesn't overstate how good it is.
-    hasty = widen(design, room, Effort { steps_left: rng.below(2000) })
-    expect assembled_cost(design, hasty.widths)?.words == hasty.words
-    expect hasty.floor <= best.words <= hasty.words <= hasty.words_before
-    expect better_widths(design, hasty.widths, Space(design.reserved)) == []
-    if hasty.words > best.words { hasty_misses += 1 }
+    best = cheapest_by_assembling(design)
+    _ = check_full_search(design, best)
+    hasty_misses += Int(check_hasty_search(design, best, Effort { steps_left: rng.below(2000) }))
   }
 
   expect hasty_misses > 0
 }
 
-// Follows README.md and not the assembler: it lengthens one line at a time, until all are in range.
-// That's only the best way for a sample with no offsets.
-fn plain_extension_words(lines: [Line], widths: [Width]) -> Int {
-  var sizes = lines.map(line => if line is :words(words) { Int(words.size) } else { 1 })
-  var count = 0, at = 0
-  while at < lines.size {
-    if lines[at] is :code(Use { wish, constant: some(constant), .. }) and sizes[at] == 1 {
-      value = match constant.source {
-        :number(number) => number
-        :label(target, _) => sizes[..target].sum()
-          - if constant.kind == :relative { sizes[..at].sum() } else { 0 }
-      }
-
-      values = 1 << widths[wish]
-      is_short = if constant.kind == :unsigned {
-        value < values - 1
-      } else {
-        value.abs() < values / 2
-      }
-
-      if not is_short {
-        sizes[at] = 2
-        count += 1
-        at = 0
-        continue
-      }
-    }
-
-    at += 1
-  }
-
-  count
-}
-
-fn plain_words_by_weight(design: Design, widths: [Width]) -> Int {
-  design.samples.sum(each => plain_extension_words(each.lines, widths) * each.weight)
-}
-
-// The changes to one field's width that would fit, and make the samples smaller or leave them as
-// small in less space. Any pinned patterns are reserved in `space`.
-fn better_widths(design: Design, widths: [Width], space: Space) -> List<Text> {
-  better_widths_by(design, widths, space, plain_words_by_weight)
-}
-
-fn better_widths_by(
-  design: Design,
-  widths: [Width],
-  space: Space,
-  count_words: fn(Design, [Width]) -> Int,
-) -> List<Text> {
-  words = count_words(design, widths)
-  var found = List<Text>()
-  for at, wish in design.wishes {
-    if wish.pin is not none { continue }
-    for width in wish.min_width()..=wish.max_width() {
-      var changed = copy widths
-      changed[at] = width
-      if not all_get_prefixes(design.wishes, changed, space) { break }
-      if (count_words(design, changed), width) < (words, widths[at]) {
-        found.push("{width} bits for {wish.name}")
-      }
-    }
-  }
-
-  found
-}
-
-fn all_get_prefixes(list: [Wish], widths: [Width], take space: Space) -> Bool {
-  for at, wish in list {
-    if wish.pin is not none { continue }
-    order = Width.of(wish.register_bits.sum() + widths[at]) else return false
-    if space.assign(order) is none { return false }
-  }
-
-  true
-}
-
-// Tries every width for each wish after those in `widths`, on the real allocator. Any pinned
-// patterns are reserved in `space`.
-fn cheapest_from(design: Design, widths: [Width], space: Space) -> Cost? {
-  cheapest_by(design, widths, space, plain_words_by_weight)
-}
-
-fn cheapest_by(
-  design: Design,
-  widths: [Width],
-  space: Space,
-  count_words: fn(Design, [Width]) -> Int,
-) -> Cost? {
-  wish = design.wishes.get(widths.size) else return Cost {
-    words: count_words(design, widths),
-    patterns: space.assigned.sum(block => block.size())
-      + design.wishes.sum(each => each.pin?.size() else 0),
-  }
-
-  if wish.pin is some(opcode) {
-    return cheapest_by(
-      design,
-      widths + [Width(opcode.order - wish.register_bits.sum())],
-      space,
-      count_words,
-    )
-  }
-
-  var costs = List<Cost>()
-  for width in wish.min_width()..=wish.max_width() {
-    var rest = copy space
-    order = Width.of(wish.register_bits.sum() + width) else break
-    if rest.assign(order) is none { break }
-    if cheapest_by(design, widths + [width], rest, count_words) is some(cost) { costs.push(cost) }
-  }
-
-  costs.min()
-}
-
 // Returns whether a search that was cut short missed the best widths.
-fn check_mixed_design(edit rng: random.Rng) -> Bool {
+fn check_design_with_data(edit rng: random.Rng) -> Bool {
   design = drawn.registers_and_data(edit rng)
-  space = Space(design.reserved)
-  best = cheapest_from(design, [], space) else return false
-  found = widen(design, Room(space), Effort { steps_left: 1_000_000_000 })
-  expect assembled_cost(design, found.widths) == best
-  expect found.words == best.words and found.floor == best.words
-  minimums = design.wishes.map(wish => wish.min_width())
-  expect assembled_cost(design, minimums)?.words == found.words_before
-
-  hasty = widen(design, Room(space), Effort { steps_left: rng.below(1000) })
-  expect assembled_cost(design, hasty.widths)?.words == hasty.words
-  expect hasty.floor <= best.words <= hasty.words <= hasty.words_before
-  expect better_widths(design, hasty.widths, space) == []
-  hasty.words > best.words
+  best = cheapest(design) else return false
+  _ = check_full_search(design, best)
+  check_hasty_search(design, best, Effort { steps_left: rng.below(1000) })
 }
 
 test "it finds the best widths with registers, data lines and fields of any size" {
   set_time_limit(120s)
   var rng = random.new(7), hasty_misses = 0
-  for _ in 0..3000 { hasty_misses += Int(check_mixed_design(edit rng)) }
+  for _ in 0..3000 { hasty_misses += Int(check_design_with_data(edit rng)) }
 
   // These are the designs in which labels made the search branch.
   expect hasty_misses > 20
@@ -203,7 +113,7 @@ test "it finds the best widths with registers, data lines and fields of any size
 
 test "it finds the best widths for a drawn design" (seed: u32) {
   var rng = random.new(seed)
-  _ = check_mixed_design(edit rng)
+  _ = check_design_with_data(edit rng)
 }
 
 test "it finds the best widths that keep the pins, or a margin that reaches them" {
@@ -211,27 +121,14 @@ test "it finds the best widths that keep the pins, or a margin that reaches them
   var rng = random.new(13), misses = 0, costly_pins = 0
   for _ in 0..2000 {
     var design = drawn.small_design(edit rng)
-    unpinned_best = cheapest_from(design, [], Space(design.reserved)) else continue
-    space = Space(drawn.pin_some(edit design, edit rng))
-    best = cheapest_from(design, [], space) else continue
+    unpinned_best = cheapest(design) else continue
+    drawn.pin_some(edit design, edit rng)
+    best = cheapest(design) else continue
     costly_pins += Int(best.words > unpinned_best.words)
 
-    room = pins.room_for(design.wishes, space.free)
-    found = widen(design, room, Effort { steps_left: 1_000_000_000 })
-    expect assembled_cost(design, found.widths) == best
-    expect found.words == best.words and found.floor == best.words
-    expect found.words_before
-      == plain_words_by_weight(design, design.wishes.map(wish => wish.min_width()))
-
-    for effort in [
-      Effort { steps_left: rng.below(1000) },
-      Effort { steps_left: 1_000_000_000, max_tradeoffs: 0 },
-    ] {
-      hasty = widen(design, room, effort)
-      expect assembled_cost(design, hasty.widths)?.words == hasty.words
-      expect hasty.floor <= best.words <= hasty.words <= hasty.words_before
-      expect better_widths(design, hasty.widths, space) == []
-      misses += Int(hasty.words > best.words)
+    _ = check_full_search(design, best)
+    for effort in [Effort { steps_left: rng.below(1000) }, greedy] {
+      misses += Int(check_hasty_search(design, best, effort))
     }
   }
 
@@ -256,12 +153,12 @@ test "a search that's cut short doesn't widen a field for a label that stays out
     samples: [sample_of(lines)],
   }
 
-  hasty = widen(design, Room(Space(design.reserved)), Effort { steps_left: 0 })
+  hasty = search(design, Effort { steps_left: 0 })
   expect hasty.widths == [2, 0, 0] and hasty.words == 2
 
   // Five bits reach it anyway.
   design.reserved = [Pattern { mask: 32, bits: 32 }]
-  roomier = widen(design, Room(Space(design.reserved)), Effort { steps_left: 0 })
+  roomier = search(design, Effort { steps_left: 0 })
   expect roomier.widths == [2, 0, 5] and roomier.words == 1
 }
 
@@ -306,19 +203,11 @@ fn fewest_words_for(bids: [Bid]) -> Int {
   bids.sum(bid => Int(bid.weight)) - most_saved[spare]
 }
 
-// Returns whether the search missed the best widths.
-fn check_margin(design: Design, effort: Effort, fewest_words: Int) -> Bool {
-  found = widen(design, Room(Space(design.reserved)), effort)
-  expect assembled_cost(design, found.widths)?.words == found.words
-  expect found.floor <= fewest_words <= found.words <= found.words_before
-  found.words > fewest_words
-}
-
 test "the margin reaches the best widths for a list of a thousand fields" {
   set_time_limit(120s)
   bids = List.filled_by(1000, at => Bid { width: 1 + at % 12, weight: u16((2 << (at % 12)) + at) })
   expect fewest_words_for(bids) == 745_304
-  _ = check_margin(design_of_bids(bids), Effort { steps_left: 1_000_000_000 }, 745_304)
+  _ = check_margin(design_of_bids(bids), ample, 745_304)
 }
 
 test "the margin reaches the best widths however long the list is" {
@@ -330,35 +219,24 @@ test "the margin reaches the best widths however long the list is" {
       Bid { width, weight: u16((1 << width) + rng.below(1000)) }
     })
 
-    effort = Effort { steps_left: 1_000_000_000 }
-    misses += Int(check_margin(design_of_bids(bids), effort, fewest_words_for(bids)))
+    misses += Int(check_margin(design_of_bids(bids), ample, fewest_words_for(bids)))
   }
 
   expect misses > 0
 }
 
-// With no room for tables, a short list is searched as a long one is, and can still be tried in
-// full.
 test "the margin reaches the best widths when labels and reserved patterns meet a greedy search" {
   set_time_limit(120s)
   var rng = random.new(12), misses = 0
   for _ in 0..3000 {
     design = drawn.small_design(edit rng)
-    best = cheapest_from(design, [], Space(design.reserved)) else continue
-    for steps_left in [rng.below(1000), 1_000_000_000] {
-      misses += Int(check_margin(design, Effort { steps_left, max_tradeoffs: 0 }, best.words))
+    best = cheapest(design) else continue
+    for effort in [Effort { ..greedy, steps_left: rng.below(1000) }, greedy] {
+      misses += Int(check_hasty_search(design, best, effort))
     }
   }
 
   expect misses > 100
-}
-
-// This doesn't assemble the samples, since widths are chosen even for one that will be refused.
-fn placed_words_by_weight(design: Design, widths: [Width]) -> Int {
-  design.samples.sum(each => {
-    shortest = each.lines.sum(line => if line is :words(words) { Int(words.size) } else { 1 })
-    (assembler.place(each, widths)[each.lines.size] - shortest) * each.weight
-  })
 }
 
 // Returns whether one more bit would make the samples larger, and whether a search that was cut
@@ -366,39 +244,20 @@ fn placed_words_by_weight(design: Design, widths: [Width]) -> Int {
 fn check_design_with_offsets(edit rng: random.Rng) -> (Bool, Bool) {
   var design = drawn.small_design(edit rng)
   drawn.add_offsets(edit design, edit rng)
-  space =
-    Space(if rng.below(3) == 0 { drawn.pin_some(edit design, edit rng) } else { design.reserved })
-  best = cheapest_by(design, [], space, placed_words_by_weight) else return (false, false)
+  if rng.below(3) == 0 { drawn.pin_some(edit design, edit rng) }
+  best = cheapest(design) else return (false, false)
 
-  room = pins.room_for(design.wishes, space.free)
-  found = widen(design, room, Effort { steps_left: 1_000_000_000 })
-  expect placed_words_by_weight(design, found.widths) == best.words
-  expect List
-      .filled_by(design.wishes.size, at => 1 << design.wishes[at].order(found.widths[at]))
-      .sum()
-    == best.patterns
-  expect found.words == best.words and found.floor == best.words
-  expect found.words_before
-    == placed_words_by_weight(design, design.wishes.map(wish => wish.min_width()))
-
+  widths = check_full_search(design, best)
   var has_missed = false
-  for effort in [
-    Effort { steps_left: rng.below(3000) },
-    Effort { steps_left: 0 },
-    Effort { steps_left: 1_000_000_000, max_tradeoffs: 0 },
-  ] {
-    hasty = widen(design, room, effort)
-    expect placed_words_by_weight(design, hasty.widths) == hasty.words
-    expect hasty.floor <= best.words <= hasty.words
-    expect better_widths_by(design, hasty.widths, space, placed_words_by_weight) == []
-    if hasty.words > best.words { has_missed = true }
+  for effort in [Effort { steps_left: rng.below(3000) }, Effort { steps_left: 0 }, greedy] {
+    if check_hasty_search(design, best, effort) { has_missed = true }
   }
 
   var is_wider_worse = false
-  for at in 0..found.widths.size {
-    var wider = copy found.widths
+  for at in 0..widths.size {
+    var wider = copy widths
     wider[at] = min(wider[at] + 1, word_bits)
-    if placed_words_by_weight(design, wider) > best.words { is_wider_worse = true }
+    if words_by_weight(design, wider) > best.words { is_wider_worse = true }
   }
 
   (is_wider_worse, has_missed)
@@ -438,7 +297,7 @@ fn design_with_doubts(take first: Line) -> Design {
 
 test "a field stays narrow if its extension word does as much for the offsets" {
   design = design_with_doubts(jump(:unsigned, :number(100)))
-  found = widen(design, Room(Space([])), Effort { steps_left: 1_000_000 })
+  found = search(design, Effort { steps_left: 1_000_000 })
   expect found == Widening { widths: [0, 4, 0], words: 1, words_before: 3, floor: 1 }
 }
 
@@ -451,7 +310,7 @@ test "a doubt that no width can settle doesn't keep the search from finishing" {
   lines: List<Line> = [line, line, :words([])]
   design.samples.push(Sample { name: "doubt", weight: 1000, lines, expected_output: none })
 
-  found = widen(design, Room(Space([])), Effort { steps_left: 1_000_000 })
+  found = search(design, Effort { steps_left: 1_000_000 })
   expect found.words == 1000 and found.floor == 1000
 }
 
@@ -460,10 +319,9 @@ test "however soon the search stops, no one field would be better with another w
   var rng = random.new(26), cut_short = 0
   for _ in 0..600 {
     design = drawn.long_samples(edit rng)
-    space = Space(design.reserved)
-    found = widen(design, Room(space), Effort { steps_left: rng.below(20_000) })
-    expect better_widths_by(design, found.widths, space, placed_words_by_weight) == []
-    expect found.words == placed_words_by_weight(design, found.widths)
+    found = search(design, Effort { steps_left: rng.below(20_000) })
+    expect better_widths(design, found.widths) == []
+    expect found.words == words_by_weight(design, found.widths)
     cut_short += Int(found.floor < found.words)
   }
 
