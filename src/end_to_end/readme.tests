@@ -6,6 +6,7 @@ import ./writing { countdown }
 const readme: [u8] = embed "../../README.md"
 
 test "README.md shows the small example, and the report that it gets" with scenarios {
+  expect readme.contains("\ntmp/opcode-room examples/countdown.json\n```")
   expect readme.contains(countdown)
   with_tool(() => { expect readme.contains(printed_by("", countdown)) })
 }
